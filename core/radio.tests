@@ -1,0 +1,28 @@
+// These are the widely published times for an empty LoRaWAN frame, and for the longest ones.
+test uplink_airtime {
+  :sf7, 13  => 46_336us
+  :sf8, 13  => 82_432us
+  :sf9, 13  => 164_864us
+  :sf10, 13 => 288_768us
+  :sf11, 13 => 577_536us
+  :sf12, 13 => 1_155_072us
+  :sf7, 235 => 368_896us
+  :sf12, 64 => 2_793_472us
+}
+
+// A bare acknowledgment.
+test downlink_airtime {
+  :sf7, 12  => 41_216us
+  :sf9, 12  => 144_384us
+  :sf12, 12 => 991_232us
+}
+
+test "a faster rate never takes longer, and a longer frame never takes less" {
+  for size in 1..=255 {
+    for index, rate in Rate.all {
+      time = downlink_airtime(rate, size)
+      expect downlink_airtime(rate, size - 1) <= time
+      expect index == 0 or time < downlink_airtime(Rate.all[index - 1], size)
+    }
+  }
+}
