@@ -1,0 +1,48 @@
+// Remembers which of a sensor's reports have come in. A sensor numbers its reports with a counter
+// that only rises, but a slow gateway can deliver one after those that followed it.
+
+pub const remembered = 64
+
+// Bit n of `seen` stands for the counter `newest - n`.
+pub type Counters { pub readonly newest: u32, seen: u64 }
+
+pub type Status = unseen | seen | forgotten
+
+// `last` and all the counters before it count as seen.
+pub fn Counters.new(last: u32? = none) -> Counters {
+  claim every counter: u32 {
+    (result.status(counter) == :unseen) == (if last is some(used) { counter > used } else { true })
+  }
+
+  newest = last else return Counters { newest: 0, seen: 0 }
+  Counters { newest, seen: u64.max_value() }
+}
+
+pub fn Counters.status(self, counter: u32) -> Status {
+  if counter > @newest { return :unseen }
+  age = @newest - counter
+  if age >= remembered { :forgotten } else if (@seen >> age) & 1 == 1 { :seen } else { :unseen }
+}
+
+pub fn Counters.mark(edit self, counter: u32) {
+  require @status(counter) != :forgotten
+  claim @newest == max(old @newest, counter)
+  claim @status(counter) == :seen
+
+  // Every other counter stays as it was, until it's too far behind to remember.
+  claim every other: u32 {
+    if other + remembered <= @newest {
+      @status(other) == :forgotten
+    } else {
+      other == counter or @status(other) == (old self).status(other)
+    }
+  }
+
+  if counter > @newest {
+    gap = counter - @newest
+    @seen = if gap < remembered { @seen <<% gap } else { 0 }
+    @newest = counter
+  }
+
+  @seen |= u64(1) << (@newest - counter)
+}
