@@ -2,6 +2,7 @@
 //
 // A transmission is charged when it's booked, and refunded a whole period after it ends. Unlike a
 // token bucket or a count for each hour, that holds for every stretch of time, wherever it starts.
+// Refunds come in the order of booking, so one can be a few seconds late, but never early.
 
 pub type Period = Duration where it > 0s
 pub type Airtime = Duration where it >= 0s

@@ -29,3 +29,13 @@ test "a clock that's set back doesn't take the ledger with it" {
   ledger.advance(at(5))
   expect ledger.now == at(200)
 }
+
+test "a refund waits for those that were booked before it" {
+  var ledger = Ledger(Allowance { airtime: 2s, period: 100s }, at(0))
+  ledger.charge(Span { start: at(2), end: at(3) })
+  ledger.charge(Span { start: at(1), end: at(2) })
+  ledger.advance(at(102))
+  expect ledger.left == 0s
+  ledger.advance(at(103))
+  expect ledger.left == 2s
+}
