@@ -1,0 +1,144 @@
+// A sensor's recent signal history, and the tuning that it calls for.
+
+import ./radio { Decibels, Rate, Snr, Tuning, max_softness }
+
+pub const history_size = 16
+
+// How far above the weakest signal that can be received a sensor's own has to stay.
+pub type Margin = Decibels where 0.0 <= it <= 100.0
+
+// A reading is the ratio that would have been measured at full power, so the history stays good
+// when the tuning changes. It's kept in half decibels, rounded down, to fit a byte.
+type Reading = i8
+
+// The newest reading is first.
+pub type History { readings: [Reading; history_size], pub readonly size: u8 }
+  where size <= history_size
+
+pub fn History.new() -> History {
+  claim result.size == 0
+
+  History { readings: [0; history_size], size: 0 }
+}
+
+// Adds a transmission, and forgets the oldest if the history is full.
+pub fn History.add(edit self, snr: Snr, tuning: Tuning) {
+  claim @size == min(old @size + 1, history_size)
+  claim is_rounded_down(@at(0), at_full_power(snr, tuning))
+  claim every age in 1..history_size { @at(age) == (old self).at(age - 1) }
+
+  earlier = @readings
+  @readings[1..].copy_from(earlier[..history_size - 1])
+  @readings[0] = reading(snr, tuning)
+  if @size < history_size { @size += 1 }
+}
+
+// Takes in another gateway's measure of the newest transmission. Only the best one counts.
+pub fn History.improve(edit self, snr: Snr, tuning: Tuning) {
+  claim @size == old @size
+  claim if at_full_power(snr, tuning) < (old self).at(0) {
+    @at(0) == (old self).at(0)
+  } else {
+    is_rounded_down(@at(0), at_full_power(snr, tuning))
+  }
+
+  claim every age in 1..history_size { @at(age) == (old self).at(age) }
+
+  @readings[0] = max(@readings[0], reading(snr, tuning))
+}
+
+// Returns how a sensor should speak, which is `current` if nothing needs to change.
+pub fn History.advise(self, current: Tuning, margin: Margin) -> Tuning {
+  // It's only faster or softer if every reading of a full history leaves the margin there.
+  claim if Int(result.rate) > Int(current.rate) or result.softness > current.softness {
+    @size == history_size and @leaves(result, margin)
+  }
+
+  // And it is faster whenever they do.
+  claim every rate: Rate {
+    if @size == history_size
+        and @leaves(Tuning { ..current, rate }, margin)
+        and @leaves(current, margin) {
+      Int(result.rate) >= Int(rate)
+    }
+  }
+
+  // A sensor that has the margin keeps it.
+  claim if @leaves(current, margin) { @leaves(result, margin) }
+
+  if @size == 0 { return current }
+  level = @weakest() - margin
+  shortfall = needed_level(current) - level
+
+  // Waiting until half the margin is gone keeps a fading signal from costing a command each way.
+  if shortfall * 2 > margin { return recovered(current, level) }
+  if shortfall <= 0.0 and @size == history_size { economized(current, level) } else { current }
+}
+
+fn History.weakest(self) -> Decibels {
+  var weakest = i8.max_value()
+  for age in 0..history_size {
+    weakest = min(weakest, if age < @size { @readings[age] } else { i8.max_value() })
+  }
+
+  Decibels.units(5 * Int(weakest))
+}
+
+// Speed comes first, since it saves everyone's airtime as well as the sensor's battery.
+fn economized(current: Tuning, level: Decibels) -> Tuning {
+  var best = current
+  for rate in Rate.all {
+    faster = Tuning { ..current, rate }
+    if Int(rate) > Int(best.rate) and needed_level(faster) <= level { best = faster }
+  }
+
+  while best.rate == :sf7 and best.softness < max_softness {
+    decreases max_softness - best.softness
+
+    softer = Tuning { ..best, softness: best.softness + 1 }
+    if needed_level(softer) > level { break }
+    best = softer
+  }
+
+  best
+}
+
+// Undoes `economized`, so power comes first. If nothing is enough, it ends at the farthest tuning.
+fn recovered(current: Tuning, level: Decibels) -> Tuning {
+  var best = current
+  while needed_level(best) > level and best.softness > 0 {
+    decreases best.softness
+
+    best.softness -= 1
+  }
+
+  while needed_level(best) > level and Int(best.rate) > 0 {
+    decreases Int(best.rate)
+
+    best.rate = Rate.all[Int(best.rate) - 1]
+  }
+
+  best
+}
+
+// The weakest reading at which a sensor with this tuning can still be received.
+fn needed_level(tuning: Tuning) -> Decibels { tuning.rate.min_snr + tuning.power_cut() }
+
+fn reading(snr: Snr, tuning: Tuning) -> Reading {
+  i8((snr + tuning.power_cut()).units.floor_div(5))
+}
+
+// The claims' terms. They count in tenths of a decibel, and share no arithmetic with the code.
+
+pub spec fn History.at(self, age: Int) -> Int { 5 * (@readings.get(age) else 0) }
+
+// Whether each remembered transmission, if it had been made with this tuning, would have arrived at
+// least `margin` above the weakest signal that its rate can carry.
+pub spec fn History.leaves(self, tuning: Tuning, margin: Margin) -> Bool {
+  every age in 0..@size {
+    @at(age) - 20 * tuning.softness >= -200 + 25 * Int(tuning.rate) + margin.units
+  }
+}
+
+pub spec fn at_full_power(snr: Snr, tuning: Tuning) -> Int { snr.units + 20 * tuning.softness }
+pub spec fn is_rounded_down(stored: Int, exact: Int) -> Bool { exact - 5 < stored <= exact }
