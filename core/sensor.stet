@@ -1,0 +1,53 @@
+// The one record that's kept for each sensor. It owns no other memory.
+
+import ./counters { Counters }
+import ./signal { History }
+
+// Gateways' clocks have to agree more closely than this. A sensor can't transmit twice within it,
+// since it stops to listen in between.
+pub const clock_tolerance = 1s
+
+pub data Sensor {
+  counters: Counters,
+  history: History = History(),
+
+  // When its latest transmission ended.
+  ended_at: Moment = long_ago,
+
+  // The uplink for that transmission, or `no_serial` if there's none left to answer.
+  serial: Serial = no_serial,
+}
+
+// Uplinks are numbered from 1, in the order that they were first heard.
+pub type Serial = Size
+
+pub const no_serial = 0
+
+const long_ago = Moment.from_seconds(-500_000_000_000)
+
+// What a copy turns out to be.
+pub table Arrival   | is_new_report: Bool {
+  newest_report     | true
+  overtaken_report  | true
+  repeat            | false
+  latest_again      | false
+  earlier_again     | false
+  too_old           | false
+  counter_went_back | false
+}
+
+// The counter alone decides whether a report is new, so a wrong clock can't deliver one twice. The
+// time only tells a sensor that's speaking again from a gateway that's slow.
+pub fn Sensor.classify(self, counter: u32, ended_at: Moment) -> Arrival {
+  claim result.is_new_report == (@counters.status(counter) == :unseen)
+
+  is_newest = counter >= @counters.newest
+  is_later = ended_at - @ended_at >= clock_tolerance
+  is_earlier = @ended_at - ended_at >= clock_tolerance
+  match @counters.status(counter) {
+    :unseen => if is_newest { :newest_report } else { :overtaken_report }
+    :seen if is_later => if is_newest { :repeat } else { :counter_went_back }
+    :seen => if is_newest and not is_earlier { :latest_again } else { :earlier_again }
+    :forgotten => if is_later { :counter_went_back } else { :too_old }
+  }
+}

@@ -1,0 +1,23 @@
+// The sensor's reports 98 and 100 have come in, and the second ended at 10 s.
+fn arrival(counter: u32, ended_ms: Int) -> Arrival {
+  var sensor = Sensor { counters: Counters(), ended_at: Moment.from_seconds(10) }
+  sensor.counters.mark(98)
+  sensor.counters.mark(100)
+  sensor.classify(counter, Moment.from_ms(ended_ms))
+}
+
+test arrival {
+  101, 20_000 => :newest_report
+  101, 0      => :newest_report
+  99, 5_000   => :overtaken_report
+  37, 5_000   => :overtaken_report
+  100, 11_000 => :repeat
+  100, 10_999 => :latest_again
+  100, 9_001  => :latest_again
+  100, 9_000  => :earlier_again
+  98, 5_000   => :earlier_again
+  98, 10_000  => :earlier_again
+  36, 5_000   => :too_old
+  98, 20_000  => :counter_went_back
+  0, 20_000   => :counter_went_back
+}
