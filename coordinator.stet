@@ -1,12 +1,132 @@
 // A network server for long-range sensors. It merges the copies of a report that several gateways
 // heard, fits replies into the sensor's listening windows, and tunes each sensor's rate and power.
+//
+// It does no input or output and reads no clock. Pass each copy to `hear`, and take the merged
+// uplinks from `next_uplink`.
 
 pub module
 
+import ./core/counters { Counters }
+import ./core/gateway { Gateway }
+import ./core/inbox { Inbox }
+import ./core/ledger
 import ./core/radio
+import ./core/sensor { Sensor, clock_tolerance }
 
+pub type Period = ledger.Period
+
+pub type Airtime = ledger.Airtime
+
+pub type Allowance = ledger.Allowance
 pub type Decibels = radio.Decibels
-pub type Snr = radio.Snr
+pub type Frame = inbox.Frame
+pub type GatewayId = inbox.GatewayId
 pub type Rate = radio.Rate
+pub type Reception = inbox.Reception
+pub type Snr = radio.Snr
 pub type Softness = radio.Softness
 pub type Tuning = radio.Tuning
+pub type Uplink = inbox.Uplink
+
+pub type Delay = Duration where it >= 0s
+
+pub data Settings {
+  // How long a transmission's first copy waits for the others.
+  merge_time: Delay = 200ms,
+}
+
+pub type Coordinator {
+  pub readonly settings: Settings,
+  gateways: List<Gateway>,
+  sensors: Map<u32, Sensor>,
+  inbox: Inbox,
+}
+
+// What became of a copy.
+pub type Heard =
+  | new_report  // It's the first copy of a report, which `next_uplink` will return.
+  | repeat      // The sensor sent a report again. `next_uplink` will return it without its payload.
+  | merged      // It joined an uplink that's waiting.
+  | duplicate   // It adds nothing, because it's late or its gateway has already passed it on.
+
+// Why a copy was turned away.
+pub table Rejection | explanation: Str {
+  unknown_sensor    | "the sensor hasn't been added"
+  unknown_gateway   | "the gateway hasn't been added"
+  from_the_future   | "the gateway's clock is a second or more ahead"
+  too_old           | "the report is 64 or more behind the sensor's newest, and may be a duplicate"
+  counter_went_back | "the sensor used an old counter, so it restarted or is being replayed"
+  conflicting_copy  | "another gateway heard a different frame with the same counter"
+}
+
+pub Rejection is Shown {
+  fn text(self) -> Text { @explanation }
+}
+
+pub fn Coordinator.new(settings: Settings = Settings {}) -> Coordinator {
+  Coordinator { settings, gateways: [], sensors: Map(), inbox: Inbox() }
+}
+
+pub fn Coordinator.add_gateway(edit self, allowance: Allowance = Allowance {}) -> GatewayId {
+  @gateways.push(Gateway(allowance))
+  @gateways.size - 1
+}
+
+// Returns false, and changes nothing, if the sensor has already been added. After a restart, pass
+// the highest counter that the application has from it, so that no report is delivered again.
+pub fn Coordinator.add_sensor(
+  edit self,
+  address: u32,
+  last_counter: u32? = none,
+) -> ignorable Bool {
+  if @sensors.has(address) { return false }
+  @sensors[address] = Sensor { counters: Counters(last_counter) }
+  true
+}
+
+// Forgets a sensor, and returns false if it wasn't there. Its waiting reports are still delivered.
+pub fn Coordinator.remove_sensor(edit self, address: u32) -> ignorable Bool {
+  @sensors.swap_remove(address) is not none
+}
+
+// Takes in one gateway's copy of a frame. A rejected copy changes nothing.
+pub fn Coordinator.hear(
+  edit self,
+  frame: Frame,
+  reception: Reception,
+  now: Moment,
+) -> ignorable Heard fails Rejection {
+  if not 0 <= reception.gateway < @gateways.size { fail :unknown_gateway }
+  if reception.ended_at - now >= clock_tolerance { fail :from_the_future }
+  edit record = @sensors.get(frame.sensor) else fail :unknown_sensor
+  arrival = record.classify(frame.counter, reception.ended_at)
+  match arrival {
+    :newest_report | :repeat => {
+      record.counters.mark(frame.counter)
+      record.ended_at = reception.ended_at
+      record.serial = @inbox.open(frame, reception, arrival.is_new_report, now)
+      if arrival.is_new_report { :new_report } else { :repeat }
+    }
+    :overtaken_report => {
+      record.counters.mark(frame.counter)
+      _ = @inbox.open(frame, reception, is_new_report: true, now: now)
+      :new_report
+    }
+    :latest_again => match @inbox.merge(record.serial, frame, reception) {
+      :merged => :merged
+      :too_late | :same_gateway => :duplicate
+      :different_frame => fail :conflicting_copy
+    }
+    :earlier_again => :duplicate
+    :too_old => fail :too_old
+    :counter_went_back => fail :counter_went_back
+  }
+}
+
+// Returns the next uplink that has waited for its copies, in the order they were first heard.
+pub fn Coordinator.next_uplink(edit self, now: Moment) -> Uplink? {
+  @inbox.take_due(@settings.merge_time, now)
+}
+
+// When `next_uplink` will next have something, or none if nothing is waiting.
+pub fn Coordinator.next_due(self) -> Moment? { @inbox.due_at(@settings.merge_time) }

@@ -1,6 +1,7 @@
 // One gateway's timetable. It has a single radio, so it sends one frame at a time.
 
 import ./ledger { Allowance, Ledger, Span }
+import ./radio { long_ago }
 
 // `upcoming` holds the few transmissions that haven't ended, so a search needn't read the ledger.
 pub type Gateway { pub readonly ledger: Ledger, upcoming: List<Span> }
@@ -16,10 +17,10 @@ pub type Gateway { pub readonly ledger: Ledger, upcoming: List<Span> }
 // The time in which a transmission may begin, from `opens` up to `closes` but not including it.
 pub data Opening { opens: Moment, closes: Moment }
 
-pub fn Gateway.new(allowance: Allowance, now: Moment) -> Gateway {
+pub fn Gateway.new(allowance: Allowance) -> Gateway {
   claim result.ledger.allowance == allowance and result.ledger.history().size == 0
 
-  Gateway { ledger: Ledger(allowance, now), upcoming: [] }
+  Gateway { ledger: Ledger(allowance, long_ago), upcoming: [] }
 }
 
 // Forgets what's over, and gets back the airtime that's due.

@@ -27,6 +27,9 @@ pub data Tuning { rate: Rate = :sf12, softness: Softness = 0 }
 // The signal that's given up by speaking this softly.
 pub fn Tuning.power_cut(self) -> Decibels { Decibels.units(20 * Int(@softness)) }
 
+// Earlier than any transmission.
+pub const long_ago = Moment.from_seconds(-500_000_000_000)
+
 // The bytes in a whole frame.
 pub type FrameSize = Int where 0 <= it <= 255
 

@@ -1,6 +1,7 @@
 // The one record that's kept for each sensor. It owns no other memory.
 
 import ./counters { Counters }
+import ./radio { long_ago }
 import ./signal { History }
 
 // Gateways' clocks have to agree more closely than this. A sensor can't transmit twice within it,
@@ -22,8 +23,6 @@ pub data Sensor {
 pub type Serial = Size
 
 pub const no_serial = 0
-
-const long_ago = Moment.from_seconds(-500_000_000_000)
 
 // What a copy turns out to be.
 pub table Arrival   | is_new_report: Bool {

@@ -1,0 +1,99 @@
+// Holds each transmission for a moment, so that its copies can be merged into one uplink.
+
+import ./radio { Snr, Tuning }
+import ./sensor { Serial }
+
+// What a sensor sent. Every gateway that heard it passes on the same frame.
+pub data Frame {
+  sensor: u32,
+  counter: u32,
+  payload: [u8],
+  tuning: Tuning = Tuning {},
+  channel: u8 = 0,
+  wants_ack: Bool = false,
+}
+
+// Gateways are numbered from 0, in the order that they were added.
+pub type GatewayId = Int
+
+// How one gateway heard a frame. `ended_at` is when the frame ended, by that gateway's clock.
+pub data Reception { gateway: GatewayId, ended_at: Moment, snr: Snr }
+
+// One transmission, however many gateways heard it.
+pub type Uplink {
+  pub readonly sensor: u32,
+  pub readonly counter: u32,
+
+  // The payload, or none if the sensor is repeating a report that has already come in.
+  pub readonly report: List<u8>?,
+
+  pub readonly tuning: Tuning,
+  pub readonly channel: u8,
+  pub readonly wants_ack: Bool,
+
+  // One for each gateway, with the strongest first.
+  pub readonly receptions: List<Reception>,
+
+  pub readonly serial: Serial,
+  first_heard: Moment,
+}
+
+// `taken` counts the uplinks that have left, so a serial gives a place in the queue with no search.
+pub type Inbox { waiting: Deque<Uplink> = Deque(), taken: Size = 0 }
+
+pub type Merge = merged | too_late | same_gateway | different_frame
+
+pub fn Inbox.new() -> Inbox { Inbox {} }
+
+// Starts an uplink from its first copy, and returns its serial.
+pub fn Inbox.open(
+  edit self,
+  frame: Frame,
+  reception: Reception,
+  is_new_report: Bool,
+  now: Moment,
+) -> Serial {
+  serial = @taken + @waiting.size + 1
+  @waiting.push_back(Uplink {
+    sensor: frame.sensor,
+    counter: frame.counter,
+    report: if is_new_report { copy frame.payload } else { none },
+    tuning: frame.tuning,
+    channel: frame.channel,
+    wants_ack: frame.wants_ack,
+    receptions: [reception],
+    serial,
+    first_heard: now,
+  })
+
+  serial
+}
+
+// Adds a copy to an uplink, if that's still waiting.
+pub fn Inbox.merge(edit self, serial: Serial, frame: Frame, reception: Reception) -> Merge {
+  edit uplink = @waiting.get(serial - @taken - 1) else return :too_late
+  if not uplink.matches(frame) { return :different_frame }
+  if uplink.receptions.any(other => other.gateway == reception.gateway) { return :same_gateway }
+  rank = uplink.receptions.count(other => other.snr >= reception.snr)
+  uplink.receptions.insert(rank, reception)
+  :merged
+}
+
+fn Uplink.matches(self, frame: Frame) -> Bool {
+  if @report is some(payload) and payload != frame.payload { return false }
+  @tuning == frame.tuning and @wants_ack == frame.wants_ack
+}
+
+// When the oldest uplink will have waited for `merge_time`.
+pub fn Inbox.due_at(self, merge_time: Duration) -> Moment? {
+  (try @waiting.first()).first_heard + merge_time
+}
+
+// Removes the oldest uplink, once it has waited for `merge_time`.
+pub fn Inbox.take_due(edit self, merge_time: Duration, now: Moment) -> Uplink? {
+  // If the clock was set back, waiting for it to catch up would hold up every report behind this.
+  waited = now - (try @waiting.first()).first_heard
+  if 0s <= waited < merge_time { return none }
+  @taken += 1
+  @waiting.pop_front()
+}

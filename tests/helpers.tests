@@ -1,0 +1,24 @@
+import coordinator { Allowance, Coordinator, Frame, Reception, Settings, Snr, Uplink }
+
+pub fn at(ms: Int) -> Moment { Moment.from_ms(ms) }
+
+// It has the gateways 0 to 2, and the sensors 0 to 9.
+pub fn network(
+  settings: Settings = Settings {},
+  allowance: Allowance = Allowance {},
+) -> Coordinator {
+  var server = Coordinator(settings)
+  for _ in 0..3 { _ = server.add_gateway(allowance) }
+  for address in 0..10 { server.add_sensor(u32(address)) }
+  server
+}
+
+pub fn via(gateway: Int, ended_ms: Int, snr: Snr = 0.0) -> Reception {
+  Reception { gateway, ended_at: at(ended_ms), snr }
+}
+
+pub fn drain(edit server: Coordinator, now: Moment) -> List<Uplink> {
+  var uplinks = List<Uplink>()
+  while server.next_uplink(now) is some(uplink) { uplinks.push(uplink) }
+  uplinks
+}

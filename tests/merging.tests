@@ -1,0 +1,109 @@
+import coordinator { Frame, Tuning }
+import ./helpers { at, drain, network, via }
+
+fn report(counter: u32, payload: Str = "wet") -> Frame {
+  Frame { sensor: 1, counter, payload: payload.bytes }
+}
+
+test "three copies make one report, with the strongest gateway first" {
+  var server = network()
+  expect server.hear(report(7), via(0, 0, -9.0), at(10)) == :new_report
+  expect server.hear(report(7), via(1, 1, 3.5), at(30)) == :merged
+  expect server.hear(report(7), via(1, 1, 3.5), at(31)) == :duplicate
+  expect server.hear(report(7), via(2, 0, -2.0), at(90)) == :merged
+  expect server.next_due() == at(210) and server.next_uplink(at(210) - 1us) is none
+
+  [uplink] = drain(edit server, at(210)) else panic("one uplink")
+  expect uplink.sensor == 1 and uplink.counter == 7 and uplink.report == copy "wet".bytes
+  expect uplink.receptions.map(reception => reception.gateway) == [1, 2, 0]
+  expect server.next_due() is none
+}
+
+test "a copy that comes an hour late isn't delivered again" {
+  var server = network()
+  server.hear(report(7), via(0, 0), at(10))
+  expect drain(edit server, at(500)).size == 1
+  expect server.hear(report(7), via(1, 0), at(3_600_000)) == :duplicate
+  expect server.next_due() is none
+}
+
+test "a report that was overtaken is still delivered, once" {
+  var server = network()
+  server.hear(report(8), via(0, 60_000), at(60_010))
+  expect server.hear(report(7), via(1, 0), at(60_020)) == :new_report
+  expect server.hear(report(7), via(2, 0), at(60_030)) == :duplicate
+  expect server.hear(report(8), via(2, 60_000), at(60_040)) == :merged
+  expect drain(edit server, at(61_000)).map(uplink => uplink.counter) == [8, 7]
+}
+
+test "a repeat comes out without its payload" {
+  var server = network()
+  server.hear(report(7), via(0, 0), at(10))
+  expect server.hear(report(7), via(0, 5000), at(5010)) == :repeat
+  expect server.hear(report(7), via(1, 5000), at(5020)) == :merged
+  expect drain(edit server, at(6000)).map(uplink => uplink.report is none) == [false, true]
+}
+
+test "a bad copy is rejected, and leaves no trace" {
+  var server = network()
+  server.hear(report(100), via(0, 9000), at(9000))
+  now = at(9100)
+  expect server.hear(Frame { ..report(101), sensor: 10 }, via(0, 9000), now) fails :unknown_sensor
+  expect server.hear(report(101), via(each(-1, 3), 9000), now) fails :unknown_gateway
+  expect server.hear(report(101), via(0, 10_100), now) fails :from_the_future
+  expect server.hear(report(36), via(0, 0), now) fails :too_old
+  expect server.hear(report(0), via(0, 10_000), now) fails :counter_went_back
+  expect server.hear(report(100, "dry"), via(1, 9000), now) fails :conflicting_copy
+  faster = Frame { ..report(100), tuning: Tuning { rate: :sf7 } }
+  expect server.hear(faster, via(1, 9000), now) fails :conflicting_copy
+
+  expect drain(edit server, at(20_000)).map(uplink => uplink.receptions.size) == [1]
+  expect server.hear(report(101), via(0, 20_000), at(20_000)) == :new_report
+}
+
+test "a sensor only starts again once it has been removed" {
+  var server = network()
+  server.hear(report(0), via(0, 0), at(0))
+  expect not server.add_sensor(1)
+  expect server.hear(report(0), via(0, 0), at(1)) == :duplicate
+  expect server.remove_sensor(1) and not server.remove_sensor(1) and server.add_sensor(1)
+  expect server.hear(report(0), via(0, 9000), at(9000)) == :new_report
+  expect drain(edit server, at(10_000)).size == 2
+}
+
+test "after a restart, reports that the application has aren't delivered again" {
+  var server = network()
+  server.remove_sensor(1)
+  server.add_sensor(1, last_counter: 7)
+  expect server.hear(report(7), via(0, 0), at(0)) == :repeat
+  expect server.hear(report(8), via(0, 9000), at(9000)) == :new_report
+}
+
+test "a clock that's set back holds up no report" {
+  var server = network()
+  server.hear(report(0), via(0, 3_600_000), at(3_600_000))
+  server.hear(report(1), via(0, 0), at(0))
+  expect drain(edit server, at(200)).size == 2
+}
+
+type Few = u8 where it < 3
+type Counter = u8 where it < 64
+data Copy { sensor: Few, counter: Counter, gateway: Few, wait_ms: u8, is_polled: Bool }
+
+test "copies in any order give each report once, in the order first heard" (copies: List<Copy>) {
+  var server = network(), now = 1_000_000
+  var sent = List<List<u8>>(), delivered = List<List<u8>>()
+  for item in copies {
+    now += item.wait_ms
+    payload: List<u8> = [item.sensor, item.counter]
+    frame = Frame { sensor: item.sensor, counter: item.counter, payload }
+    server.hear(frame, via(item.gateway, 5000 * Int(item.counter)), at(now))
+    sent.push_unique(payload)
+    if item.is_polled {
+      delivered.append(drain(edit server, at(now)).filter_map(u => u.report))
+    }
+  }
+
+  delivered.append(drain(edit server, at(now + 200)).filter_map(uplink => uplink.report))
+  expect delivered == sent
+}
