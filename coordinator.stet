@@ -1,8 +1,8 @@
 // A network server for long-range sensors. It merges the copies of a report that several gateways
 // heard, fits replies into the sensor's listening windows, and tunes each sensor's rate and power.
 //
-// It does no input or output and reads no clock. Pass each copy to `hear`, and take the merged
-// uplinks from `next_uplink`.
+// It does no input or output and reads no clock. Pass each copy to `hear`, take the merged uplinks
+// from `next_uplink`, and call `reply` for each of them.
 
 pub module
 
@@ -11,14 +11,17 @@ import ./core/gateway { Gateway }
 import ./core/inbox { Inbox }
 import ./core/ledger
 import ./core/radio
-import ./core/sensor { Sensor, clock_tolerance }
+import ./core/replies { Timing }
+import ./core/sensor { Sensor, clock_tolerance, no_serial }
 
 pub type Period = ledger.Period
 
 pub type Airtime = ledger.Airtime
 
 pub type Allowance = ledger.Allowance
+pub type Contents = replies.Contents
 pub type Decibels = radio.Decibels
+pub type Downlink = replies.Downlink
 pub type Frame = inbox.Frame
 pub type GatewayId = inbox.GatewayId
 pub type Rate = radio.Rate
@@ -27,12 +30,20 @@ pub type Snr = radio.Snr
 pub type Softness = radio.Softness
 pub type Tuning = radio.Tuning
 pub type Uplink = inbox.Uplink
+pub type Window = replies.Window
+pub type WindowLength = replies.WindowLength
 
 pub type Delay = Duration where it >= 0s
 
 pub data Settings {
   // How long a transmission's first copy waits for the others.
   merge_time: Delay = 200ms,
+
+  // How long a downlink takes to reach its gateway.
+  lead_time: Delay = 100ms,
+
+  // How long a sensor waits in each window for a reply to begin.
+  window_length: WindowLength = 20ms,
 }
 
 pub type Coordinator {
@@ -60,6 +71,17 @@ pub table Rejection | explanation: Str {
 }
 
 pub Rejection is Shown {
+  fn text(self) -> Text { @explanation }
+}
+
+// Why an acknowledgment or a message can't be sent.
+pub table Refusal | explanation: Str {
+  not_listening   | "the sensor's windows have passed, or it has already been answered"
+  too_long        | "the message doesn't fit in a frame at the sensor's rate"
+  no_room         | "every gateway that heard the sensor is busy or out of airtime"
+}
+
+pub Refusal is Shown {
   fn text(self) -> Text { @explanation }
 }
 
@@ -130,3 +152,32 @@ pub fn Coordinator.next_uplink(edit self, now: Moment) -> Uplink? {
 
 // When `next_uplink` will next have something, or none if nothing is waiting.
 pub fn Coordinator.next_due(self) -> Moment? { @inbox.due_at(@settings.merge_time) }
+
+// Books the reply to one of this coordinator's uplinks, with an acknowledgment if the sensor asked
+// for one, and `message` unless it's empty. Returns none if there's nothing to send.
+//
+// A refusal spends nothing. Keep the message, and offer it again after the sensor's next uplink.
+pub fn Coordinator.reply(edit self, uplink: Uplink, now: Moment, message: [u8] = []) -> Downlink?
+    fails Refusal {
+  contents = Contents { is_ack: uplink.wants_ack, message: copy message }
+  if not contents.is_ack and message.is_empty() { return none }
+  if not contents.fits(uplink.tuning.rate) { fail :too_long }
+
+  timing = Timing { earliest: now + @settings.lead_time, window_length: @settings.window_length }
+  edit record = @sensors.get(uplink.sensor) else fail :not_listening
+  if record.serial != uplink.serial or not replies.is_in_time(uplink, timing) {
+    fail :not_listening
+  }
+
+  for reception in uplink.receptions { @gateways[reception.gateway].advance(now) }
+  downlink = replies.book(edit @gateways, uplink, contents, timing) else fail :no_room
+  record.serial = no_serial
+  downlink
+}
+
+// The airtime that a gateway could still be given, or none if it hasn't been added.
+pub fn Coordinator.airtime_left(edit self, id: GatewayId, now: Moment) -> Duration? {
+  edit gateway = try @gateways.get(id)
+  gateway.advance(now)
+  gateway.ledger.left
+}

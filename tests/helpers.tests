@@ -22,3 +22,10 @@ pub fn drain(edit server: Coordinator, now: Moment) -> List<Uplink> {
   while server.next_uplink(now) is some(uplink) { uplinks.push(uplink) }
   uplinks
 }
+
+// Passes on every copy as soon as the frame has ended, and returns the merged uplink.
+pub fn transmit(edit server: Coordinator, frame: Frame, receptions: [Reception]) -> Uplink {
+  now = receptions[0].ended_at
+  for reception in receptions { server.hear(frame, reception, now) }
+  server.next_uplink(now + server.settings.merge_time) else panic("the uplink is due")
+}

@@ -1,0 +1,100 @@
+import coordinator { Allowance, Coordinator, Downlink, Frame, Rate, Tuning, Window }
+import ./helpers { at, network, transmit, via }
+
+fn asking(sensor: u32, counter: u32 = 0, rate: Rate = :sf7) -> Frame {
+  Frame { sensor, counter, payload: [], tuning: Tuning { rate }, wants_ack: true }
+}
+
+// The gateway, the window and the microsecond at which it starts.
+fn slot(downlink: Downlink?) -> (Int, Window, Int)? {
+  booked = try downlink
+  (booked.gateway, booked.window, booked.start.micros())
+}
+
+// Gateway 1 hears the sensor well, and gateway 0 hears it faintly.
+fn acknowledge(edit server: Coordinator, sensor: u32, ended_ms: Int) -> (Int, Window, Int)? {
+  uplink = transmit(edit server, asking(sensor), [via(0, ended_ms, -1.0), via(1, ended_ms, 5.0)])
+  slot(server.reply(uplink, at(ended_ms + 200)))
+}
+
+test "a report that needs no reply costs no airtime" {
+  var server = network()
+  uplink = transmit(edit server, Frame { ..asking(1), wants_ack: false }, [via(0, 0)])
+  expect server.reply(uplink, at(200)) is none
+  expect server.airtime_left(0, at(200)) == 36s and server.airtime_left(3, at(200)) is none
+}
+
+test "a crowd fills the first window on every gateway, then the second, and then is refused" {
+  var server = network()
+  expect acknowledge(edit server, 0, 0) == (1, :first, 1_000_000)
+  expect acknowledge(edit server, 1, 0) == (0, :first, 1_000_000)
+  expect acknowledge(edit server, 2, 0) == (1, :second, 2_000_000)
+  expect acknowledge(edit server, 3, 0) == (0, :second, 2_000_000)
+  expect acknowledge(edit server, 4, 0) fails :no_room
+
+  // This one's window is still open when the first reply ends.
+  expect acknowledge(edit server, 5, 30) == (1, :first, 1_041_216)
+  expect server.airtime_left(1, at(300)) == 36s - 2 * 41_216us - 991_232us
+}
+
+test "a gateway that's out of airtime gives way to a weaker one, until its period has passed" {
+  var server = network(allowance: Allowance { airtime: 41_216us, period: 100s })
+  expect acknowledge(edit server, 0, 0) == (1, :first, 1_000_000)
+  expect acknowledge(edit server, 1, 10_000) == (0, :first, 11_000_000)
+  expect acknowledge(edit server, 2, 100_000) fails :no_room
+  expect acknowledge(edit server, 3, 101_000) == (1, :first, 102_000_000)
+}
+
+fn reply_at(now_ms: Int) -> (Int, Window, Int)? {
+  var server = network()
+  uplink = transmit(edit server, asking(1), [via(0, 0)])
+  slot(server.reply(uplink, at(now_ms)))
+}
+
+test "a slow application gets what's left of the windows, less the lead time" {
+  expect reply_at(900) == (0, :first, 1_000_000)
+  expect reply_at(919) == (0, :first, 1_019_000)
+  expect reply_at(920) == (0, :second, 2_000_000)
+  expect reply_at(1919) == (0, :second, 2_019_000)
+  expect reply_at(each(1920, 3_600_000)) fails :not_listening
+}
+
+test "a window is timed by the clock of the gateway that sends in it" {
+  var server = network()
+  uplink = transmit(edit server, asking(1), [via(0, 0, -3.0), via(1, 70, 3.0)])
+  expect slot(server.reply(uplink, at(200))) == (1, :first, 1_070_000)
+}
+
+test "a transmission is answered once, and a repeat of it is answered again" {
+  var server = network()
+  uplink = transmit(edit server, asking(1), [via(0, 0), via(1, 0)])
+  expect server.reply(uplink, at(200))?.contents.is_ack == true
+  expect server.reply(uplink, at(201)) fails :not_listening
+  expect server.hear(asking(1), via(2, 0), at(300)) == :duplicate
+
+  repeat = transmit(edit server, asking(1), [via(0, 5000)])
+  expect repeat.report is none and slot(server.reply(repeat, at(5200))) == (0, :first, 6_000_000)
+}
+
+test "a sensor that has spoken again, or has been removed, isn't listening" {
+  var server = network()
+  earlier = transmit(edit server, asking(1), [via(0, 0)])
+  later = transmit(edit server, asking(1, 1), [via(0, 500)])
+  expect server.reply(earlier, at(700)) fails :not_listening
+  server.remove_sensor(1)
+  expect server.reply(later, at(700)) fails :not_listening
+  server.add_sensor(1)
+  expect server.reply(later, at(700)) fails :not_listening
+}
+
+test "a message has to fit the rate of the window that carries it" {
+  var server = network()
+  uplink = transmit(edit server, asking(1, rate: :sf9), [via(0, 0)])
+  expect server.reply(uplink, at(200), List.filled(116, u8(0))) fails :too_long
+  expect server.reply(uplink, at(1500), List.filled(52, u8(0))) fails :no_room
+
+  message = List.filled(51, u8(7))
+  downlink = server.reply(uplink, at(1500), message) else panic("there's a message")
+  expect downlink.contents.message == message and downlink.contents.frame_size() == 64
+  expect downlink.rate == :sf12 and downlink.end - downlink.start == 2_793_472us
+}
