@@ -13,7 +13,9 @@ import ./core/ledger
 import ./core/radio
 import ./core/replies { Timing }
 import ./core/sensor { Sensor, clock_tolerance, no_serial }
+import ./core/signal
 
+pub type Margin = signal.Margin
 pub type Period = ledger.Period
 
 pub type Airtime = ledger.Airtime
@@ -44,6 +46,12 @@ pub data Settings {
 
   // How long a sensor waits in each window for a reply to begin.
   window_length: WindowLength = 20ms,
+
+  // How much signal each of a sensor's last 16 transmissions must have to spare at a new tuning.
+  margin: Margin = 5.0,
+
+  // A sensor that's silent for longer than this has to build up its history again.
+  max_silence: Delay = 7 * 24h,
 }
 
 pub type Coordinator {
@@ -125,7 +133,9 @@ pub fn Coordinator.hear(
   match arrival {
     :newest_report | :repeat => {
       record.counters.mark(frame.counter)
-      record.ended_at = reception.ended_at
+      record.note_transmission(
+        reception.ended_at, reception.snr, frame.tuning, @settings.max_silence,
+      )
       record.serial = @inbox.open(frame, reception, arrival.is_new_report, now)
       if arrival.is_new_report { :new_report } else { :repeat }
     }
@@ -135,7 +145,10 @@ pub fn Coordinator.hear(
       :new_report
     }
     :latest_again => match @inbox.merge(record.serial, frame, reception) {
-      :merged => :merged
+      :merged => {
+        record.history.improve(reception.snr, frame.tuning)
+        :merged
+      }
       :too_late | :same_gateway => :duplicate
       :different_frame => fail :conflicting_copy
     }
@@ -154,25 +167,35 @@ pub fn Coordinator.next_uplink(edit self, now: Moment) -> Uplink? {
 pub fn Coordinator.next_due(self) -> Moment? { @inbox.due_at(@settings.merge_time) }
 
 // Books the reply to one of this coordinator's uplinks, with an acknowledgment if the sensor asked
-// for one, and `message` unless it's empty. Returns none if there's nothing to send.
+// for one, `message` unless it's empty, and a new tuning if one is due and there's room for it.
+// Returns none if there's nothing to send. A tuning that's left out is tried again next time.
 //
 // A refusal spends nothing. Keep the message, and offer it again after the sensor's next uplink.
 pub fn Coordinator.reply(edit self, uplink: Uplink, now: Moment, message: [u8] = []) -> Downlink?
     fails Refusal {
-  contents = Contents { is_ack: uplink.wants_ack, message: copy message }
-  if not contents.is_ack and message.is_empty() { return none }
+  var contents = Contents { is_ack: uplink.wants_ack, message: copy message, tuning: none }
   if not contents.fits(uplink.tuning.rate) { fail :too_long }
+  is_needed = contents.is_needed()
+
+  edit record = @sensors.get(uplink.sensor) else return decline(is_needed, :not_listening)
+  if record.serial != uplink.serial { return decline(is_needed, :not_listening) }
+  advised = record.history.advise(uplink.tuning, @settings.margin)
+  if advised != uplink.tuning { contents.tuning = advised } else if not is_needed { return none }
 
   timing = Timing { earliest: now + @settings.lead_time, window_length: @settings.window_length }
-  edit record = @sensors.get(uplink.sensor) else fail :not_listening
-  if record.serial != uplink.serial or not replies.is_in_time(uplink, timing) {
-    fail :not_listening
-  }
-
+  if not replies.is_in_time(uplink, timing) { return decline(is_needed, :not_listening) }
   for reception in uplink.receptions { @gateways[reception.gateway].advance(now) }
-  downlink = replies.book(edit @gateways, uplink, contents, timing) else fail :no_room
+  downlink =
+    replies.book(edit @gateways, uplink, contents, timing) else return decline(is_needed, :no_room)
+
   record.serial = no_serial
   downlink
+}
+
+// It's only a failure if somebody was waiting for the reply.
+fn decline(is_needed: Bool, reason: Refusal) -> Downlink? fails Refusal {
+  if is_needed { fail reason }
+  none
 }
 
 // The airtime that a gateway could still be given, or none if it hasn't been added.

@@ -2,7 +2,8 @@
 
 import ./gateway { Gateway, Opening }
 import ./inbox { GatewayId, Uplink }
-import ./radio { Rate, downlink_airtime }
+import ./ledger { Span }
+import ./radio { Rate, Tuning, downlink_airtime }
 
 // A sensor listens twice after each transmission. In the first window it keeps the channel and the
 // rate that it spoke on. In the second it uses the band's fixed channel, at the slowest rate.
@@ -28,17 +29,28 @@ pub data Downlink {
   contents: Contents,
 }
 
-pub data Contents { is_ack: Bool, message: List<u8> }
+// `tuning` is how the sensor should speak from now on. An empty message isn't sent.
+pub data Contents { is_ack: Bool, message: List<u8>, tuning: Tuning? }
 
 // The address, the counter, the flags and the signature.
 const header_size = 12
 
+const tuning_size = 5
+
+// A reply that only tunes can wait for another day, so it has to leave a quarter of the allowance.
+const reserve_divisor = 4
+
 // The bytes in the whole frame. A message takes one more, for its port.
 pub fn Contents.frame_size(self) -> Int {
-  header_size + @message.size + Int(not @message.is_empty())
+  header_size + @body_size() + Int(not @message.is_empty())
 }
 
-pub fn Contents.fits(self, rate: Rate) -> Bool { @message.size <= rate.max_body }
+pub fn Contents.fits(self, rate: Rate) -> Bool { @body_size() <= rate.max_body }
+
+fn Contents.body_size(self) -> Int { @message.size + tuning_size * Int(@tuning is not none) }
+
+// Whether the sensor or the application is waiting for it.
+pub fn Contents.is_needed(self) -> Bool { @is_ack or not @message.is_empty() }
 
 // Whether any of the gateways could still reach the sensor in time, if it were free.
 pub fn is_in_time(uplink: Uplink, timing: Timing) -> Bool {
@@ -50,27 +62,63 @@ pub fn is_in_time(uplink: Uplink, timing: Timing) -> Bool {
 // Books a reply, or returns none if no gateway that heard the sensor has room for it.
 //
 // A gateway is deaf for as long as it transmits, and the second window's slow rate can take 24
-// times as long. So any gateway in the first window is preferred to the strongest in the second.
+// times as long. So any gateway in the first window is preferred to the strongest in the second,
+// even if the tuning has to be left out to fit.
 pub fn book(
   edit gateways: [Gateway],
   uplink: Uplink,
   take contents: Contents,
   timing: Timing,
 ) -> Downlink? {
+  tuning = contents.tuning
   for window in Window.all {
-    rate = if window == :first { uplink.tuning.rate } else { :sf12 }
-    if not contents.fits(rate) { continue }
-    airtime = downlink_airtime(rate, contents.frame_size())
-    for reception in uplink.receptions {
-      gateway = reception.gateway
-      span = gateways[gateway].book(opening(reception.ended_at, window, timing), airtime, 0s)
-        else continue
-      (start, end) = (span.start, span.end)
-      return Downlink { sensor: uplink.sensor, gateway, window, rate, start, end, contents }
+    contents.tuning = tuning
+    var slot = book_in(window, edit gateways, uplink, contents, timing)
+    if slot is none and tuning is not none and contents.is_needed() {
+      contents.tuning = none
+      slot = book_in(window, edit gateways, uplink, contents, timing)
+    }
+
+    (gateway, Span { start, end }) = slot else continue
+    rate = window.rate(uplink)
+    return Downlink { sensor: uplink.sensor, gateway, window, rate, start, end, contents }
+  }
+
+  none
+}
+
+// Books the strongest gateway that has room in one window.
+fn book_in(
+  window: Window,
+  edit gateways: [Gateway],
+  uplink: Uplink,
+  contents: Contents,
+  timing: Timing,
+) -> (GatewayId, Span)? {
+  rate = window.rate(uplink)
+  if not contents.fits(rate) { return none }
+  airtime = downlink_airtime(rate, contents.frame_size())
+  for reception in uplink.receptions {
+    edit gateway = gateways[reception.gateway]
+    reserve = if contents.is_needed() {
+      0s
+    } else {
+      gateway.ledger.allowance.airtime / reserve_divisor
+    }
+
+    if gateway.book(opening(reception.ended_at, window, timing), airtime, reserve) is some(span) {
+      return (reception.gateway, span)
     }
   }
 
   none
+}
+
+fn Window.rate(self, uplink: Uplink) -> Rate {
+  match self {
+    :first => uplink.tuning.rate
+    :second => :sf12
+  }
 }
 
 fn opening(ended_at: Moment, window: Window, timing: Timing) -> Opening {

@@ -1,7 +1,7 @@
 // The one record that's kept for each sensor. It owns no other memory.
 
 import ./counters { Counters }
-import ./radio { long_ago }
+import ./radio { Snr, Tuning, long_ago }
 import ./signal { History }
 
 // Gateways' clocks have to agree more closely than this. A sensor can't transmit twice within it,
@@ -49,4 +49,18 @@ pub fn Sensor.classify(self, counter: u32, ended_at: Moment) -> Arrival {
     :seen => if is_newest and not is_earlier { :latest_again } else { :earlier_again }
     :forgotten => if is_later { :counter_went_back } else { :too_old }
   }
+}
+
+// Notes a transmission that's later than any other. After a long silence the history starts again,
+// since the crop may have grown or the sensor may have been moved.
+pub fn Sensor.note_transmission(
+  edit self,
+  ended_at: Moment,
+  snr: Snr,
+  tuning: Tuning,
+  max_silence: Duration,
+) {
+  if ended_at - @ended_at > max_silence { @history = History() }
+  @history.add(snr, tuning)
+  @ended_at = ended_at
 }

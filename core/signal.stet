@@ -56,9 +56,7 @@ pub fn History.advise(self, current: Tuning, margin: Margin) -> Tuning {
 
   // And it is faster whenever they do.
   claim every rate: Rate {
-    if @size == history_size
-        and @leaves(Tuning { ..current, rate }, margin)
-        and @leaves(current, margin) {
+    if @size == history_size and @leaves(Tuning { ..current, rate }, margin) {
       Int(result.rate) >= Int(rate)
     }
   }
