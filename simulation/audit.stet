@@ -1,0 +1,137 @@
+// Watches what goes into a coordinator and what comes out, and fails when a rule is broken. It
+// keeps everything, works the slow and plain way, and calls none of the package's code.
+
+import coordinator {
+  Allowance, Contents, Downlink, Frame, Rate, Reception, Settings, Tuning, Uplink,
+}
+
+pub data Violation { rule: Text }
+
+pub Violation is Shown {
+  fn text(self) -> Text { "broken rule: {@rule}" }
+}
+
+// Sensors and gateways are both numbered from 0, and so are each sensor's counters.
+pub type Audit {
+  settings: Settings,
+  allowance: Allowance,
+  sensors: List<SensorLog>,
+  sent: List<List<(Moment, Moment)>>,
+}
+
+type Progress = unheard | heard | delivered
+
+type SensorLog {
+  reports: List<Progress> = [],
+  latest: Transmission? = none,
+
+  // For each transmission, the best ratio at any gateway, in tenths of a decibel at full power.
+  levels: List<i32> = [],
+}
+
+type Transmission { ended_at: Moment, tuning: Tuning, heard_by: List<Int>, is_answered: Bool }
+
+pub fn Audit.new(settings: Settings, allowance: Allowance, sensors: Size, gateways: Size) -> Audit {
+  Audit {
+    settings,
+    allowance,
+    sensors: List.filled(sensors, SensorLog {}),
+    sent: List.filled(gateways, List<(Moment, Moment)>()),
+  }
+}
+
+// The gateways' clocks have to agree exactly.
+pub fn Audit.note_copy(edit self, frame: Frame, reception: Reception) {
+  edit log = @sensors[frame.sensor]
+  if log.reports.size <= frame.counter { log.reports.grow_to(frame.counter + 1, :unheard) }
+  if log.reports[frame.counter] == :unheard { log.reports[frame.counter] = :heard }
+
+  ended_at = reception.ended_at
+  level = i32(reception.snr.units + 20 * Int(frame.tuning.softness))
+  if edit log.latest is some(latest) and ended_at <= latest.ended_at {
+    if ended_at < latest.ended_at { return }
+    latest.heard_by.push(reception.gateway)
+    last = log.levels.size - 1
+    log.levels[last] = max(log.levels[last], level)
+    return
+  }
+
+  heard_by: List<Int> = [reception.gateway]
+  log.latest = Transmission { ended_at, tuning: frame.tuning, heard_by, is_answered: false }
+  log.levels.push(level)
+}
+
+pub fn Audit.note_uplink(edit self, uplink: Uplink) {
+  if uplink.report is none { return }
+  edit progress = @sensors[uplink.sensor].reports[uplink.counter]
+  check(progress == :heard, "a report is delivered only once")
+  progress = :delivered
+}
+
+pub fn Audit.note_downlink(edit self, downlink: Downlink, now: Moment) {
+  edit log = @sensors[downlink.sensor]
+  edit latest = log.latest else fail Violation { rule: "only a sensor that spoke is answered" }
+  check(not latest.is_answered, "a transmission is answered only once")
+  check(latest.heard_by.has(downlink.gateway), "the gateway is one that heard the sensor")
+  latest.is_answered = true
+
+  (delay, rate) = if downlink.window == :first { (1s, latest.tuning.rate) } else { (2s, Rate.sf12) }
+  offset = downlink.start - latest.ended_at - delay
+  check(0s <= offset < @settings.window_length, "a reply begins inside a window")
+  check(downlink.rate == rate, "a reply uses the rate that the sensor listens at")
+  check(downlink.start >= now + @settings.lead_time, "a gateway is told in time")
+  check(downlink.end - downlink.start == airtime(downlink), "a reply is booked for its airtime")
+
+  if downlink.contents.tuning is some(tuning)
+      and (Int(tuning.rate) > Int(latest.tuning.rate) or tuning.softness > latest.tuning.softness) {
+    needed = -200 + 25 * Int(tuning.rate) + 20 * Int(tuning.softness) + @settings.margin.units
+    is_safe = log.levels.size >= 16 and log.levels.last_items(16).all(level => level >= needed)
+    check(is_safe, "a sensor is sped up only with the margin")
+  }
+
+  @sent[downlink.gateway].push((downlink.start, downlink.end))
+}
+
+// Checks the rules that are about a whole run. Returns the most that any gateway sent in a period.
+pub fn Audit.finish(self) -> Duration {
+  check(@sensors.all(log => not log.reports.has(:heard)), "every report is delivered")
+
+  var most = 0s
+  for booked in @sent {
+    spans = booked.sorted_by(span => span.0)
+    for i, (from, end) in spans {
+      check(i + 1 == spans.size or end <= spans[i + 1].0, "a gateway sends one reply at a time")
+
+      // Some fullest period begins just as a transmission does.
+      to = from + @allowance.period
+      var total = 0s
+      for (later_start, later_end) in spans[i..] {
+        if later_start >= to { break }
+        total += min(later_end, to) - later_start
+      }
+
+      most = max(most, total)
+    }
+  }
+
+  check(most <= @allowance.airtime, "a gateway keeps to its allowance")
+  most
+}
+
+fn check(holds: Bool, rule: Str) {
+  if not holds { fail Violation { rule } }
+}
+
+// The formula as Semtech's data sheet gives it.
+fn airtime(downlink: Downlink) -> Duration {
+  Contents { message, tuning, .. } = downlink.contents
+  size = 12
+    + (if message.is_empty() { 0 } else { 1 + message.size })
+    + (if tuning is none { 0 } else { 5 })
+  spreading = F64(12 - Int(downlink.rate))
+  slow = if spreading >= 11.0 { 1.0 } else { 0.0 }
+  blocks = ((8.0 * F64(size) - 4.0 * spreading + 28.0) / (4.0 * (spreading - 2.0 * slow))).ceil()
+  symbols = 8.0 + 4.25 + 8.0 + max(blocks * 5.0, 0.0)
+  micros = (symbols * 2.0.pow(spreading) / 0.125).round()
+  (micros.to_int() else panic("a frame takes seconds")) * 1us
+}
