@@ -25,6 +25,7 @@ pub type Contents = replies.Contents
 pub type Decibels = radio.Decibels
 pub type Downlink = replies.Downlink
 pub type Frame = inbox.Frame
+pub type FrameSize = radio.FrameSize
 pub type GatewayId = inbox.GatewayId
 pub type Rate = radio.Rate
 pub type Reception = inbox.Reception
@@ -204,3 +205,6 @@ pub fn Coordinator.airtime_left(edit self, id: GatewayId, now: Moment) -> Durati
   gateway.advance(now)
   gateway.ledger.left
 }
+
+// How long a sensor's frame is on the air. LoRaWAN adds 13 bytes to a payload.
+pub fn uplink_airtime(rate: Rate, size: FrameSize) -> Duration { radio.uplink_airtime(rate, size) }
