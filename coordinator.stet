@@ -15,11 +15,7 @@ import ./core/replies { Timing }
 import ./core/sensor { Sensor, clock_tolerance, no_serial }
 import ./core/signal
 
-pub type Margin = signal.Margin
-pub type Period = ledger.Period
-
 pub type Airtime = ledger.Airtime
-
 pub type Allowance = ledger.Allowance
 pub type Contents = replies.Contents
 pub type Decibels = radio.Decibels
@@ -27,6 +23,8 @@ pub type Downlink = replies.Downlink
 pub type Frame = inbox.Frame
 pub type FrameSize = radio.FrameSize
 pub type GatewayId = inbox.GatewayId
+pub type Margin = signal.Margin
+pub type Period = ledger.Period
 pub type Rate = radio.Rate
 pub type Reception = inbox.Reception
 pub type Snr = radio.Snr

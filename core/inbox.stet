@@ -81,7 +81,7 @@ pub fn Inbox.merge(edit self, serial: Serial, frame: Frame, reception: Reception
 
 fn Uplink.matches(self, frame: Frame) -> Bool {
   if @report is some(payload) and payload != frame.payload { return false }
-  @tuning == frame.tuning and @wants_ack == frame.wants_ack
+  @tuning == frame.tuning and @channel == frame.channel and @wants_ack == frame.wants_ack
 }
 
 // When the oldest uplink will have waited for `merge_time`.

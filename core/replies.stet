@@ -23,6 +23,10 @@ pub data Downlink {
   sensor: u32,
   gateway: GatewayId,
   window: Window,
+
+  // The uplink's channel, or none for the second window's fixed one.
+  channel: u8?,
+
   rate: Rate,
   start: Moment,
   end: Moment,
@@ -80,8 +84,9 @@ pub fn book(
     }
 
     (gateway, Span { start, end }) = slot else continue
+    channel = if window == :first { uplink.channel } else { none }
     rate = window.rate(uplink)
-    return Downlink { sensor: uplink.sensor, gateway, window, rate, start, end, contents }
+    return Downlink { sensor: uplink.sensor, gateway, window, channel, rate, start, end, contents }
   }
 
   none

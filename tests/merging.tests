@@ -54,6 +54,7 @@ test "a bad copy is rejected, and leaves no trace" {
   expect server.hear(report(36), via(0, 0), now) fails :too_old
   expect server.hear(report(0), via(0, 10_000), now) fails :counter_went_back
   expect server.hear(report(100, "dry"), via(1, 9000), now) fails :conflicting_copy
+  expect server.hear(Frame { ..report(100), channel: 2 }, via(1, 9000), now) fails :conflicting_copy
   faster = Frame { ..report(100), tuning: Tuning { rate: :sf7 } }
   expect server.hear(faster, via(1, 9000), now) fails :conflicting_copy
 

@@ -98,3 +98,10 @@ test "a message has to fit the rate of the window that carries it" {
   expect downlink.contents.message == message and downlink.contents.frame_size() == 64
   expect downlink.rate == :sf12 and downlink.end - downlink.start == 2_793_472us
 }
+
+test "only the first window is on the uplink's channel" {
+  var server = network()
+  uplink = transmit(edit server, Frame { ..asking(1), channel: 2 }, [via(0, 0)])
+  now_ms = each(200, 1500)
+  expect server.reply(uplink, at(now_ms))?.channel == if now_ms == 200 { 2 } else { none }
+}
