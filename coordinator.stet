@@ -125,6 +125,35 @@ pub fn Coordinator.hear(
   reception: Reception,
   now: Moment,
 ) -> ignorable Heard fails Rejection {
+  spec is_new = succeeds and result == :new_report
+
+  claim if fails { identical(self, old self) }
+
+  // The first copy of a report is taken, unless its gateway is unknown or has a wrong clock.
+  claim is_new
+    == ((old self).awaits(frame.sensor, frame.counter)
+      and 0 <= reception.gateway < @gateways.size
+      and reception.ended_at - now < 1s)
+
+  // It's queued once, and is no longer awaited. Nothing else is queued or awaited again.
+  claim if is_new { not @awaits(frame.sensor, frame.counter) }
+  claim every address: u32, counter: u32 {
+    @queued(address, counter)
+      == (old self).queued(address, counter)
+        + Int(is_new and address == frame.sensor and counter == frame.counter)
+  }
+
+  claim every address: u32, counter: u32 {
+    if @awaits(address, counter) { (old self).awaits(address, counter) }
+  }
+
+  // The only other reports that it gives up on are that sensor's, from 64 or more before.
+  claim every address: u32, counter: u32 {
+    if (old self).awaits(address, counter) and not @awaits(address, counter) {
+      address == frame.sensor and (counter == frame.counter or counter + 64 <= frame.counter)
+    }
+  }
+
   if not 0 <= reception.gateway < @gateways.size { fail :unknown_gateway }
   if reception.ended_at - now >= clock_tolerance { fail :from_the_future }
   edit record = @sensors.get(frame.sensor) else fail :unknown_sensor
@@ -206,3 +235,17 @@ pub fn Coordinator.airtime_left(edit self, id: GatewayId, now: Moment) -> Durati
 
 // How long a sensor's frame is on the air. LoRaWAN adds 13 bytes to a payload.
 pub fn uplink_airtime(rate: Rate, size: FrameSize) -> Duration { radio.uplink_airtime(rate, size) }
+
+// The claims' terms, which are never compiled.
+
+// Whether a copy of this report would be taken as new.
+pub spec fn Coordinator.awaits(self, address: u32, counter: u32) -> Bool {
+  @sensors.get(address) is some(record) and record.counters.status(counter) == :unseen
+}
+
+// How many times this report is waiting for `next_uplink`.
+pub spec fn Coordinator.queued(self, address: u32, counter: u32) -> Int {
+  @inbox.count(address, counter)
+}
+
+pub spec fn Coordinator.knows(self, address: u32) -> Bool { @sensors.has(address) }

@@ -53,6 +53,12 @@ pub fn Inbox.open(
   is_new_report: Bool,
   now: Moment,
 ) -> Serial {
+  claim every sensor: u32, counter: u32 {
+    @count(sensor, counter)
+      == (old self).count(sensor, counter)
+        + Int(is_new_report and sensor == frame.sensor and counter == frame.counter)
+  }
+
   serial = @taken + @waiting.size + 1
   @waiting.push_back(Uplink {
     sensor: frame.sensor,
@@ -71,6 +77,11 @@ pub fn Inbox.open(
 
 // Adds a copy to an uplink, if that's still waiting.
 pub fn Inbox.merge(edit self, serial: Serial, frame: Frame, reception: Reception) -> Merge {
+  claim result == :merged or identical(self, old self)
+  claim every sensor: u32, counter: u32 {
+    @count(sensor, counter) == (old self).count(sensor, counter)
+  }
+
   edit uplink = @waiting.get(serial - @taken - 1) else return :too_late
   if not uplink.matches(frame) { return :different_frame }
   if uplink.receptions.any(other => other.gateway == reception.gateway) { return :same_gateway }
@@ -91,9 +102,23 @@ pub fn Inbox.due_at(self, merge_time: Duration) -> Moment? {
 
 // Removes the oldest uplink, once it has waited for `merge_time`.
 pub fn Inbox.take_due(edit self, merge_time: Duration, now: Moment) -> Uplink? {
+  claim every sensor: u32, counter: u32 {
+    (old self).count(sensor, counter)
+      == @count(sensor, counter) + Int(result is some(uplink) and uplink.carries(sensor, counter))
+  }
+
   // If the clock was set back, waiting for it to catch up would hold up every report behind this.
   waited = now - (try @waiting.first()).first_heard
   if 0s <= waited < merge_time { return none }
   @taken += 1
   @waiting.pop_front()
+}
+
+// How many of the waiting uplinks carry this report.
+pub spec fn Inbox.count(self, sensor: u32, counter: u32) -> Int {
+  @waiting.items().count(uplink => uplink.carries(sensor, counter))
+}
+
+pub fn Uplink.carries(self, sensor: u32, counter: u32) -> Bool {
+  @report is not none and @sensor == sensor and @counter == counter
 }
