@@ -201,6 +201,39 @@ pub fn Coordinator.next_due(self) -> Moment? { @inbox.due_at(@settings.merge_tim
 // A refusal spends nothing. Keep the message, and offer it again after the sensor's next uplink.
 pub fn Coordinator.reply(edit self, uplink: Uplink, now: Moment, message: [u8] = []) -> Downlink?
     fails Refusal {
+  spec sent = if succeeds { result } else { none }
+
+  // It begins in one of the sensor's windows, by the clock of a gateway that heard the sensor.
+  claim if sent is some(downlink) {
+    downlink.sensor == uplink.sensor
+      and downlink.start >= now + @settings.lead_time
+      and any reception in uplink.receptions {
+        reception.gateway == downlink.gateway
+          and is_in_window(downlink, reception.ended_at, @settings.window_length)
+      }
+  }
+
+  // Its whole airtime goes into that gateway's history, whose own claims keep it within the
+  // allowance and clear of the other replies. Nothing else goes into any gateway's.
+  claim if sent is some(downlink) {
+    downlink.end
+      == downlink.start + radio.downlink_airtime(downlink.rate, downlink.contents.frame_size())
+  }
+
+  claim replies.is_booked(old @gateways, @gateways, sent)
+
+  // A transmission is answered once.
+  claim if sent is not none { (old self).may_answer(uplink) and not @may_answer(uplink) }
+
+  // A sensor is sped up, or made softer, only if a full history leaves the margin there.
+  claim if sent is some(downlink)
+      and downlink.contents.tuning is some(tuning)
+      and (Int(tuning.rate) > Int(uplink.tuning.rate) or tuning.softness > uplink.tuning.softness) {
+    @sensors.get(uplink.sensor) is some(known)
+      and known.history.size == 16
+      and known.history.leaves(tuning, @settings.margin)
+  }
+
   var contents = Contents { is_ack: uplink.wants_ack, message: copy message, tuning: none }
   if not contents.fits(uplink.tuning.rate) { fail :too_long }
   is_needed = contents.is_needed()
@@ -212,7 +245,12 @@ pub fn Coordinator.reply(edit self, uplink: Uplink, now: Moment, message: [u8] =
 
   timing = Timing { earliest: now + @settings.lead_time, window_length: @settings.window_length }
   if not replies.is_in_time(uplink, timing) { return decline(is_needed, :not_listening) }
-  for reception in uplink.receptions { @gateways[reception.gateway].advance(now) }
+  for reception in uplink.receptions {
+    invariant replies.is_booked(old @gateways, @gateways, none)
+
+    @gateways[reception.gateway].advance(now)
+  }
+
   downlink =
     replies.book(edit @gateways, uplink, contents, timing) else return decline(is_needed, :no_room)
 
@@ -249,3 +287,12 @@ pub spec fn Coordinator.queued(self, address: u32, counter: u32) -> Int {
 }
 
 pub spec fn Coordinator.knows(self, address: u32) -> Bool { @sensors.has(address) }
+
+spec fn Coordinator.may_answer(self, uplink: Uplink) -> Bool {
+  @sensors.get(uplink.sensor) is some(record) and record.serial == uplink.serial
+}
+
+spec fn is_in_window(downlink: Downlink, ended_at: Moment, length: WindowLength) -> Bool {
+  opens = ended_at.micros() + if downlink.window == :first { 1_000_000 } else { 2_000_000 }
+  opens <= downlink.start.micros() < opens + length.micros()
+}

@@ -1,7 +1,7 @@
 // Holds each transmission for a moment, so that its copies can be merged into one uplink.
 
 import ./radio { Snr, Tuning }
-import ./sensor { Serial }
+import ./sensor { Serial, no_serial }
 
 // What a sensor sent. Every gateway that heard it passes on the same frame.
 pub data Frame {
@@ -37,6 +37,7 @@ pub type Uplink {
   pub readonly serial: Serial,
   first_heard: Moment,
 }
+  claim @serial != no_serial
 
 // `taken` counts the uplinks that have left, so a serial gives a place in the queue with no search.
 pub type Inbox { waiting: Deque<Uplink> = Deque(), taken: Size = 0 }

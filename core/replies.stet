@@ -74,8 +74,12 @@ pub fn book(
   take contents: Contents,
   timing: Timing,
 ) -> Downlink? {
+  claim is_booked(old gateways, gateways, result)
+
   tuning = contents.tuning
   for window in Window.all {
+    invariant identical(gateways, old gateways)
+
     contents.tuning = tuning
     var slot = book_in(window, edit gateways, uplink, contents, timing)
     if slot is none and tuning is not none and contents.is_needed() {
@@ -104,6 +108,8 @@ fn book_in(
   if not contents.fits(rate) { return none }
   airtime = downlink_airtime(rate, contents.frame_size())
   for reception in uplink.receptions {
+    invariant identical(gateways, old gateways)
+
     edit gateway = gateways[reception.gateway]
     reserve = if contents.is_needed() {
       0s
@@ -129,4 +135,18 @@ fn Window.rate(self, uplink: Uplink) -> Rate {
 fn opening(ended_at: Moment, window: Window, timing: Timing) -> Opening {
   opens = ended_at + window.delay
   Opening { opens: max(opens, timing.earliest), closes: opens + timing.window_length }
+}
+
+// Whether the gateways' histories have gained this downlink, if there is one, and nothing else.
+pub spec fn is_booked(before: [Gateway], after: [Gateway], sent: Downlink?) -> Bool {
+  after.size == before.size and every id, gateway in after {
+    gateway.ledger.allowance == before[id].ledger.allowance
+      and if sent is some(downlink) and downlink.gateway == id {
+        downlink.start <= downlink.end
+          and gateway.ledger.history()
+            == before[id].ledger.history() + [Span { start: downlink.start, end: downlink.end }]
+      } else {
+        gateway.ledger.history() == before[id].ledger.history()
+      }
+  }
 }
