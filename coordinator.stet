@@ -6,6 +6,8 @@
 
 pub module
 
+must only panic explicitly
+
 import ./core/counters { Counters }
 import ./core/gateway { Gateway }
 import ./core/inbox { Inbox }
@@ -207,10 +209,7 @@ pub fn Coordinator.reply(edit self, uplink: Uplink, now: Moment, message: [u8] =
   claim if sent is some(downlink) {
     downlink.sensor == uplink.sensor
       and downlink.start >= now + @settings.lead_time
-      and any reception in uplink.receptions {
-        reception.gateway == downlink.gateway
-          and is_in_window(downlink, reception.ended_at, @settings.window_length)
-      }
+      and replies.is_in_window(downlink, uplink, @settings.window_length)
   }
 
   // Its whole airtime goes into that gateway's history, whose own claims keep it within the
@@ -248,7 +247,7 @@ pub fn Coordinator.reply(edit self, uplink: Uplink, now: Moment, message: [u8] =
   for reception in uplink.receptions {
     invariant replies.is_booked(old @gateways, @gateways, none)
 
-    @gateways[reception.gateway].advance(now)
+    replies.gateway_of(edit @gateways, reception).advance(now)
   }
 
   downlink =
@@ -290,9 +289,4 @@ pub spec fn Coordinator.knows(self, address: u32) -> Bool { @sensors.has(address
 
 spec fn Coordinator.may_answer(self, uplink: Uplink) -> Bool {
   @sensors.get(uplink.sensor) is some(record) and record.serial == uplink.serial
-}
-
-spec fn is_in_window(downlink: Downlink, ended_at: Moment, length: WindowLength) -> Bool {
-  opens = ended_at.micros() + if downlink.window == :first { 1_000_000 } else { 2_000_000 }
-  opens <= downlink.start.micros() < opens + length.micros()
 }

@@ -60,7 +60,7 @@ pub fn Inbox.open(
         + Int(is_new_report and sensor == frame.sensor and counter == frame.counter)
   }
 
-  serial = @taken + @waiting.size + 1
+  serial = Serial.of(@taken + @waiting.size + 1) else panic("there are fewer than 2^56 uplinks")
   @waiting.push_back(Uplink {
     sensor: frame.sensor,
     counter: frame.counter,

@@ -1,7 +1,7 @@
 // Chooses the gateway and the moment for a reply.
 
 import ./gateway { Gateway, Opening }
-import ./inbox { GatewayId, Uplink }
+import ./inbox { GatewayId, Reception, Uplink }
 import ./ledger { Span }
 import ./radio { Rate, Tuning, downlink_airtime }
 
@@ -75,6 +75,11 @@ pub fn book(
   timing: Timing,
 ) -> Downlink? {
   claim is_booked(old gateways, gateways, result)
+  claim if result is some(downlink) {
+    downlink.sensor == uplink.sensor
+      and downlink.start >= timing.earliest
+      and is_in_window(downlink, uplink, timing.window_length)
+  }
 
   tuning = contents.tuning
   for window in Window.all {
@@ -104,13 +109,20 @@ fn book_in(
   contents: Contents,
   timing: Timing,
 ) -> (GatewayId, Span)? {
+  claim if result is some((id, span)) {
+    span.start >= timing.earliest and any reception in uplink.receptions {
+      reception.gateway == id
+        and is_listening(window, reception.ended_at, timing.window_length, span.start)
+    }
+  }
+
   rate = window.rate(uplink)
   if not contents.fits(rate) { return none }
   airtime = downlink_airtime(rate, contents.frame_size())
   for reception in uplink.receptions {
     invariant identical(gateways, old gateways)
 
-    edit gateway = gateways[reception.gateway]
+    edit gateway = gateway_of(edit gateways, reception)
     reserve = if contents.is_needed() {
       0s
     } else {
@@ -123,6 +135,11 @@ fn book_in(
   }
 
   none
+}
+
+pub fn gateway_of(gateways: [Gateway], reception: Reception) -> edit Gateway {
+  gateways.get(reception.gateway)
+    else panic("an uplink is answered by the coordinator that made it")
 }
 
 fn Window.rate(self, uplink: Uplink) -> Rate {
@@ -149,4 +166,18 @@ pub spec fn is_booked(before: [Gateway], after: [Gateway], sent: Downlink?) -> B
         gateway.ledger.history() == before[id].ledger.history()
       }
   }
+}
+
+// Whether a downlink begins in its window, as timed by a gateway that heard the sensor and sends
+// it.
+pub spec fn is_in_window(downlink: Downlink, uplink: Uplink, length: WindowLength) -> Bool {
+  any reception in uplink.receptions {
+    reception.gateway == downlink.gateway
+      and is_listening(downlink.window, reception.ended_at, length, downlink.start)
+  }
+}
+
+spec fn is_listening(window: Window, ended_at: Moment, length: WindowLength, at: Moment) -> Bool {
+  opens = ended_at.micros() + if window == :first { 1_000_000 } else { 2_000_000 }
+  opens <= at.micros() < opens + length.micros()
 }
