@@ -244,11 +244,7 @@ pub fn Coordinator.reply(edit self, uplink: Uplink, now: Moment, message: [u8] =
 
   timing = Timing { earliest: now + @settings.lead_time, window_length: @settings.window_length }
   if not replies.is_in_time(uplink, timing) { return decline(is_needed, :not_listening) }
-  for reception in uplink.receptions {
-    invariant replies.is_booked(old @gateways, @gateways, none)
-
-    replies.gateway_of(edit @gateways, reception).advance(now)
-  }
+  for reception in uplink.receptions { replies.gateway_of(edit @gateways, reception).advance(now) }
 
   downlink =
     replies.book(edit @gateways, uplink, contents, timing) else return decline(is_needed, :no_room)

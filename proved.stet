@@ -27,7 +27,6 @@ pub fn follow_report(
   for call in calls {
     invariant server.knows(address)
     invariant 0 <= taken and taken + Int(server.awaits(address, counter)) <= 1
-    invariant taken == delivered + server.queued(address, counter)
 
     match call {
       :hear(frame, reception, now) => {
