@@ -21,3 +21,8 @@ test arrival {
   98, 20_000  => :counter_went_back
   0, 20_000   => :counter_went_back
 }
+
+// This only compiles for a type that owns no memory, and so can't grow.
+fn has_fixed_size<T: Plain>(_value: T) -> Bool { true }
+
+expect has_fixed_size(Sensor { counters: Counters() })

@@ -108,3 +108,20 @@ test "copies in any order give each report once, in the order first heard" (copi
   delivered.append(drain(edit server, at(now + 200)).filter_map(uplink => uplink.report))
   expect delivered == sent
 }
+
+test "a hundred thousand sensors can all report in the same moment" {
+  set_time_limit(120s)
+  var server = network()
+  for address in 0..100_000 { server.add_sensor(u32(address)) }
+  for gateway in 0..3 {
+    for address in 0..100_000 {
+      server.hear(Frame { ..report(0), sensor: u32(address) }, via(gateway, 0), at(0))
+    }
+  }
+
+  uplinks = drain(edit server, at(200))
+  expect uplinks.size == 100_000
+  for address, uplink in uplinks {
+    expect uplink.sensor == address and uplink.receptions.size == 3
+  }
+}

@@ -1,0 +1,46 @@
+// An audit that passed everything would make the other tests worthless.
+
+fn heard_by_gateway_0(allowance: Allowance = Allowance {}) -> Audit {
+  var audit = Audit(Settings {}, allowance, sensors: 2, gateways: 2)
+  for sensor in 0..2 {
+    frame = Frame { sensor: u32(sensor), counter: 0, payload: [] }
+    audit.note_copy(frame, Reception { gateway: 0, ended_at: Moment.epoch(), snr: 9.0 })
+  }
+
+  audit
+}
+
+fn ack(sensor: u32, start_ms: Int, tuning: Tuning? = none) -> Downlink {
+  start = Moment.from_ms(start_ms)
+  end = start + if tuning is none { 991_232us } else { 1_155_072us }
+  contents = Contents { is_ack: true, message: [], tuning }
+  Downlink { sensor, gateway: 0, window: :first, channel: 0, rate: :sf12, start, end, contents }
+}
+
+fn broken_rule(downlinks: [Downlink], allowance: Allowance = Allowance {}) -> Text {
+  var audit = heard_by_gateway_0(allowance)
+  for edit log in audit.sensors { log.reports.fill(:delivered) }
+  {
+    for downlink in downlinks { audit.note_downlink(downlink, Moment.epoch()) }
+    _ = audit.finish()
+  } catch e {
+    return e.rule
+  }
+
+  "none"
+}
+
+test "it notices each kind of bad reply" {
+  expect broken_rule([ack(0, 1019)]) == "none"
+  expect broken_rule([ack(0, each(999, 1020))]) == "a reply begins inside a window"
+  expect broken_rule([ack(0, 1000), ack(0, 1000)]) == "a transmission is answered only once"
+  expect broken_rule([ack(0, 1000), ack(1, 1019)]) == "a gateway sends one reply at a time"
+  expect broken_rule([ack(0, 1000)], Allowance { airtime: 991ms })
+    == "a gateway keeps to its allowance"
+  expect broken_rule([ack(0, 1000, Tuning { rate: :sf11 })])
+    == "a sensor is sped up only with the margin"
+}
+
+test "it notices a report that never came out" {
+  expect heard_by_gateway_0().finish() fails Violation { rule: "every report is delivered" }
+}
