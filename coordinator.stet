@@ -61,6 +61,13 @@ pub type Coordinator {
   sensors: Map<u32, Sensor>,
   inbox: Inbox,
 }
+  // No call makes a gateway forget what it has sent, or changes its allowance.
+  claim every pub method {
+    @gateways.size >= old @gateways.size and every id, before in old @gateways {
+      @gateways[id].ledger.allowance == before.ledger.allowance
+        and before.ledger.history().is_prefix_of(@gateways[id].ledger.history())
+    }
+  }
 
 // What became of a copy.
 pub type Heard =
@@ -99,6 +106,8 @@ pub fn Coordinator.new(settings: Settings = Settings {}) -> Coordinator {
 }
 
 pub fn Coordinator.add_gateway(edit self, allowance: Allowance = Allowance {}) -> GatewayId {
+  claim result == old @gateways.size and @gateways[result].ledger.allowance == allowance
+
   @gateways.push(Gateway(allowance))
   @gateways.size - 1
 }
