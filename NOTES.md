@@ -16,3 +16,15 @@ SPEC.md is a short brief, so these were decided without the owner.
 4. No gateway is asked to send two replies at once.
 5. A sensor is told to speak faster or more softly only if its recent signal history leaves the required margin there.
 6. A sensor takes one small record, however much it reports.
+
+## Other rules
+- A sensor's counter alone says which report a frame is. A report that's 64 or more behind the newest is rejected, since it can't be told from a duplicate.
+- Gateways' clocks have to agree with the caller's, and with each other's, to within a second. A copy that's a second or more ahead is rejected. The same counter, a second or more later, is a repeat.
+- If copies disagree, the first one stands. A later one is rejected while the first is still waiting, and is a duplicate after that.
+- A report that was overtaken by a later one is delivered with its first copy only. It gets no reply, and stays out of the signal history.
+- A reading is the best ratio among the copies that were merged, corrected to full power and rounded down to half a decibel. Each frame says how softly it was sent. A repeat adds a reading, and a report that nobody heard adds none.
+- A sensor is sped up first, and made softer only at the fastest rate. Once any reading has lost more than half of the margin, it's made louder and then slower, even on a short history.
+- A tuning is sent again after each report until the sensor uses it. It's left out if the acknowledgment or the message would otherwise lose its window. A reply that only tunes leaves a quarter of the gateway's allowance unspent.
+- A message holds 51 bytes at the three slowest rates and in the second window, 115 at SF9, and 222 above that. The coordinator doesn't keep a refused message, or learn whether one arrived.
+- Airtime is charged when it's booked, and comes back a period after the transmission ends, in the order of booking.
+- If the caller's clock is set back, waiting reports are released at once. A gateway takes no booking before the latest time that it was given.
