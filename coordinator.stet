@@ -221,6 +221,22 @@ pub fn Coordinator.reply(edit self, uplink: Uplink, now: Moment, message: [u8] =
       and replies.is_in_window(downlink, uplink, @settings.window_length)
   }
 
+  // It carries just what was asked for, in a frame that the sensor can receive in that window.
+  claim if sent is some(downlink) {
+    downlink.contents.is_ack == uplink.wants_ack
+      and downlink.contents.message == message
+      and replies.is_receivable(downlink, uplink)
+  }
+
+  claim (fails :too_long) == (message.size > replies.body_limit(uplink.tuning.rate))
+
+  // An acknowledgment or a message is never dropped silently, and nothing else is refused.
+  claim if uplink.wants_ack or message.size > 0 {
+    if succeeds { result is not none }
+  } else {
+    succeeds
+  }
+
   // Its whole airtime goes into that gateway's history, whose own claims keep it within the
   // allowance and clear of the other replies. Nothing else goes into any gateway's.
   claim if sent is some(downlink) {

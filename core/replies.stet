@@ -49,7 +49,11 @@ pub fn Contents.frame_size(self) -> Int {
   header_size + @body_size() + Int(not @message.is_empty())
 }
 
-pub fn Contents.fits(self, rate: Rate) -> Bool { @body_size() <= rate.max_body }
+pub fn Contents.fits(self, rate: Rate) -> Bool {
+  claim result == is_within_limit(self, rate)
+
+  @body_size() <= rate.max_body
+}
 
 fn Contents.body_size(self) -> Int { @message.size + tuning_size * Int(@tuning is not none) }
 
@@ -79,6 +83,7 @@ pub fn book(
     downlink.sensor == uplink.sensor
       and downlink.start >= timing.earliest
       and is_in_window(downlink, uplink, timing.window_length)
+      and is_receivable(downlink, uplink)
   }
 
   tuning = contents.tuning
@@ -180,4 +185,28 @@ pub spec fn is_in_window(downlink: Downlink, uplink: Uplink, length: WindowLengt
 spec fn is_listening(window: Window, ended_at: Moment, length: WindowLength, at: Moment) -> Bool {
   opens = ended_at.micros() + if window == :first { 1_000_000 } else { 2_000_000 }
   opens <= at.micros() < opens + length.micros()
+}
+
+// Whether a downlink is on the channel and at the rate that the sensor listens to, and fits a
+// frame.
+pub spec fn is_receivable(downlink: Downlink, uplink: Uplink) -> Bool {
+  is_within_limit(downlink.contents, downlink.rate)
+    and if downlink.window == :first {
+      downlink.channel == uplink.channel and downlink.rate == uplink.tuning.rate
+    } else {
+      downlink.channel is none and downlink.rate == :sf12
+    }
+}
+
+spec fn is_within_limit(contents: Contents, rate: Rate) -> Bool {
+  contents.message.size + (if contents.tuning is none { 0 } else { 5 }) <= body_limit(rate)
+}
+
+// These are written out apart from `Rate.max_body`, so that a slip in that table is noticed.
+pub spec fn body_limit(rate: Rate) -> Int {
+  match rate {
+    :sf12 | :sf11 | :sf10 => 51
+    :sf9 => 115
+    :sf8 | :sf7 => 222
+  }
 }

@@ -105,3 +105,19 @@ test "only the first window is on the uplink's channel" {
   now_ms = each(200, 1500)
   expect server.reply(uplink, at(now_ms))?.channel == if now_ms == 200 { 2 } else { none }
 }
+
+test "a message only comes with an acknowledgment if the sensor asked for one" {
+  var server = network()
+  wants_ack = each(false, true)
+  uplink = transmit(edit server, Frame { ..asking(1), wants_ack }, [via(0, 0)])
+  expect server.reply(uplink, at(200), "open")?.contents.is_ack == wants_ack
+}
+
+test "each rate takes its longest message, and not a byte more" {
+  var server = network()
+  rate = each(Rate.all)
+  longest = [51, 51, 51, 115, 222, 222][Int(rate)]
+  uplink = transmit(edit server, asking(1, rate: rate), [via(0, 0)])
+  expect server.reply(uplink, at(200), List.filled(longest + 1, u8(0))) fails :too_long
+  expect server.reply(uplink, at(200), List.filled(longest, u8(0)))?.rate == rate
+}
