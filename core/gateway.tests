@@ -15,6 +15,14 @@ test "a transmission can go ahead of one that was booked first, if it ends in ti
   expect gateway.book(between(1950, 1970), 50ms, 0s)?.start == at(1950)
 }
 
+test "a gateway takes no booking before the latest time that it was given" {
+  var gateway = Gateway(Allowance {})
+  gateway.advance(at(110))
+  gateway.advance(at(0))
+  expect gateway.book(between(90, 110), 50ms, 0s) is none
+  expect gateway.book(between(100, 120), 50ms, 0s)?.start == at(110)
+}
+
 test "the allowance can be spent to the last microsecond, apart from the reserve" {
   var gateway = Gateway(Allowance { airtime: 100ms })
   expect gateway.book(between(0, 20), 75ms + 1us, 25ms) is none

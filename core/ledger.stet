@@ -26,6 +26,11 @@ pub type Ledger {
     span.end.micros() + @allowance.period.micros() <= @now.micros()
   }
 
+  // The next refund is never overdue.
+  claim if @charged.first() is some(span) {
+    @now.micros() < span.end.micros() + @allowance.period.micros()
+  }
+
   // No stretch of time as long as the period holds more than the allowance.
   claim every from: Int {
     airtime_within(@history(), from, from + @allowance.period.micros())
@@ -46,6 +51,13 @@ pub fn Ledger.advance(edit self, now: Moment) {
   @now = max(@now, now)
   while @charged.first() is some(span) and @now - span.end >= @allowance.period {
     decreases @charged.size
+    invariant @left.micros()
+      == @allowance.airtime.micros() - @charged.items().sum(item => length(item))
+    invariant 0s <= @left <= @allowance.airtime
+    invariant @history() == (old self).history()
+    invariant every item in @refunded {
+      item.end.micros() + @allowance.period.micros() <= @now.micros()
+    }
 
     @left += span.end - span.start
     @refunded = proof_only(@refunded + [span])
