@@ -258,6 +258,31 @@ pub fn Coordinator.reply(edit self, uplink: Uplink, now: Moment, message: [u8] =
       and known.history.leaves(tuning, @settings.margin)
   }
 
+  // A reply is only refused, or a tuning put off, if the sensor isn't listening or there's no room.
+  spec is_listening = (old self).is_listening(uplink, now)
+
+  claim if fails :not_listening { not is_listening }
+  claim if fails :no_room {
+    bare = Contents { is_ack: uplink.wants_ack, message: copy message, tuning: none }
+    is_listening and @has_no_room(uplink, bare, now)
+  }
+
+  claim if succeeds and result is none and is_listening and @due_tuning(uplink) is some(tuning) {
+    @has_no_room(uplink, Contents { is_ack: false, message: [], tuning }, now)
+  }
+
+  // `replies.book` chose among gateways that had all got back the airtime that was due to them.
+  claim if sent is not none { @are_up_to_date(uplink, now) }
+
+  // A reply has no tuning but the one that's due, and is never empty.
+  claim if sent is some(downlink) {
+    if downlink.contents.tuning is none {
+      replies.is_awaited(downlink.contents)
+    } else {
+      downlink.contents.tuning == @due_tuning(uplink)
+    }
+  }
+
   var contents = Contents { is_ack: uplink.wants_ack, message: copy message, tuning: none }
   if not contents.fits(uplink.tuning.rate) { fail :too_long }
   is_needed = contents.is_needed()
@@ -310,4 +335,32 @@ pub spec fn Coordinator.knows(self, address: u32) -> Bool { @sensors.has(address
 
 spec fn Coordinator.may_answer(self, uplink: Uplink) -> Bool {
   @sensors.get(uplink.sensor) is some(record) and record.serial == uplink.serial
+}
+
+// The tuning that the sensor's history calls for, unless it's already using that.
+spec fn Coordinator.due_tuning(self, uplink: Uplink) -> Tuning? {
+  record = try @sensors.get(uplink.sensor)
+  advised = record.history.advise(uplink.tuning, @settings.margin)
+  if advised == uplink.tuning { none } else { advised }
+}
+
+spec fn Coordinator.is_listening(self, uplink: Uplink, now: Moment) -> Bool {
+  @may_answer(uplink) and not replies.has_closed(uplink, @timing_at(now))
+}
+
+spec fn Coordinator.has_no_room(self, uplink: Uplink, contents: Contents, now: Moment) -> Bool {
+  @are_up_to_date(uplink, now)
+    and replies.is_full(@gateways, uplink, contents, @timing_at(now), :first)
+    and replies.is_full(@gateways, uplink, contents, @timing_at(now), :second)
+}
+
+// Whether every gateway that heard the sensor has been refunded up to `now`.
+spec fn Coordinator.are_up_to_date(self, uplink: Uplink, now: Moment) -> Bool {
+  every reception in uplink.receptions {
+    @gateways.get(reception.gateway) is some(gateway) and gateway.ledger.now >= now
+  }
+}
+
+spec fn Coordinator.timing_at(self, now: Moment) -> Timing {
+  Timing { earliest: now + @settings.lead_time, window_length: @settings.window_length }
 }

@@ -62,6 +62,8 @@ pub fn Contents.is_needed(self) -> Bool { @is_ack or not @message.is_empty() }
 
 // Whether any of the gateways could still reach the sensor in time, if it were free.
 pub fn is_in_time(uplink: Uplink, timing: Timing) -> Bool {
+  claim result == not has_closed(uplink, timing)
+
   uplink.receptions.any(reception => {
     timing.earliest < opening(reception.ended_at, :second, timing).closes
   })
@@ -84,11 +86,49 @@ pub fn book(
       and downlink.start >= timing.earliest
       and is_in_window(downlink, uplink, timing.window_length)
       and is_receivable(downlink, uplink)
+      and downlink.end
+        == downlink.start + downlink_airtime(downlink.rate, downlink.contents.frame_size())
+  }
+
+  // It takes the first window that has room, without the tuning if something else is needed.
+  claim every window: Window {
+    if not is_full(old gateways, uplink, old contents, timing, window)
+        or (is_awaited(old contents)
+          and not is_full(old gateways, uplink, untuned(old contents), timing, window)) {
+      result is some(downlink) and Int(downlink.window) <= Int(window)
+    }
+  }
+
+  // The tuning is only left out for that reason.
+  claim if result is some(downlink) and downlink.contents != old contents {
+    downlink.contents == untuned(old contents)
+      and is_awaited(old contents)
+      and is_full(old gateways, uplink, old contents, timing, downlink.window)
+  }
+
+  // No stronger gateway could have sent it in that window.
+  claim if result is some(downlink) {
+    is_first_choice(
+      old gateways,
+      uplink,
+      downlink.contents,
+      timing,
+      downlink.window,
+      downlink.gateway,
+    )
   }
 
   tuning = contents.tuning
-  for window in Window.all {
+  for tried, window in Window.all {
     invariant identical(gateways, old gateways)
+    invariant every earlier: Window {
+      if Int(earlier) < tried {
+        is_full(old gateways, uplink, old contents, timing, earlier)
+          and if is_awaited(old contents) {
+            is_full(old gateways, uplink, untuned(old contents), timing, earlier)
+          }
+      }
+    }
 
     contents.tuning = tuning
     var slot = book_in(window, edit gateways, uplink, contents, timing)
@@ -114,6 +154,11 @@ fn book_in(
   contents: Contents,
   timing: Timing,
 ) -> (GatewayId, Span)? {
+  claim if result is some((_, span)) {
+    contents.fits(window.rate(uplink))
+      and span.end == span.start + downlink_airtime(window.rate(uplink), contents.frame_size())
+  }
+
   claim if result is some((id, span)) {
     span.start >= timing.earliest and any reception in uplink.receptions {
       reception.gateway == id
@@ -121,11 +166,20 @@ fn book_in(
     }
   }
 
+  claim if result is some((id, _)) {
+    is_first_choice(old gateways, uplink, contents, timing, window, id)
+  } else {
+    is_full(old gateways, uplink, contents, timing, window)
+  }
+
   rate = window.rate(uplink)
   if not contents.fits(rate) { return none }
   airtime = downlink_airtime(rate, contents.frame_size())
-  for reception in uplink.receptions {
+  for rank, reception in uplink.receptions {
     invariant identical(gateways, old gateways)
+    invariant every stronger in 0..rank {
+      is_full_at(gateways, uplink, contents, timing, window, uplink.receptions[stronger])
+    }
 
     edit gateway = gateway_of(edit gateways, reception)
     reserve = if contents.is_needed() {
@@ -210,3 +264,64 @@ pub spec fn body_limit(rate: Rate) -> Int {
     :sf8 | :sf7 => 222
   }
 }
+
+// Whether it's too late for the second window, by the clock of every gateway that heard the sensor.
+pub spec fn has_closed(uplink: Uplink, timing: Timing) -> Bool {
+  every reception in uplink.receptions {
+    reception.ended_at + 2s + timing.window_length <= timing.earliest
+  }
+}
+
+// Whether none of the gateways that heard the sensor could send these contents in this window.
+pub spec fn is_full(
+  gateways: [Gateway],
+  uplink: Uplink,
+  contents: Contents,
+  timing: Timing,
+  window: Window,
+) -> Bool {
+  every reception in uplink.receptions {
+    is_full_at(gateways, uplink, contents, timing, window, reception)
+  }
+}
+
+// Whether the gateway heard the sensor, and none that's listed before it could send these contents.
+spec fn is_first_choice(
+  gateways: [Gateway],
+  uplink: Uplink,
+  contents: Contents,
+  timing: Timing,
+  window: Window,
+  id: GatewayId,
+) -> Bool {
+  any rank in 0..uplink.receptions.size {
+    uplink.receptions[rank].gateway == id and every stronger in 0..rank {
+      is_full_at(gateways, uplink, contents, timing, window, uplink.receptions[stronger])
+    }
+  }
+}
+
+// Whether there's no moment of the window at which one gateway could begin to send these contents.
+spec fn is_full_at(
+  gateways: [Gateway],
+  uplink: Uplink,
+  contents: Contents,
+  timing: Timing,
+  window: Window,
+  reception: Reception,
+) -> Bool {
+  rate = if window == :first { uplink.tuning.rate } else { Rate.sf12 }
+  if not is_within_limit(contents, rate) { return true }
+  gateway = gateways.get(reception.gateway) else return true
+  reserve = if is_awaited(contents) { 0 } else { gateway.ledger.allowance.airtime.micros() / 4 }
+  every span: Span {
+    if span.start >= timing.earliest
+        and is_listening(window, reception.ended_at, timing.window_length, span.start)
+        and span.end - span.start == downlink_airtime(rate, contents.frame_size()) {
+      not gateway.has_room(span, reserve)
+    }
+  }
+}
+
+pub spec fn is_awaited(contents: Contents) -> Bool { contents.is_ack or contents.message.size > 0 }
+spec fn untuned(contents: Contents) -> Contents { Contents { ..contents, tuning: none } }

@@ -45,6 +45,14 @@ test "a gateway that's out of airtime gives way to a weaker one, until its perio
   expect acknowledge(edit server, 3, 101_000) == (1, :first, 102_000_000)
 }
 
+test "a weaker gateway gets its airtime back too" {
+  var server = network(allowance: Allowance { airtime: 41_216us, period: 100s })
+  uplink = transmit(edit server, asking(0), [via(0, 0)])
+  expect slot(server.reply(uplink, at(200))) == (0, :first, 1_000_000)
+  expect acknowledge(edit server, 1, 50_000) == (1, :first, 51_000_000)
+  expect acknowledge(edit server, 2, 101_000) == (0, :first, 102_000_000)
+}
+
 fn reply_at(now_ms: Int) -> (Int, Window, Int)? {
   var server = network()
   uplink = transmit(edit server, asking(1), [via(0, 0)])
@@ -63,6 +71,13 @@ test "a window is timed by the clock of the gateway that sends in it" {
   var server = network()
   uplink = transmit(edit server, asking(1), [via(0, 0, -3.0), via(1, 70, 3.0)])
   expect slot(server.reply(uplink, at(200))) == (1, :first, 1_070_000)
+}
+
+test "a reply goes out while any gateway's second window is open" {
+  var server = network()
+  uplink = transmit(edit server, asking(1), [via(0, 0, each(-3.0, 3.0)), via(1, 500)])
+  expect server.reply(uplink, at(2420)) fails :not_listening
+  expect slot(server.reply(uplink, at(2419))) == (1, :second, 2_519_000)
 }
 
 test "a transmission is answered once, and a repeat of it is answered again" {

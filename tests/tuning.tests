@@ -107,3 +107,21 @@ test "a tuning is dropped if there's only airtime for the acknowledgment" {
   downlink = exchange(edit server, asking, 15 * minute, 2.0) else panic("it asked for a reply")
   expect downlink.contents.is_ack and downlink.contents.tuning is none
 }
+
+test "a tuning by itself may spend up to three quarters of the allowance" {
+  // Three quarters of the first is the 1,155,072 µs that a tuning takes.
+  short = each(0us, 2us)
+  var server = network(allowance: Allowance { airtime: 1_540_096us - short })
+  warm_up(edit server, 2.0)
+  expect (exchange(edit server, report(15), 15 * minute, 2.0) is not none) == (short == 0us)
+}
+
+test "a tuning that missed the first window rides in the second" {
+  var server = network()
+  warm_up(edit server, 2.0)
+  uplink =
+    transmit(edit server, Frame { ..report(15), wants_ack: true }, [via(0, 15 * minute, 2.0)])
+  downlink = server.reply(uplink, at(15 * minute + 1500)) else panic("it asked for a reply")
+  expect downlink.window == :second
+  expect downlink.contents.tuning == Tuning { rate: :sf7, softness: 2 }
+}
