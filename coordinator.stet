@@ -69,6 +69,21 @@ pub type Coordinator {
     }
   }
 
+  claim every pub method { @settings == old @settings }
+
+  // Nothing but `hear` puts a reading in a history, or changes one.
+  claim every pub method except [hear] {
+    every address: u32 {
+      if @sensors.get(address) is some(after) {
+        if (old @sensors).get(address) is some(before) {
+          after.history == before.history and after.ended_at == before.ended_at
+        } else {
+          after.history.size == 0
+        }
+      }
+    }
+  }
+
 // What became of a copy.
 pub type Heard =
   | new_report  // It's the first copy of a report, which `next_uplink` will return.
@@ -129,7 +144,7 @@ pub fn Coordinator.remove_sensor(edit self, address: u32) -> ignorable Bool {
   @sensors.swap_remove(address) is not none
 }
 
-// Takes in one gateway's copy of a frame. A rejected copy changes nothing.
+// Takes in one gateway's copy of a frame. A rejected copy or a duplicate changes nothing.
 pub fn Coordinator.hear(
   edit self,
   frame: Frame,
@@ -138,7 +153,7 @@ pub fn Coordinator.hear(
 ) -> ignorable Heard fails Rejection {
   spec is_new = succeeds and result == :new_report
 
-  claim if fails { identical(self, old self) }
+  claim if fails or result == :duplicate { identical(self, old self) }
 
   // The first copy of a report is taken, unless its gateway is unknown or has a wrong clock.
   claim is_new
@@ -163,6 +178,38 @@ pub fn Coordinator.hear(
     if (old self).awaits(address, counter) and not @awaits(address, counter) {
       address == frame.sensor and (counter == frame.counter or counter + 64 <= frame.counter)
     }
+  }
+
+  // The sensor's latest transmission adds one reading, which only a merged copy can raise.
+  claim if succeeds
+      and (old @sensors).get(frame.sensor) is some(before)
+      and @sensors.get(frame.sensor) is some(after) {
+    level = signal.at_full_power(reception.snr, frame.tuning)
+    is_newest = frame.counter >= before.counters.newest
+    gap = reception.ended_at - before.ended_at
+    if result == :repeat or (result == :new_report and is_newest) {
+      is_newest
+        and (result == :new_report or gap >= 1s)
+        and after.ended_at == reception.ended_at
+        and if gap > @settings.max_silence {
+          after.history.size == 1 and signal.is_rounded_down(after.history.at(0), level)
+        } else {
+          after.history.extends(before.history, level)
+        }
+    } else {
+      after.ended_at == before.ended_at
+        and after.serial == before.serial
+        and if result == :merged {
+          is_newest and -1s < gap < 1s and after.history.improves(before.history, level)
+        } else {
+          after.history == before.history
+        }
+    }
+  }
+
+  claim @sensors.has(frame.sensor) == (old @sensors).has(frame.sensor)
+  claim every other: u32 {
+    other == frame.sensor or @sensors.get(other) == (old @sensors).get(other)
   }
 
   if not 0 <= reception.gateway < @gateways.size { fail :unknown_gateway }

@@ -23,9 +23,7 @@ pub fn History.new() -> History {
 
 // Adds a transmission, and forgets the oldest if the history is full.
 pub fn History.add(edit self, snr: Snr, tuning: Tuning) {
-  claim @size == min(old @size + 1, history_size)
-  claim is_rounded_down(@at(0), at_full_power(snr, tuning))
-  claim every age in 1..history_size { @at(age) == (old self).at(age - 1) }
+  claim @extends(old self, at_full_power(snr, tuning))
 
   earlier = @readings
   @readings[1..].copy_from(earlier[..history_size - 1])
@@ -35,14 +33,7 @@ pub fn History.add(edit self, snr: Snr, tuning: Tuning) {
 
 // Takes in another gateway's measure of the newest transmission. Only the best one counts.
 pub fn History.improve(edit self, snr: Snr, tuning: Tuning) {
-  claim @size == old @size
-  claim if at_full_power(snr, tuning) < (old self).at(0) {
-    @at(0) == (old self).at(0)
-  } else {
-    is_rounded_down(@at(0), at_full_power(snr, tuning))
-  }
-
-  claim every age in 1..history_size { @at(age) == (old self).at(age) }
+  claim @improves(old self, at_full_power(snr, tuning))
 
   @readings[0] = max(@readings[0], reading(snr, tuning))
 }
@@ -129,6 +120,20 @@ fn reading(snr: Snr, tuning: Tuning) -> Reading {
 // The claims' terms. They count in tenths of a decibel, and share no arithmetic with the code.
 
 pub spec fn History.at(self, age: Int) -> Int { 5 * (@readings.get(age) else 0) }
+
+// Whether it's `before` with one more reading.
+pub spec fn History.extends(self, before: History, level: Int) -> Bool {
+  @size == min(before.size + 1, history_size)
+    and is_rounded_down(@at(0), level)
+    and every age in 1..history_size { @at(age) == before.at(age - 1) }
+}
+
+// Whether it's `before` with its newest reading raised to `level`, if that's higher.
+pub spec fn History.improves(self, before: History, level: Int) -> Bool {
+  @size == before.size
+    and (if level < before.at(0) { @at(0) == before.at(0) } else { is_rounded_down(@at(0), level) })
+    and every age in 1..history_size { @at(age) == before.at(age) }
+}
 
 // Whether each remembered transmission, if it had been made with this tuning, would have arrived at
 // least `margin` above the weakest signal that its rate can carry.

@@ -62,6 +62,19 @@ test "copies don't fill the history, but the best of them sets its reading" {
   }
 }
 
+test "a duplicate or a rejected copy doesn't raise the reading of an uplink that's waiting" {
+  var server = network()
+  warm_up(edit server, 2.0)
+  ended = 15 * minute
+  server.hear(report(15), via(0, ended, -14.0), at(ended))
+  expect server.hear(report(15), via(0, ended, 30.0), at(ended + 10)) == :duplicate
+  other = Frame { ..report(15), channel: 1 }
+  expect server.hear(other, via(1, ended, 30.0), at(ended + 20)) fails :conflicting_copy
+
+  uplink = server.next_uplink(at(ended + 200)) else panic("the uplink is due")
+  expect server.reply(uplink, at(ended + 200)) is none
+}
+
 test "a backlog of old strong reports doesn't push a weak one out of the history" {
   var server = network()
   expect exchange(edit server, report(20), 20 * minute, -19.0) is none
@@ -77,6 +90,14 @@ test "a history from before a long silence doesn't count" {
   warm_up(edit server, 2.0)
   extra = each(0, 1)
   downlink = exchange(edit server, report(15), 14 * minute + week + extra, 2.0)
+  expect (downlink is none) == (extra == 1)
+}
+
+test "the silence that ends a history is a setting" {
+  (silence, extra) = (each(60 * minute, 4 * week), each(0, 1))
+  var server = network(Settings { max_silence: silence * 1ms })
+  warm_up(edit server, 2.0)
+  downlink = exchange(edit server, report(15), 14 * minute + silence + extra, 2.0)
   expect (downlink is none) == (extra == 1)
 }
 
