@@ -36,6 +36,9 @@ pub type Uplink {
 
   pub readonly serial: Serial,
   first_heard: Moment,
+
+  // A repeat's payload, which is only kept to compare its copies with.
+  repeated: List<u8>,
 }
   claim @serial != no_serial
 
@@ -71,6 +74,7 @@ pub fn Inbox.open(
     receptions: [reception],
     serial,
     first_heard: now,
+    repeated: if is_new_report { [] } else { copy frame.payload },
   })
 
   serial
@@ -92,8 +96,11 @@ pub fn Inbox.merge(edit self, serial: Serial, frame: Frame, reception: Reception
 }
 
 fn Uplink.matches(self, frame: Frame) -> Bool {
-  if @report is some(payload) and payload != frame.payload { return false }
-  @tuning == frame.tuning and @channel == frame.channel and @wants_ack == frame.wants_ack
+  payload: [u8] = if @report is some(report) { report } else { @repeated }
+  payload == frame.payload
+    and @tuning == frame.tuning
+    and @channel == frame.channel
+    and @wants_ack == frame.wants_ack
 }
 
 // When the oldest uplink will have waited for `merge_time`.

@@ -62,6 +62,13 @@ test "a bad copy is rejected, and leaves no trace" {
   expect server.hear(report(101), via(0, 20_000), at(20_000)) == :new_report
 }
 
+test "copies of a repeat have to agree too" {
+  var server = network()
+  server.hear(report(7), via(0, 0), at(0))
+  expect server.hear(report(7), via(0, 5000), at(5000)) == :repeat
+  expect server.hear(report(7, "dry"), via(1, 5000), at(5010)) fails :conflicting_copy
+}
+
 test "a sensor only starts again once it has been removed" {
   var server = network()
   server.hear(report(0), via(0, 0), at(0))
