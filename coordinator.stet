@@ -61,6 +61,14 @@ pub type Coordinator {
   sensors: Map<u32, Sensor>,
   inbox: Inbox,
 }
+  // A record's serial leads to that sensor's newest report, and never to another's.
+  claim every address, record in @sensors {
+    record.serial <= @inbox.last_serial()
+      and if @inbox.find(record.serial) is some(uplink) {
+        uplink.sensor == address and uplink.counter == record.counters.newest
+      }
+  }
+
   // No call makes a gateway forget what it has sent, or changes its allowance.
   claim every pub method {
     @gateways.size >= old @gateways.size and every id, before in old @gateways {
@@ -70,6 +78,8 @@ pub type Coordinator {
   }
 
   claim every pub method { @settings == old @settings }
+
+  claim every pub method except [hear, next_uplink] { identical(@inbox, old @inbox) }
 
   // Nothing but `hear` puts a reading in a history, or changes one.
   claim every pub method except [hear] {
@@ -180,6 +190,40 @@ pub fn Coordinator.hear(
     }
   }
 
+  // A transmission's first copy joins the back of the queue, just as it was heard.
+  claim if succeeds and result is :new_report | :repeat {
+    @inbox.extends(old @inbox, frame, reception, result == :new_report, now)
+  }
+
+  // A merged copy only adds its reception, to the uplink of its own sensor and counter.
+  claim if succeeds and result == :merged {
+    (old @sensors).get(frame.sensor) is some(record)
+      and @inbox.has_merged(old @inbox, record.serial, frame, reception)
+      and @inbox.find(record.serial) is some(uplink)
+      and (uplink.sensor, uplink.counter) == (frame.sensor, frame.counter)
+  }
+
+  // Another copy of the newest report is a repeat, or else is merged if it can be.
+  claim if 0 <= reception.gateway < @gateways.size
+      and reception.ended_at - now < 1s
+      and (old @sensors).get(frame.sensor) is some(record)
+      and frame.counter == record.counters.newest
+      and not (old self).awaits(frame.sensor, frame.counter) {
+    gap = reception.ended_at - record.ended_at
+    if gap >= 1s {
+      succeeds and result == :repeat
+    } else if gap > -1s and (old @inbox).find(record.serial) is some(uplink) {
+      if uplink.agrees_with(frame) {
+        succeeds
+          and result == if uplink.was_heard_by(reception.gateway) { :duplicate } else { :merged }
+      } else {
+        fails :conflicting_copy
+      }
+    } else {
+      succeeds and result == :duplicate
+    }
+  }
+
   // The sensor's latest transmission adds one reading, which only a merged copy can raise.
   claim if succeeds
       and (old @sensors).get(frame.sensor) is some(before)
@@ -246,11 +290,23 @@ pub fn Coordinator.hear(
 
 // Returns the next uplink that has waited for its copies, in the order they were first heard.
 pub fn Coordinator.next_uplink(edit self, now: Moment) -> Uplink? {
+  spec waiting = (old @inbox).items()
+
+  claim (result is not none)
+    == (waiting.first() is some(oldest)
+      and not 0s <= now - oldest.heard_at() < @settings.merge_time)
+
+  claim waiting == if result is some(uplink) { [uplink] + @inbox.items() } else { @inbox.items() }
+
   @inbox.take_due(@settings.merge_time, now)
 }
 
 // When `next_uplink` will next have something, or none if nothing is waiting.
-pub fn Coordinator.next_due(self) -> Moment? { @inbox.due_at(@settings.merge_time) }
+pub fn Coordinator.next_due(self) -> Moment? {
+  claim result == @inbox.items().first().map(oldest => oldest.heard_at() + @settings.merge_time)
+
+  @inbox.due_at(@settings.merge_time)
+}
 
 // Books the reply to one of this coordinator's uplinks, with an acknowledgment if the sensor asked
 // for one, `message` unless it's empty, and a new tuning if one is due and there's room for it.

@@ -41,9 +41,16 @@ pub type Uplink {
   repeated: List<u8>,
 }
   claim @serial != no_serial
+  claim @receptions.size >= 1 and every later in 0..@receptions.size {
+    every earlier in 0..later {
+      @receptions[earlier].snr >= @receptions[later].snr
+        and @receptions[earlier].gateway != @receptions[later].gateway
+    }
+  }
 
 // `taken` counts the uplinks that have left, so a serial gives a place in the queue with no search.
 pub type Inbox { waiting: Deque<Uplink> = Deque(), taken: Size = 0 }
+  claim every place, uplink in @items() { uplink.serial == @taken + place + 1 }
 
 pub type Merge = merged | too_late | same_gateway | different_frame
 
@@ -62,6 +69,8 @@ pub fn Inbox.open(
       == (old self).count(sensor, counter)
         + Int(is_new_report and sensor == frame.sensor and counter == frame.counter)
   }
+
+  claim @extends(old self, frame, reception, is_new_report, now) and result == @last_serial()
 
   serial = Serial.of(@taken + @waiting.size + 1) else panic("there are fewer than 2^56 uplinks")
   @waiting.push_back(Uplink {
@@ -85,6 +94,16 @@ pub fn Inbox.merge(edit self, serial: Serial, frame: Frame, reception: Reception
   claim result == :merged or identical(self, old self)
   claim every sensor: u32, counter: u32 {
     @count(sensor, counter) == (old self).count(sensor, counter)
+  }
+
+  claim if result == :merged { @has_merged(old self, serial, frame, reception) }
+
+  // A copy is only turned away for the reason that's given.
+  claim match (old self).find(serial) {
+    none => result == :too_late
+    some(uplink) if not uplink.agrees_with(frame) => result == :different_frame
+    some(uplink) if uplink.was_heard_by(reception.gateway) => result == :same_gateway
+    else => result == :merged
   }
 
   edit uplink = @waiting.get(serial - @taken - 1) else return :too_late
@@ -129,4 +148,69 @@ pub spec fn Inbox.count(self, sensor: u32, counter: u32) -> Int {
 
 pub fn Uplink.carries(self, sensor: u32, counter: u32) -> Bool {
   @report is not none and @sensor == sensor and @counter == counter
+}
+
+// The uplinks that are waiting, with the oldest first.
+pub spec fn Inbox.items(self) -> [Uplink] { @waiting.items() }
+
+pub spec fn Inbox.find(self, serial: Serial) -> Uplink? { @items().get(serial - @taken - 1) }
+
+pub spec fn Inbox.last_serial(self) -> Int { @taken + @items().size }
+
+pub spec fn Uplink.heard_at(self) -> Moment { @first_heard }
+
+// Whether it's `before` with one more uplink, which is made from this copy.
+pub spec fn Inbox.extends(
+  self,
+  before: Inbox,
+  frame: Frame,
+  reception: Reception,
+  is_new_report: Bool,
+  now: Moment,
+) -> Bool {
+  @taken == before.taken
+    and @items().last() is some(uplink)
+    and @items() == before.items() + [uplink]
+    and uplink.sensor == frame.sensor
+    and uplink.counter == frame.counter
+    and (uplink.report is not none) == is_new_report
+    and uplink.agrees_with(frame)
+    and uplink.receptions == [reception]
+    and uplink.first_heard == now
+}
+
+// Whether it's `before` with this copy added to one uplink, behind those that were as strong.
+pub spec fn Inbox.has_merged(
+  self,
+  before: Inbox,
+  serial: Serial,
+  frame: Frame,
+  reception: Reception,
+) -> Bool {
+  earlier = before.find(serial) else return false
+  later = @find(serial) else return false
+  @taken == before.taken
+    and @items() == before.items().with_item_at(serial - @taken - 1, later)
+    and earlier.agrees_with(frame)
+    and later.differs_only_in_receptions(earlier)
+    and any rank in 0..later.receptions.size {
+      later.receptions[rank] == reception
+        and later.receptions.without(rank) == earlier.receptions
+        and every weaker in rank + 1..later.receptions.size {
+          later.receptions[weaker].snr < reception.snr
+        }
+    }
+}
+
+spec fn Uplink.differs_only_in_receptions(self, other: Uplink) -> Bool {
+  self == Uplink { ..other, receptions: @receptions }
+}
+
+pub spec fn Uplink.agrees_with(self, frame: Frame) -> Bool {
+  (@tuning, @channel, @wants_ack) == (frame.tuning, frame.channel, frame.wants_ack)
+    and if @report is some(payload) { payload == frame.payload } else { @repeated == frame.payload }
+}
+
+pub spec fn Uplink.was_heard_by(self, gateway: GatewayId) -> Bool {
+  any reception in @receptions { reception.gateway == gateway }
 }

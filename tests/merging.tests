@@ -1,4 +1,4 @@
-import coordinator { Frame, Tuning }
+import coordinator { Frame, Settings, Tuning }
 import ./helpers { at, drain, network, via }
 
 fn report(counter: u32, payload: Str = "wet") -> Frame {
@@ -17,6 +17,23 @@ test "three copies make one report, with the strongest gateway first" {
   expect uplink.sensor == 1 and uplink.counter == 7 and uplink.report == copy "wet".bytes
   expect uplink.receptions.map(reception => reception.gateway) == [1, 2, 0]
   expect server.next_due() is none
+}
+
+test "of gateways with equal ratios, the one that passed its copy on first stays first" {
+  var server = network()
+  for gateway in [2, 0, 1] { server.hear(report(7), via(gateway, 0, 4.0), at(10)) }
+  uplink = server.next_uplink(at(210)) else panic("the uplink is due")
+  expect uplink.receptions.map(reception => reception.gateway) == [2, 0, 1]
+}
+
+test "the time to wait for copies is a setting" {
+  merge_time = each(1us, 50ms, 700ms)
+  var server = network(Settings { merge_time })
+  server.hear(report(7), via(0, 0), at(10))
+  due = at(10) + merge_time
+  expect server.next_due() == due and server.next_uplink(due - 1us) is none
+  expect server.hear(report(7), via(1, 0), due - 1us) == :merged
+  expect server.next_uplink(due) is not none
 }
 
 test "a copy that comes an hour late isn't delivered again" {
@@ -55,6 +72,8 @@ test "a bad copy is rejected, and leaves no trace" {
   expect server.hear(report(0), via(0, 10_000), now) fails :counter_went_back
   expect server.hear(report(100, "dry"), via(1, 9000), now) fails :conflicting_copy
   expect server.hear(Frame { ..report(100), channel: 2 }, via(1, 9000), now) fails :conflicting_copy
+  asking = Frame { ..report(100), wants_ack: true }
+  expect server.hear(asking, via(1, 9000), now) fails :conflicting_copy
   faster = Frame { ..report(100), tuning: Tuning { rate: :sf7 } }
   expect server.hear(faster, via(1, 9000), now) fails :conflicting_copy
 
