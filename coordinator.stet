@@ -60,6 +60,10 @@ pub type Coordinator {
   gateways: List<Gateway>,
   sensors: Map<u32, Sensor>,
   inbox: Inbox,
+
+  // When the latest transmission of any removed sensor ended. A sensor that's added starts from
+  // here, or a slow copy from before its removal would pass for a repeat, and be answered again.
+  removed_until: Moment = radio.long_ago,
 }
   // A record's serial leads to that sensor's newest report, and never to another's.
   claim every address, record in @sensors {
@@ -77,8 +81,8 @@ pub type Coordinator {
     }
   }
 
+  // No call changes the settings, and only these two touch the queue.
   claim every pub method { @settings == old @settings }
-
   claim every pub method except [hear, next_uplink] { identical(@inbox, old @inbox) }
 
   // Nothing but `hear` puts a reading in a history, or changes one.
@@ -138,20 +142,24 @@ pub fn Coordinator.add_gateway(edit self, allowance: Allowance = Allowance {}) -
 }
 
 // Returns false, and changes nothing, if the sensor has already been added. After a restart, pass
-// the highest counter that the application has from it, so that no report is delivered again.
+// the highest counter that the application has from it, so that no report is delivered again. For a
+// sensor that was removed, pass the highest that `hear` took, since that report may still be
+// waiting.
 pub fn Coordinator.add_sensor(
   edit self,
   address: u32,
   last_counter: u32? = none,
 ) -> ignorable Bool {
   if @sensors.has(address) { return false }
-  @sensors[address] = Sensor { counters: Counters(last_counter) }
+  @sensors[address] = Sensor { counters: Counters(last_counter), ended_at: @removed_until }
   true
 }
 
 // Forgets a sensor, and returns false if it wasn't there. Its waiting reports are still delivered.
 pub fn Coordinator.remove_sensor(edit self, address: u32) -> ignorable Bool {
-  @sensors.swap_remove(address) is not none
+  record = @sensors.swap_remove(address) else return false
+  @removed_until = max(@removed_until, record.ended_at)
+  true
 }
 
 // Takes in one gateway's copy of a frame. A rejected copy or a duplicate changes nothing.

@@ -102,6 +102,19 @@ test "a sensor that has spoken again, or has been removed, isn't listening" {
   expect server.reply(later, at(700)) fails :not_listening
 }
 
+test "a slow copy doesn't earn a second reply for a sensor that was removed and restored" {
+  var server = network()
+  uplink = transmit(edit server, asking(1, 7), [via(0, 0)])
+  expect server.reply(uplink, at(200)) is not none
+  server.remove_sensor(1)
+  server.add_sensor(1, last_counter: 7)
+  expect server.hear(asking(1, 7), via(1, each(-999, 0, 999)), at(300)) == :duplicate
+  expect server.hear(asking(1, 6), via(1, -60_000), at(400)) == :duplicate
+
+  repeat = transmit(edit server, asking(1, 7), [via(0, 3000)])
+  expect repeat.report is none and slot(server.reply(repeat, at(3200))) == (0, :first, 4_000_000)
+}
+
 test "a message has to fit the rate of the window that carries it" {
   var server = network()
   uplink = transmit(edit server, asking(1, rate: :sf9), [via(0, 0)])
