@@ -444,7 +444,22 @@ pub spec fn Coordinator.queued(self, address: u32, counter: u32) -> Int {
 
 pub spec fn Coordinator.knows(self, address: u32) -> Bool { @sensors.has(address) }
 
-spec fn Coordinator.may_answer(self, uplink: Uplink) -> Bool {
+// The sensor's highest counter.
+pub spec fn Coordinator.newest(self, address: u32) -> u32? {
+  @sensors.get(address)?.counters.newest
+}
+
+// The time from which this sensor's next repeat would be measured.
+pub spec fn Coordinator.heard_until(self, address: u32) -> Moment {
+  @sensors.get(address)?.ended_at else @removed_until
+}
+
+// Whether the uplink's serial has been given out.
+pub spec fn Coordinator.has_made(self, uplink: Uplink) -> Bool {
+  uplink.serial <= @inbox.last_serial()
+}
+
+pub spec fn Coordinator.may_answer(self, uplink: Uplink) -> Bool {
   @sensors.get(uplink.sensor) is some(record) and record.serial == uplink.serial
 }
 

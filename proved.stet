@@ -1,6 +1,6 @@
-// A law about any run of calls. This file is only here for its proof, and users can't import it.
+// Laws about any run of calls. This file is only here for its proofs, and users can't import it.
 
-import ./coordinator { Allowance, Coordinator, Frame, Reception, Uplink }
+import ./coordinator { Allowance, Coordinator, Frame, Heard, Reception, Uplink }
 
 pub type Call =
   | hear(Frame, Reception, Moment)
@@ -11,40 +11,115 @@ pub type Call =
   | add_gateway(Allowance)
   | airtime_left(Int, Moment)
 
+type Outcome = heard(Heard) | delivered(Uplink) | answered | added | other
+
+fn make(edit server: Coordinator, call: Call) -> Outcome {
+  match call {
+    :hear(frame, reception, now) => {
+      heard = server.hear(frame, reception, now) catch _ { return :other }
+      return :heard(heard)
+    }
+    :next_uplink(now) => if server.next_uplink(now) is some(uplink) { return :delivered(uplink) }
+    :reply(uplink, now, message) => {
+      reply = server.reply(uplink, now, message) catch _ { return :other }
+      if reply is not none { return :answered }
+    }
+    :add_sensor(address, last) => if server.add_sensor(address, last) { return :added }
+    :remove_sensor(address) => server.remove_sensor(address)
+    :add_gateway(allowance) => _ = server.add_gateway(allowance)
+    :airtime_left(gateway, now) => _ = server.airtime_left(gateway, now)
+  }
+
+  :other
+}
+
+// Whether the call adds this sensor with a last counter below `counter`, or with none. If the
+// sensor was removed, that's how its counters are started again.
+fn Call.restarts(self, address: u32, counter: u32) -> Bool {
+  self is :add_sensor(added, last) and added == address and not (last is some(n) and n >= counter)
+}
+
 // Returns how often one report was taken as new, and how often it was delivered. Any call may be
-// made, apart from removing its sensor, which is how a sensor's counters are started again.
+// made, apart from starting its sensor's counters again once it has been taken.
 pub fn follow_report(
   edit server: Coordinator,
   address: u32,
   counter: u32,
   calls: [Call],
 ) -> (Int, Int) {
-  proved require server.awaits(address, counter) and server.queued(address, counter) == 0
+  proved require server.queued(address, counter) == 0
   claim result.0 <= 1
   claim result.0 == result.1 + server.queued(address, counter)
 
   var taken = 0, delivered = 0
   for call in calls {
-    invariant server.knows(address)
     invariant 0 <= taken and taken + Int(server.awaits(address, counter)) <= 1
+    invariant taken == delivered + server.queued(address, counter)
 
-    match call {
-      :hear(frame, reception, now) => {
-        heard = server.hear(frame, reception, now) catch _ { continue }
-        if heard == :new_report and frame.sensor == address and frame.counter == counter {
-          taken += 1
-        }
+    if taken > 0 and call.restarts(address, counter) { continue }
+    match make(edit server, call) {
+      :heard(:new_report) if call is :hear(frame, _, _) => {
+        taken += Int(frame.sensor == address and frame.counter == counter)
       }
-      :next_uplink(now) => if server.next_uplink(now) is some(uplink) {
-        if uplink.carries(address, counter) { delivered += 1 }
-      }
-      :reply(uplink, now, message) => _ = server.reply(uplink, now, message) catch _ { continue }
-      :add_sensor(other, last_counter) => server.add_sensor(other, last_counter)
-      :remove_sensor(other) => if other != address { server.remove_sensor(other) }
-      :add_gateway(allowance) => _ = server.add_gateway(allowance)
-      :airtime_left(gateway, now) => _ = server.airtime_left(gateway, now)
+      :delivered(uplink) => delivered += Int(uplink.carries(address, counter))
+      else => {}
     }
   }
 
   (taken, delivered)
+}
+
+// Returns how many uplinks were made from one transmission, whose copies all say that it ended in
+// the second that begins at `from`. Any call may be made, apart from restoring its sensor with less
+// than the highest counter that it had.
+pub fn follow_transmission(
+  edit server: Coordinator,
+  address: u32,
+  counter: u32,
+  from: Moment,
+  calls: [Call],
+) -> Int {
+  proved require not server.knows(address)
+  claim result <= 1
+
+  var uplinks = 0, highest: u32 = 0
+  for call in calls {
+    invariant 0 <= uplinks <= 1
+    invariant if server.knows(address) { server.newest(address) == highest }
+    invariant if uplinks == 1 {
+      not server.awaits(address, counter)
+        and (highest > counter or (highest == counter and server.heard_until(address) >= from))
+    }
+
+    if uplinks > 0 and call.restarts(address, highest) { continue }
+    match make(edit server, call) {
+      :heard(:new_report | :repeat) if call is :hear(frame, reception, _) => {
+        if frame.sensor != address { continue }
+        highest = max(highest, frame.counter)
+        uplinks += Int(frame.counter == counter and 0s <= reception.ended_at - from < 1s)
+      }
+      :added if call is :add_sensor(added, last) and added == address => highest = last else 0
+      else => {}
+    }
+  }
+
+  uplinks
+}
+
+// Returns how often an uplink that the coordinator has made was answered. Any call may be made.
+pub fn follow_uplink(edit server: Coordinator, uplink: Uplink, calls: [Call]) -> Int {
+  proved require server.has_made(uplink)
+  claim result <= 1
+
+  var replies = 0
+  for call in calls {
+    invariant server.has_made(uplink)
+    invariant 0 <= replies and replies + Int(server.may_answer(uplink)) <= 1
+
+    if make(edit server, call) is :answered and call is :reply(answered, _, _) {
+      replies += Int(answered == uplink)
+    }
+  }
+
+  replies
 }
