@@ -1,3 +1,5 @@
+import bytes
+
 // The sensor's reports 98 and 100 have come in, and the second ended at 10 s.
 fn arrival(counter: u32, ended_ms: Int) -> Arrival {
   var sensor = Sensor { counters: Counters(), ended_at: Moment.from_seconds(10) }
@@ -26,3 +28,7 @@ test arrival {
 fn has_fixed_size<T: Plain>(_value: T) -> Bool { true }
 
 expect has_fixed_size(Sensor { counters: Counters() })
+
+test "a sensor's record fits in 64 bytes" {
+  expect bytes.memory_size(Sensor { counters: Counters() }) is some(size) and size <= 64
+}

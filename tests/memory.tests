@@ -1,0 +1,39 @@
+// The record's own size is tested in core/sensor.tests. These would notice a table beside it.
+
+import bytes
+import coordinator { Coordinator, Frame }
+import ./helpers { at, network, transmit, via }
+
+const day = 24 * 3_600_000
+
+fn measure(server: Coordinator) -> Int {
+  bytes.memory_size(server) else panic("a coordinator holds only data")
+}
+
+test "a hundred thousand sensors that have all reported take at most 100 bytes each" {
+  set_time_limit(120s)
+  var server = network()
+  for address in 0..100_000 {
+    server.add_sensor(u32(address))
+    frame = Frame { sensor: u32(address), counter: 0, payload: "wet".bytes }
+    _ = transmit(edit server, frame, [via(0, 0)])
+  }
+
+  expect measure(server) <= 100 * 100_000
+}
+
+test "reports, replies and sensors that came and went leave nothing behind" {
+  var server = network()
+  empty = measure(server)
+  for n in 0..1000 {
+    sensor = u32(if n % 2 == 0 { 1 } else { 100 + n })
+    is_visitor = server.add_sensor(sensor)
+    frame = Frame { sensor, counter: u32(n), payload: "wet".bytes, wants_ack: true }
+    uplink = transmit(edit server, frame, [via(0, n * day), via(1, n * day)])
+    expect server.reply(uplink, at(n * day + 200), "open") is not none
+    if is_visitor { server.remove_sensor(sensor) }
+  }
+
+  expect server.airtime_left(0, at(1000 * day)) == 36s
+  expect measure(server) == empty
+}
