@@ -11,10 +11,13 @@ pub Violation is Shown {
   fn text(self) -> Text { "broken rule: {@rule}" }
 }
 
+// A gateway as it really is. The coordinator isn't told how far ahead its clock runs.
+pub data Station { allowance: Allowance = Allowance {}, clock_error: Duration = 0s }
+
 // Sensors and gateways are both numbered from 0, and so are each sensor's counters.
 pub type Audit {
   settings: Settings,
-  allowance: Allowance,
+  stations: List<Station>,
   sensors: List<SensorLog>,
   sent: List<List<(Moment, Moment)>>,
 }
@@ -29,54 +32,83 @@ type SensorLog {
   levels: List<i32> = [],
 }
 
-type Transmission { ended_at: Moment, tuning: Tuning, heard_by: List<Int>, is_answered: Bool }
+// `ended_at` is the true time. `copies` has each gateway's first, of those that came in time.
+type Transmission {
+  ended_at: Moment,
+  tuning: Tuning,
+  copies: List<Reception>,
+  stage: Stage = :merging,
+}
 
-pub fn Audit.new(settings: Settings, allowance: Allowance, sensors: Size, gateways: Size) -> Audit {
+type Stage = merging | delivered | answered
+
+pub fn Audit.new(settings: Settings, stations: [Station], sensors: Size) -> Audit {
   Audit {
     settings,
-    allowance,
+    stations: copy stations,
     sensors: List.filled(sensors, SensorLog {}),
-    sent: List.filled(gateways, List<(Moment, Moment)>()),
+    sent: List.filled(stations.size, List<(Moment, Moment)>()),
   }
 }
 
-// The gateways' clocks have to agree exactly.
 pub fn Audit.note_copy(edit self, frame: Frame, reception: Reception) {
   edit log = @sensors[frame.sensor]
   if log.reports.size <= frame.counter { log.reports.grow_to(frame.counter + 1, :unheard) }
   if log.reports[frame.counter] == :unheard { log.reports[frame.counter] = :heard }
 
-  ended_at = reception.ended_at
+  ended_at = reception.ended_at - @stations[reception.gateway].clock_error
   level = i32(reception.snr.units + 20 * Int(frame.tuning.softness))
-  if edit log.latest is some(latest) and ended_at <= latest.ended_at {
+  if edit log.latest is some(latest) {
     if ended_at < latest.ended_at { return }
-    latest.heard_by.push(reception.gateway)
-    last = log.levels.size - 1
-    log.levels[last] = max(log.levels[last], level)
-    return
+    if ended_at == latest.ended_at {
+      if latest.stage != :merging or latest.was_heard_by(reception.gateway) { return }
+      latest.copies.push(reception)
+      last = log.levels.size - 1
+      log.levels[last] = max(log.levels[last], level)
+      return
+    }
+
+    // The coordinator can only measure a silence by the gateways' clocks.
+    if reception.ended_at - latest.copies[0].ended_at > @settings.max_silence { log.levels.clear() }
   }
 
-  heard_by: List<Int> = [reception.gateway]
-  log.latest = Transmission { ended_at, tuning: frame.tuning, heard_by, is_answered: false }
+  log.latest = Transmission { ended_at, tuning: frame.tuning, copies: [reception] }
   log.levels.push(level)
 }
 
+fn Transmission.was_heard_by(self, gateway: Int) -> Bool {
+  @copies.any(reception => reception.gateway == gateway)
+}
+
 pub fn Audit.note_uplink(edit self, uplink: Uplink) {
-  if uplink.report is none { return }
-  edit progress = @sensors[uplink.sensor].reports[uplink.counter]
-  check(progress == :heard, "a report is delivered only once")
-  progress = :delivered
+  ended_at = @true_end(uplink)
+  edit log = @sensors[uplink.sensor]
+  if uplink.report is not none {
+    check(log.reports[uplink.counter] == :heard, "a report is delivered only once")
+    log.reports[uplink.counter] = :delivered
+  }
+
+  if edit log.latest is some(latest) and latest.ended_at == ended_at {
+    check(latest.stage == :merging, "a transmission makes only one uplink")
+    ranked = latest.copies.sorted_by(reception => -reception.snr.units)
+    check(uplink.receptions == ranked, "an uplink lists its gateways, with the strongest first")
+    latest.stage = :delivered
+  }
+}
+
+fn Audit.true_end(self, uplink: Uplink) -> Moment {
+  uplink.receptions[0].ended_at - @stations[uplink.receptions[0].gateway].clock_error
 }
 
 pub fn Audit.note_downlink(edit self, downlink: Downlink, now: Moment) {
   edit log = @sensors[downlink.sensor]
   edit latest = log.latest else fail Violation { rule: "only a sensor that spoke is answered" }
-  check(not latest.is_answered, "a transmission is answered only once")
-  check(latest.heard_by.has(downlink.gateway), "the gateway is one that heard the sensor")
-  latest.is_answered = true
+  check(latest.stage != :answered, "a transmission is answered only once")
+  check(latest.was_heard_by(downlink.gateway), "the gateway is one that heard the sensor")
+  latest.stage = :answered
 
   (delay, rate) = if downlink.window == :first { (1s, latest.tuning.rate) } else { (2s, Rate.sf12) }
-  offset = downlink.start - latest.ended_at - delay
+  offset = downlink.start - @stations[downlink.gateway].clock_error - latest.ended_at - delay
   check(0s <= offset < @settings.window_length, "a reply begins inside a window")
   check(downlink.rate == rate, "a reply uses the rate that the sensor listens at")
   check(downlink.start >= now + @settings.lead_time, "a gateway is told in time")
@@ -97,24 +129,25 @@ pub fn Audit.finish(self) -> Duration {
   check(@sensors.all(log => not log.reports.has(:heard)), "every report is delivered")
 
   var most = 0s
-  for booked in @sent {
+  for gateway, booked in @sent {
+    allowance = @stations[gateway].allowance
     spans = booked.sorted_by(span => span.0)
     for i, (from, end) in spans {
       check(i + 1 == spans.size or end <= spans[i + 1].0, "a gateway sends one reply at a time")
 
       // Some fullest period begins just as a transmission does.
-      to = from + @allowance.period
+      to = from + allowance.period
       var total = 0s
       for (later_start, later_end) in spans[i..] {
         if later_start >= to { break }
         total += min(later_end, to) - later_start
       }
 
+      check(total <= allowance.airtime, "a gateway keeps to its allowance")
       most = max(most, total)
     }
   }
 
-  check(most <= @allowance.airtime, "a gateway keeps to its allowance")
   most
 }
 

@@ -1,7 +1,7 @@
 // An audit that passed everything would make the other tests worthless.
 
 fn heard_by_gateway_0(allowance: Allowance = Allowance {}) -> Audit {
-  var audit = Audit(Settings {}, allowance, sensors: 2, gateways: 2)
+  var audit = Audit(Settings {}, [Station { allowance }, Station {}], sensors: 2)
   for sensor in 0..2 {
     frame = Frame { sensor: u32(sensor), counter: 0, payload: [] }
     audit.note_copy(frame, Reception { gateway: 0, ended_at: Moment.epoch(), snr: 9.0 })
@@ -43,4 +43,19 @@ test "it notices each kind of bad reply" {
 
 test "it notices a report that never came out" {
   expect heard_by_gateway_0().finish() fails Violation { rule: "every report is delivered" }
+}
+
+test "it times a window by the true clock, and not by another gateway's" {
+  var audit = Audit(Settings {}, [Station {}, Station { clock_error: 500ms }], sensors: 1)
+  frame = Frame { sensor: 0, counter: 0, payload: [] }
+  audit.note_copy(frame, Reception { gateway: 0, ended_at: Moment.epoch(), snr: 9.0 })
+  audit.note_copy(frame, Reception { gateway: 1, ended_at: Moment.from_ms(500), snr: 9.0 })
+  if each(false, true) {
+    expect audit.note_downlink(Downlink { ..ack(0, 1500), gateway: 1 }, Moment.epoch()) succeeds
+  } else {
+    expect audit.note_downlink(
+      Downlink { ..ack(0, 1000), gateway: 1 },
+      Moment.epoch(),
+    ) fails Violation { rule: "a reply begins inside a window" }
+  }
 }

@@ -2,11 +2,9 @@
 // reports about once an hour. Signals fade, gateways are deaf while they transmit, some copies are
 // slow and some replies are lost. Collisions between sensors aren't simulated.
 
-import coordinator {
-  Allowance, Coordinator, Decibels, Downlink, Frame, Reception, Settings, Tuning,
-}
+import coordinator { Coordinator, Decibels, Downlink, Frame, Reception, Settings, Tuning }
 import random
-import ./audit { Audit }
+import ./audit { Audit, Station }
 
 pub data Plan { sensors: Size, gateways_per_side: Int, hours: Int, seed: Int = 1 }
   where gateways_per_side >= 2
@@ -83,7 +81,7 @@ fn Field.new(plan: Plan) -> Field {
   gateways = plan.gateways_per_side * plan.gateways_per_side
   var field = Field {
     server: Coordinator(),
-    audit: Audit(Settings {}, Allowance {}, plan.sensors, gateways),
+    audit: Audit(Settings {}, List.filled(gateways, Station {}), plan.sensors),
     probes: [],
     rng: random.new(plan.seed),
     sending: List.filled(gateways, List<Downlink>()),

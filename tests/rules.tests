@@ -1,15 +1,44 @@
 // Drives a small, crowded network with generated traffic, and has the audit watch every rule.
 
-import coordinator { Allowance, Decibels, Frame, Rate, Reception, Settings, Softness, Tuning }
+import coordinator {
+  Allowance, Coordinator, Decibels, Frame, Rate, Reception, Settings, Softness, Tuning,
+}
 import random
-import ../simulation/audit { Audit }
-import ./helpers { at, drain, network }
+import ../simulation/audit { Audit, Station }
+import ./helpers { at, drain }
 
 data Copy { arrives: Moment, sensor: u32, counter: u32, tuning: Tuning, reception: Reception }
 
+fn any_settings(edit rng: random.Rng) -> Settings {
+  window_length = rng.between(1, 300) * 1ms
+  if rng.chance(0.3) { return Settings { window_length } }
+  Settings {
+    merge_time: rng.below(600) * 1ms,
+    lead_time: rng.below(600) * 1ms,
+    window_length,
+    margin: Decibels.units(rng.below(120)),
+    max_silence: rng.between(15, 60) * 1s,
+  }
+}
+
+// Three gateways, each with its own allowance. Their clocks may be as far apart as NOTES.md allows.
+fn any_stations(edit rng: random.Rng) -> List<Station> {
+  spread = if rng.chance(0.2) { 0 } else { 999 }
+  slowest = -rng.between(0, spread)
+  var stations = List<Station>()
+  for ahead in [0, spread, rng.between(0, spread)] {
+    airtime = rng.between(500, 15_000) * 1ms
+    allowance = Allowance { airtime, period: rng.between(10, 60) * 1s }
+    stations.push(Station { allowance, clock_error: (slowest + ahead) * 1ms })
+  }
+
+  rng.shuffle(edit stations)
+  stations
+}
+
 // Ten sensors speak every few seconds, at any tuning, and often repeat themselves. Some copies are
 // lost, some come twice, and some come after the sensor's next report.
-fn traffic(edit rng: random.Rng) -> List<Copy> {
+fn traffic(edit rng: random.Rng, stations: [Station]) -> List<Copy> {
   var copies = List<Copy>()
   for sensor in 0..10 {
     var ended_at = at(0), counter: u32 = 0
@@ -21,7 +50,8 @@ fn traffic(edit rng: random.Rng) -> List<Copy> {
       for _ in 0..rng.below(5) {
         snr = Decibels.units(strength + rng.between(-40, 40))
         delay = rng.below(if rng.chance(0.8) { 250 } else { 20_000 }) * 1ms
-        reception = Reception { gateway: rng.below(3), ended_at, snr }
+        gateway = rng.below(3)
+        reception = Reception { gateway, ended_at: ended_at + stations[gateway].clock_error, snr }
         copies.push(Copy {
           arrives: ended_at + delay,
           sensor: u32(sensor),
@@ -38,10 +68,11 @@ fn traffic(edit rng: random.Rng) -> List<Copy> {
 
 test "no rule is broken in a crowd" (seed: u32) {
   var rng = random.new(seed)
-  settings = Settings { window_length: rng.between(1, 300) * 1ms }
-  allowance = Allowance { airtime: rng.between(500, 15_000) * 1ms, period: 30s }
-  var server = network(settings, allowance), audit = Audit(settings, allowance, 10, 3)
-  for item in traffic(edit rng) {
+  (settings, stations) = (any_settings(edit rng), any_stations(edit rng))
+  var server = Coordinator(settings), audit = Audit(settings, stations, 10)
+  for station in stations { _ = server.add_gateway(station.allowance) }
+  for sensor in 0..10 { server.add_sensor(u32(sensor)) }
+  for item in traffic(edit rng, stations) {
     Copy { arrives: now, sensor, counter, tuning, reception } = item
     frame = Frame { sensor, counter, payload: [], tuning, wants_ack: counter % 2 == 0 }
     server.hear(frame, reception, now)
