@@ -2,7 +2,7 @@
 // keeps everything, works the slow and plain way, and calls none of the package's code.
 
 import coordinator {
-  Allowance, Contents, Downlink, Frame, Rate, Reception, Settings, Tuning, Uplink,
+  Allowance, Contents, Downlink, Frame, Heard, Rate, Reception, Settings, Tuning, Uplink,
 }
 
 pub data Violation { rule: Text }
@@ -20,6 +20,7 @@ pub type Audit {
   stations: List<Station>,
   sensors: List<SensorLog>,
   sent: List<List<(Moment, Moment)>>,
+  last_removal: Moment? = none,
 }
 
 type Progress = unheard | heard | delivered
@@ -30,6 +31,9 @@ type SensorLog {
 
   // For each transmission, the best ratio at any gateway, in tenths of a decibel at full power.
   levels: List<i32> = [],
+
+  // The counter that it was added with, until it's heard to transmit.
+  restored: u32? = none,
 }
 
 // `ended_at` is the true time. `copies` has each gateway's first, of those that came in time.
@@ -40,7 +44,8 @@ type Transmission {
   stage: Stage = :merging,
 }
 
-type Stage = merging | delivered | answered
+// A transmission is `forgotten` if its sensor was removed before it was answered.
+type Stage = merging | delivered | answered | forgotten
 
 pub fn Audit.new(settings: Settings, stations: [Station], sensors: Size) -> Audit {
   Audit {
@@ -51,7 +56,30 @@ pub fn Audit.new(settings: Settings, stations: [Station], sensors: Size) -> Audi
   }
 }
 
-pub fn Audit.note_copy(edit self, frame: Frame, reception: Reception) {
+pub fn Audit.note_removal(edit self, sensor: u32, now: Moment) {
+  edit log = @sensors[sensor]
+  if edit log.latest is some(latest) and latest.stage != :answered { latest.stage = :forgotten }
+  log.levels.clear()
+  @last_removal = now
+}
+
+// A sensor that was removed is added back. With no last counter, it has started again from 0.
+pub fn Audit.note_return(edit self, sensor: u32, last_counter: u32?) {
+  edit log = @sensors[sensor]
+  last = last_counter else {
+    check(not log.reports.has(:heard), "every report is delivered")
+    log = SensorLog {}
+    return
+  }
+
+  log.restored = last
+  for edit progress in log.reports {
+    if progress == :unheard { progress = :delivered }
+  }
+}
+
+// A copy that the coordinator didn't reject, and what it made of it.
+pub fn Audit.note_copy(edit self, frame: Frame, reception: Reception, heard: Heard) {
   edit log = @sensors[frame.sensor]
   if log.reports.size <= frame.counter { log.reports.grow_to(frame.counter + 1, :unheard) }
   if log.reports[frame.counter] == :unheard { log.reports[frame.counter] = :heard }
@@ -59,6 +87,10 @@ pub fn Audit.note_copy(edit self, frame: Frame, reception: Reception) {
   ended_at = reception.ended_at - @stations[reception.gateway].clock_error
   level = i32(reception.snr.units + 20 * Int(frame.tuning.softness))
   if edit log.latest is some(latest) {
+    if ended_at <= latest.ended_at {
+      check(heard != :repeat, "a slow copy isn't taken for a repeat")
+    }
+
     if ended_at < latest.ended_at { return }
     if ended_at == latest.ended_at {
       if latest.stage != :merging or latest.was_heard_by(reception.gateway) { return }
@@ -68,12 +100,21 @@ pub fn Audit.note_copy(edit self, frame: Frame, reception: Reception) {
       return
     }
 
+    // Just after a removal, a restored sensor's repeat may be taken for a slow copy.
+    if heard == :duplicate {
+      is_excused =
+        log.restored == frame.counter and @last_removal is some(at) and ended_at < at + 2s
+      check(is_excused, "a new transmission isn't taken for a duplicate")
+      return
+    }
+
     // The coordinator can only measure a silence by the gateways' clocks.
     if reception.ended_at - latest.copies[0].ended_at > @settings.max_silence { log.levels.clear() }
   }
 
   log.latest = Transmission { ended_at, tuning: frame.tuning, copies: [reception] }
   log.levels.push(level)
+  log.restored = none
 }
 
 fn Transmission.was_heard_by(self, gateway: Int) -> Bool {
@@ -88,7 +129,9 @@ pub fn Audit.note_uplink(edit self, uplink: Uplink) {
     log.reports[uplink.counter] = :delivered
   }
 
-  if edit log.latest is some(latest) and latest.ended_at == ended_at {
+  if edit log.latest is some(latest)
+      and latest.ended_at == ended_at
+      and latest.stage != :forgotten {
     check(latest.stage == :merging, "a transmission makes only one uplink")
     ranked = latest.copies.sorted_by(reception => -reception.snr.units)
     check(uplink.receptions == ranked, "an uplink lists its gateways, with the strongest first")
@@ -104,6 +147,7 @@ pub fn Audit.note_downlink(edit self, downlink: Downlink, now: Moment) {
   edit log = @sensors[downlink.sensor]
   edit latest = log.latest else fail Violation { rule: "only a sensor that spoke is answered" }
   check(latest.stage != :answered, "a transmission is answered only once")
+  check(latest.stage != :forgotten, "a sensor that was removed isn't answered")
   check(latest.was_heard_by(downlink.gateway), "the gateway is one that heard the sensor")
   latest.stage = :answered
 

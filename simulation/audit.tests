@@ -4,7 +4,11 @@ fn heard_by_gateway_0(allowance: Allowance = Allowance {}) -> Audit {
   var audit = Audit(Settings {}, [Station { allowance }, Station {}], sensors: 2)
   for sensor in 0..2 {
     frame = Frame { sensor: u32(sensor), counter: 0, payload: [] }
-    audit.note_copy(frame, Reception { gateway: 0, ended_at: Moment.epoch(), snr: 9.0 })
+    audit.note_copy(
+      frame,
+      Reception { gateway: 0, ended_at: Moment.epoch(), snr: 9.0 },
+      :new_report,
+    )
   }
 
   audit
@@ -48,8 +52,8 @@ test "it notices a report that never came out" {
 test "it times a window by the true clock, and not by another gateway's" {
   var audit = Audit(Settings {}, [Station {}, Station { clock_error: 500ms }], sensors: 1)
   frame = Frame { sensor: 0, counter: 0, payload: [] }
-  audit.note_copy(frame, Reception { gateway: 0, ended_at: Moment.epoch(), snr: 9.0 })
-  audit.note_copy(frame, Reception { gateway: 1, ended_at: Moment.from_ms(500), snr: 9.0 })
+  audit.note_copy(frame, Reception { gateway: 0, ended_at: Moment.epoch(), snr: 9.0 }, :new_report)
+  audit.note_copy(frame, Reception { gateway: 1, ended_at: Moment.from_ms(500), snr: 9.0 }, :merged)
   if each(false, true) {
     expect audit.note_downlink(Downlink { ..ack(0, 1500), gateway: 1 }, Moment.epoch()) succeeds
   } else {
@@ -58,4 +62,25 @@ test "it times a window by the true clock, and not by another gateway's" {
       Moment.epoch(),
     ) fails Violation { rule: "a reply begins inside a window" }
   }
+}
+
+test "it remembers a transmission when its sensor is removed and restored" {
+  var audit = heard_by_gateway_0()
+  audit.note_removal(0, Moment.epoch())
+  audit.note_return(0, last_counter: 0)
+  expect audit.note_downlink(ack(0, 1000), Moment.epoch()) fails Violation {
+    rule: "a sensor that was removed isn't answered",
+  }
+
+  frame = Frame { sensor: 0, counter: 0, payload: [] }
+  expect audit.note_copy(
+    frame,
+    Reception { gateway: 1, ended_at: Moment.epoch(), snr: 9.0 },
+    :repeat,
+  ) fails Violation { rule: "a slow copy isn't taken for a repeat" }
+  expect audit.note_copy(
+    frame,
+    Reception { gateway: 1, ended_at: Moment.from_ms(2000), snr: 9.0 },
+    :duplicate,
+  ) fails Violation { rule: "a new transmission isn't taken for a duplicate" }
 }

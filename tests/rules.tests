@@ -7,7 +7,9 @@ import random
 import ../simulation/audit { Audit, Station }
 import ./helpers { at, drain }
 
-data Copy { arrives: Moment, sensor: u32, counter: u32, tuning: Tuning, reception: Reception }
+data Copy { counter: u32, tuning: Tuning, reception: Reception }
+type Action = pass_on(Copy) | remove | restore | restart
+data Event { now: Moment, sensor: u32, action: Action }
 
 fn any_settings(edit rng: random.Rng) -> Settings {
   window_length = rng.between(1, 300) * 1ms
@@ -36,59 +38,121 @@ fn any_stations(edit rng: random.Rng) -> List<Station> {
   stations
 }
 
-// Ten sensors speak every few seconds, at any tuning, and often repeat themselves. Some copies are
-// lost, some come twice, and some come after the sensor's next report.
-fn traffic(edit rng: random.Rng, stations: [Station]) -> List<Copy> {
-  var copies = List<Copy>()
-  for sensor in 0..10 {
-    var ended_at = at(0), counter: u32 = 0
-    strength = rng.between(-150, 150)
-    for _ in 0..40 {
-      ended_at += rng.between(2100, 9000) * 1ms
-      if rng.chance(0.8) { counter += 1 }
-      tuning = Tuning { rate: Rate.all[rng.below(6)], softness: Softness(rng.below(3)) }
-      for _ in 0..rng.below(5) {
-        snr = Decibels.units(strength + rng.between(-40, 40))
-        delay = rng.below(if rng.chance(0.8) { 250 } else { 20_000 }) * 1ms
-        gateway = rng.below(3)
-        reception = Reception { gateway, ended_at: ended_at + stations[gateway].clock_error, snr }
-        copies.push(Copy {
-          arrives: ended_at + delay,
-          sensor: u32(sensor),
-          counter,
-          tuning,
-          reception,
-        })
-      }
+// A sensor speaks every few seconds, at any tuning, and often repeats itself. Some copies are lost,
+// some come twice, and some come after its next report. Now and then it's removed and restored
+// while its copies are on their way, or it falls silent and starts its counter again.
+fn traffic(edit rng: random.Rng, sensor: u32, stations: [Station]) -> List<Event> {
+  var events = List<Event>(), ended_at = at(0), counter: u32 = 0
+  strength = rng.between(-150, 150)
+  upsets = if sensor < 6 { 0.0 } else { 0.1 }
+  for _ in 0..40 {
+    if rng.chance(upsets / 4.0) {
+      ended_at += 25s
+      counter = 0
+      events.push(Event { now: ended_at, sensor, action: :restart })
+    }
+
+    ended_at += rng.between(2100, 9000) * 1ms
+    if rng.chance(0.8) { counter += 1 }
+    tuning = Tuning { rate: Rate.all[rng.below(6)], softness: Softness(rng.below(3)) }
+    for _ in 0..rng.below(5) {
+      snr = Decibels.units(strength + rng.between(-40, 40))
+      delay = rng.below(if rng.chance(0.8) { 250 } else { 20_000 }) * 1ms
+      gateway = rng.below(3)
+      reception = Reception { gateway, ended_at: ended_at + stations[gateway].clock_error, snr }
+      action = Action.pass_on(Copy { counter, tuning, reception })
+      events.push(Event { now: ended_at + delay, sensor, action })
+    }
+
+    if rng.chance(upsets) {
+      removed = ended_at + rng.below(1000) * 1ms
+      absence = rng.below(if rng.chance(0.7) { 50 } else { 4000 }) * 1ms
+      events.push(Event { now: removed, sensor, action: :remove })
+      events.push(Event { now: removed + absence, sensor, action: :restore })
     }
   }
 
-  copies.sorted_by(item => item.arrives)
+  events
+}
+
+const sensors = 10
+
+type Crowd {
+  server: Coordinator,
+  audit: Audit,
+  rng: random.Rng,
+
+  // What the application stores, to restore a sensor with.
+  highest: Map<u32, u32> = Map(),
+  removed: Set<u32> = Set(),
+}
+
+fn Crowd.remove(edit self, sensor: u32, now: Moment) {
+  expect @server.remove_sensor(sensor) == not @removed.has(sensor)
+  @removed.add(sensor)
+  @audit.note_removal(sensor, now)
+}
+
+fn Crowd.restore(edit self, sensor: u32) {
+  expect @server.add_sensor(sensor, @highest.get(sensor)) == @removed.has(sensor)
+  if @removed.swap_remove(sensor) { @audit.note_return(sensor, @highest.get(sensor)) }
+}
+
+fn Crowd.pass_on(edit self, sensor: u32, item: Copy, now: Moment) {
+  Copy { counter, tuning, reception } = item
+  frame = Frame { sensor, counter, payload: [], tuning, wants_ack: counter % 2 == 0 }
+  if @removed.has(sensor) {
+    expect @server.hear(frame, reception, now) fails :unknown_sensor
+    return
+  }
+
+  @audit.note_copy(frame, reception, @server.hear(frame, reception, now))
+  @highest[sensor] = max(@highest.get(sensor) else 0, counter)
+}
+
+fn Crowd.serve(edit self, now: Moment) {
+  for uplink in drain(edit @server, now) {
+    @audit.note_uplink(uplink)
+
+    // The application sometimes tries to answer twice.
+    for _ in 0..@rng.between(1, 2) {
+      message = @rng.bytes(if @rng.chance(0.7) { 0 } else { @rng.below(120) })
+      reply = @server.reply(uplink, now, message) catch _ { continue }
+      if reply is some(downlink) { @audit.note_downlink(downlink, now) }
+    }
+  }
 }
 
 test "no rule is broken in a crowd" (seed: u32) {
-  var rng = random.new(seed)
+  var rng = random.new(seed), events = List<Event>()
   (settings, stations) = (any_settings(edit rng), any_stations(edit rng))
-  var server = Coordinator(settings), audit = Audit(settings, stations, 10)
-  for station in stations { _ = server.add_gateway(station.allowance) }
-  for sensor in 0..10 { server.add_sensor(u32(sensor)) }
-  for item in traffic(edit rng, stations) {
-    Copy { arrives: now, sensor, counter, tuning, reception } = item
-    frame = Frame { sensor, counter, payload: [], tuning, wants_ack: counter % 2 == 0 }
-    server.hear(frame, reception, now)
-    audit.note_copy(frame, reception)
-    for uplink in drain(edit server, now) {
-      audit.note_uplink(uplink)
+  for sensor in 0..sensors { events.append(traffic(edit rng, u32(sensor), stations)) }
 
-      // The application sometimes tries to answer twice.
-      for _ in 0..rng.between(1, 2) {
-        message = rng.bytes(if rng.chance(0.7) { 0 } else { rng.below(120) })
-        reply = server.reply(uplink, now, message) catch _ { continue }
-        if reply is some(downlink) { audit.note_downlink(downlink, now) }
-      }
-    }
+  var crowd = Crowd {
+    server: Coordinator(settings),
+    audit: Audit(settings, stations, sensors),
+    rng,
   }
 
-  for uplink in drain(edit server, at(1_000_000)) { audit.note_uplink(uplink) }
-  expect audit.finish() > 0s
+  for station in stations { _ = crowd.server.add_gateway(station.allowance) }
+  for sensor in 0..sensors { crowd.server.add_sensor(u32(sensor)) }
+  for Event { now, sensor, action } in events.sorted_by(event => event.now) {
+    match action {
+      :pass_on(item) => crowd.pass_on(sensor, item, now)
+      :remove => crowd.remove(sensor, now)
+      :restore => crowd.restore(sensor)
+      :restart => {
+        // The old reports have to be out, since the new ones will have the same counters.
+        crowd.serve(now)
+        crowd.remove(sensor, now)
+        _ = crowd.highest.swap_remove(sensor)
+        crowd.restore(sensor)
+      }
+    }
+
+    crowd.serve(now)
+  }
+
+  crowd.serve(at(1_000_000))
+  expect crowd.audit.finish() > 0s
 }
