@@ -2,8 +2,9 @@
 // keeps everything, works the slow and plain way, and calls none of the package's code.
 
 import coordinator {
-  Allowance, Contents, Downlink, Frame, Heard, Rate, Reception, Settings, Tuning, Uplink,
+  Allowance, Contents, Downlink, Frame, Heard, Rate, Reception, Settings, Tuning, Uplink, Window,
 }
+import ./plain
 
 pub data Violation { rule: Text }
 
@@ -143,7 +144,68 @@ fn Audit.true_end(self, uplink: Uplink) -> Moment {
   uplink.receptions[0].ended_at - @stations[uplink.receptions[0].gateway].clock_error
 }
 
-pub fn Audit.note_downlink(edit self, downlink: Downlink, now: Moment) {
+// What came of a call of `reply`, which is none if it was refused. It has to be the reply that's
+// owed.
+pub fn Audit.note_reply(edit self, uplink: Uplink, now: Moment, message: [u8], reply: Downlink?) {
+  owed = @owed_reply(uplink, now, message)
+  downlink = reply else return check(owed is none, "a reply goes out whenever there's room")
+  @note_downlink(downlink, now)
+  check(owed?.contents == downlink.contents, "a reply carries just what's due")
+  check(owed == downlink, "a reply takes the first window, strongest gateway and earliest moment")
+}
+
+fn Audit.owed_reply(self, uplink: Uplink, now: Moment, message: [u8]) -> Downlink? {
+  log = @sensors[uplink.sensor]
+  latest = try log.latest
+  if latest.ended_at != @true_end(uplink) or latest.stage != :delivered { return none }
+
+  // What it might carry, with the best first.
+  bare = Contents { is_ack: uplink.wants_ack, message: copy message, tuning: none }
+  tuning = plain.advice(log.levels, latest.tuning, @settings.margin)
+  var choices = List<Contents>()
+  if tuning != latest.tuning { choices.push(Contents { ..bare, tuning }) }
+  if bare.is_ack or message.size > 0 { choices.push(bare) }
+
+  for window in Window.all {
+    for contents in choices {
+      for reception in uplink.receptions {
+        if @place(uplink, contents, window, reception, now) is some(downlink) { return downlink }
+      }
+    }
+  }
+
+  none
+}
+
+// The reply that one gateway could send in one window.
+fn Audit.place(
+  self,
+  uplink: Uplink,
+  contents: Contents,
+  window: Window,
+  reception: Reception,
+  now: Moment,
+) -> Downlink? {
+  (delay, rate) = if window == :first { (1s, uplink.tuning.rate) } else { (2s, Rate.sf12) }
+  if not plain.fits(rate, contents) { return none }
+
+  gateway = reception.gateway
+  allowance = @stations[gateway].allowance
+  length = plain.airtime(rate, contents)
+  reserve = if contents.is_ack or contents.message.size > 0 { 0s } else { allowance.airtime / 4 }
+  if plain.airtime_left(@sent[gateway], allowance, now) < length + reserve { return none }
+
+  opens = reception.ended_at + delay
+  start = plain.first_free(@sent[gateway], max(opens, now + @settings.lead_time), length)
+  if start >= opens + @settings.window_length { return none }
+
+  channel = if window == :first { uplink.channel } else { none }
+  end = start + length
+  Downlink { sensor: uplink.sensor, gateway, window, channel, rate, start, end, contents }
+}
+
+// Checks the rules that forbid a reply.
+fn Audit.note_downlink(edit self, downlink: Downlink, now: Moment) {
   edit log = @sensors[downlink.sensor]
   edit latest = log.latest else fail Violation { rule: "only a sensor that spoke is answered" }
   check(latest.stage != :answered, "a transmission is answered only once")
@@ -156,12 +218,16 @@ pub fn Audit.note_downlink(edit self, downlink: Downlink, now: Moment) {
   check(0s <= offset < @settings.window_length, "a reply begins inside a window")
   check(downlink.rate == rate, "a reply uses the rate that the sensor listens at")
   check(downlink.start >= now + @settings.lead_time, "a gateway is told in time")
-  check(downlink.end - downlink.start == airtime(downlink), "a reply is booked for its airtime")
+  check(
+    downlink.end - downlink.start == plain.airtime(downlink.rate, downlink.contents),
+    "a reply is booked for its airtime",
+  )
 
   if downlink.contents.tuning is some(tuning)
       and (Int(tuning.rate) > Int(latest.tuning.rate) or tuning.softness > latest.tuning.softness) {
-    needed = -200 + 25 * Int(tuning.rate) + 20 * Int(tuning.softness) + @settings.margin.units
-    is_safe = log.levels.size >= 16 and log.levels.last_items(16).all(level => level >= needed)
+    needed = @settings.margin.units
+    is_safe = log.levels.size >= 16
+      and log.levels.last_items(16).all(level => plain.headroom(level, tuning) >= needed)
     check(is_safe, "a sensor is sped up only with the margin")
   }
 
@@ -197,18 +263,4 @@ pub fn Audit.finish(self) -> Duration {
 
 fn check(holds: Bool, rule: Str) {
   if not holds { fail Violation { rule } }
-}
-
-// The formula as Semtech's data sheet gives it.
-fn airtime(downlink: Downlink) -> Duration {
-  Contents { message, tuning, .. } = downlink.contents
-  size = 12
-    + (if message.is_empty() { 0 } else { 1 + message.size })
-    + (if tuning is none { 0 } else { 5 })
-  spreading = F64(12 - Int(downlink.rate))
-  slow = if spreading >= 11.0 { 1.0 } else { 0.0 }
-  blocks = ((8.0 * F64(size) - 4.0 * spreading + 28.0) / (4.0 * (spreading - 2.0 * slow))).ceil()
-  symbols = 8.0 + 4.25 + 8.0 + max(blocks * 5.0, 0.0)
-  micros = (symbols * 2.0.pow(spreading) / 0.125).round()
-  (micros.to_int() else panic("a frame takes seconds")) * 1us
 }

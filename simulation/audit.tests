@@ -1,5 +1,7 @@
 // An audit that passed everything would make the other tests worthless.
 
+import coordinator { Coordinator, Snr }
+
 fn heard_by_gateway_0(allowance: Allowance = Allowance {}) -> Audit {
   var audit = Audit(Settings {}, [Station { allowance }, Station {}], sensors: 2)
   for sensor in 0..2 {
@@ -83,4 +85,33 @@ test "it remembers a transmission when its sensor is removed and restored" {
     Reception { gateway: 1, ended_at: Moment.from_ms(2000), snr: 9.0 },
     :duplicate,
   ) fails Violation { rule: "a new transmission isn't taken for a duplicate" }
+}
+
+// Gateways 0 and 1 hear a sensor that asks for an acknowledgment, and gateway 0 hears it better.
+fn verdict(reply: Downlink?, allowance: Allowance = Allowance {}) -> Text {
+  var audit = Audit(Settings {}, [Station { allowance }, Station { allowance }], sensors: 1)
+  var server = Coordinator()
+  server.add_sensor(0)
+  frame = Frame { sensor: 0, counter: 0, payload: [], wants_ack: true }
+  for snr in [Snr(9.0), 3.0] {
+    reception = Reception { gateway: server.add_gateway(), ended_at: Moment.epoch(), snr }
+    audit.note_copy(frame, reception, server.hear(frame, reception, Moment.epoch()))
+  }
+
+  now = Moment.from_ms(200)
+  uplink = server.next_uplink(now) else panic("the uplink is due")
+  audit.note_uplink(uplink)
+  audit.note_reply(uplink, now, [], reply) catch e { return e.rule }
+  "none"
+}
+
+test "it notices a reply that's missing, or isn't the one that's owed" {
+  expect verdict(ack(0, 1000)) == "none"
+  expect verdict(none) == "a reply goes out whenever there's room"
+  expect verdict(none, Allowance { airtime: 991ms }) == "none"
+  expect verdict(ack(0, 1000, Tuning {})) == "a reply carries just what's due"
+
+  second = Downlink { ..ack(0, 2000), window: :second, channel: none }
+  expect verdict(each(ack(0, 1001), Downlink { ..ack(0, 1000), gateway: 1 }, second))
+    == "a reply takes the first window, strongest gateway and earliest moment"
 }

@@ -168,15 +168,15 @@ fn Field.serve(edit self, until: Moment) {
     message = if @rng.chance(0.005) { "valve" } else { "" }
     reply = @server.reply(uplink, now, message) catch _ {
       @tally.refused += 1
-      continue
+      none
     }
 
-    if reply is some(downlink) { @send(downlink, now) }
+    @audit.note_reply(uplink, now, message, reply)
+    if reply is some(downlink) { @send(downlink) }
   }
 }
 
-fn Field.send(edit self, downlink: Downlink, now: Moment) {
-  @audit.note_downlink(downlink, now)
+fn Field.send(edit self, downlink: Downlink) {
   @sending[downlink.gateway].push(downlink)
   if downlink.window == :first { @tally.first_window += 1 } else { @tally.second_window += 1 }
   if @rng.chance(0.05) { return }

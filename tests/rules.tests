@@ -100,7 +100,15 @@ fn Crowd.restore(edit self, sensor: u32) {
 
 fn Crowd.pass_on(edit self, sensor: u32, item: Copy, now: Moment) {
   Copy { counter, tuning, reception } = item
-  frame = Frame { sensor, counter, payload: [], tuning, wants_ack: counter % 2 == 0 }
+  frame = Frame {
+    sensor,
+    counter,
+    payload: [],
+    tuning,
+    channel: u8(counter % 3),
+    wants_ack: counter % 2 == 0,
+  }
+
   if @removed.has(sensor) {
     expect @server.hear(frame, reception, now) fails :unknown_sensor
     return
@@ -116,9 +124,10 @@ fn Crowd.serve(edit self, now: Moment) {
 
     // The application sometimes tries to answer twice.
     for _ in 0..@rng.between(1, 2) {
-      message = @rng.bytes(if @rng.chance(0.7) { 0 } else { @rng.below(120) })
-      reply = @server.reply(uplink, now, message) catch _ { continue }
-      if reply is some(downlink) { @audit.note_downlink(downlink, now) }
+      longest = if @rng.chance(0.8) { 120 } else { 230 }
+      message = @rng.bytes(if @rng.chance(0.7) { 0 } else { @rng.below(longest) })
+      reply = @server.reply(uplink, now, message) catch _ { none }
+      @audit.note_reply(uplink, now, message, reply)
     }
   }
 }
