@@ -26,3 +26,21 @@ test "a faster rate never takes longer, and a longer frame never takes less" {
     }
   }
 }
+
+// The data sheet's formula as it's printed, in floating point.
+fn data_sheet(rate: Rate, size: Int, checksum_bits: F64) -> F64 {
+  spreading = F64(12 - Int(rate))
+  slow = if spreading >= 11.0 { 1.0 } else { 0.0 }
+  bits = 8.0 * F64(size) - 4.0 * spreading + 28.0 + checksum_bits
+  symbols = 8.0 + 4.25 + 8.0 + max((bits / (4.0 * (spreading - 2.0 * slow))).ceil() * 5.0, 0.0)
+  symbols * 2.0.powi(12 - Int(rate)) * 8.0
+}
+
+test "every frame at every rate takes the microseconds that the data sheet gives" {
+  for size in 0..=255 {
+    for rate in Rate.all {
+      expect F64(uplink_airtime(rate, size).micros()) == data_sheet(rate, size, 16.0)
+      expect F64(downlink_airtime(rate, size).micros()) == data_sheet(rate, size, 0.0)
+    }
+  }
+}

@@ -1,0 +1,41 @@
+import coordinator { Airtime, Allowance, Delay, Frame, Margin, Period, Settings, WindowLength }
+import ./helpers { at, network, transmit, via }
+
+const asking = Frame { sensor: 1, counter: 0, payload: [], wants_ack: true }
+
+test "the defaults are those in README.md" {
+  expect Allowance {} == Allowance { airtime: 36s, period: 1h }
+  expect Settings {} == Settings {
+    merge_time: 200ms,
+    lead_time: 100ms,
+    window_length: 20ms,
+    margin: 5.0,
+    max_silence: 168h,
+  }
+}
+
+test "a setting that would break a rule can't be made" {
+  expect WindowLength.of(each(0s, 1s + 1us)) is none and WindowLength.of(1s) is not none
+  expect Delay.of(-1us) is none and Airtime.of(-1us) is none and Period.of(0s) is none
+  expect Margin.of(-0.1) is none
+}
+
+test "with no time to merge or to lead, a reply can begin at the moment it's booked" {
+  var server = network(Settings { merge_time: 0s, lead_time: 0s })
+  uplink = transmit(edit server, asking, [via(0, 0)])
+  expect server.reply(uplink, at(1019))?.start == at(1019)
+}
+
+test "a gateway with no allowance only listens" {
+  var server = network(allowance: Allowance { airtime: 0s })
+  uplink = transmit(edit server, asking, [via(0, 0)])
+  expect server.reply(uplink, at(200)) fails :no_room
+}
+
+// The coordinator can't see a clock's error, so NOTES.md asks for it to be part of the lead time.
+test "a lead time that covers a fast clock keeps a reply out of a window that has passed" {
+  var server = network(Settings { lead_time: 100ms + 900ms })
+  server.hear(asking, via(0, 900), at(0))
+  uplink = server.next_uplink(at(1500)) else panic("the uplink is due")
+  expect server.reply(uplink, at(1500))?.start == at(2900)
+}
