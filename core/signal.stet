@@ -55,6 +55,11 @@ pub fn History.advise(self, current: Tuning, margin: Margin) -> Tuning {
   // A sensor that has the margin keeps it.
   claim if @leaves(current, margin) { @leaves(result, margin) }
 
+  // One that has lost more than half of it gets it back, or else speaks to carry the farthest.
+  claim if any age in 0..@size { 2 * @headroom(age, current) < margin.units } {
+    @leaves(result, margin) or result == Tuning { rate: :sf12, softness: 0 }
+  }
+
   if @size == 0 { return current }
   level = @weakest() - margin
   shortfall = needed_level(current) - level
@@ -138,9 +143,11 @@ pub spec fn History.improves(self, before: History, level: Int) -> Bool {
 // Whether each remembered transmission, if it had been made with this tuning, would have arrived at
 // least `margin` above the weakest signal that its rate can carry.
 pub spec fn History.leaves(self, tuning: Tuning, margin: Margin) -> Bool {
-  every age in 0..@size {
-    @at(age) - 20 * tuning.softness >= -200 + 25 * Int(tuning.rate) + margin.units
-  }
+  every age in 0..@size { @headroom(age, tuning) >= margin.units }
+}
+
+pub spec fn History.headroom(self, age: Int, tuning: Tuning) -> Int {
+  @at(age) - 20 * tuning.softness - (-200 + 25 * Int(tuning.rate))
 }
 
 pub spec fn at_full_power(snr: Snr, tuning: Tuning) -> Int { snr.units + 20 * tuning.softness }
