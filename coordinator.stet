@@ -407,6 +407,9 @@ pub fn Coordinator.reply(edit self, uplink: Uplink, now: Moment, message: [u8] =
   if not replies.is_in_time(uplink, timing) { return decline(is_needed, :not_listening) }
   for reception in uplink.receptions { replies.gateway_of(edit @gateways, reception).advance(now) }
 
+  // Refunds leave the histories alone. The proof of `is_booked` is slow without this step.
+  prove replies.is_booked(old @gateways, @gateways, none)
+
   downlink =
     replies.book(edit @gateways, uplink, contents, timing) else return decline(is_needed, :no_room)
 
