@@ -85,6 +85,19 @@ pub type Coordinator {
   claim every pub method { @settings == old @settings }
   claim every pub method except [hear, next_uplink] { identical(@inbox, old @inbox) }
 
+  // No other call closes a sensor's windows, or moves a gateway's time on.
+  claim every pub method except [hear, reply] {
+    every address: u32 {
+      if @sensors.get(address) is some(after) and (old @sensors).get(address) is some(before) {
+        after.serial == before.serial and after.counters == before.counters
+      }
+    }
+  }
+
+  claim every pub method except [add_gateway, airtime_left, reply] {
+    identical(@gateways, old @gateways)
+  }
+
   // Nothing but `hear` puts a reading in a history, or changes one.
   claim every pub method except [hear] {
     every address: u32 {
@@ -150,6 +163,9 @@ pub fn Coordinator.add_sensor(
   address: u32,
   last_counter: u32? = none,
 ) -> ignorable Bool {
+  claim result == not (old self).knows(address)
+  claim if result { @newest(address) == (last_counter else 0) }
+
   if @sensors.has(address) { return false }
   @sensors[address] = Sensor { counters: Counters(last_counter), ended_at: @removed_until }
   true
@@ -243,6 +259,7 @@ pub fn Coordinator.hear(
       is_newest
         and (result == :new_report or gap >= 1s)
         and after.ended_at == reception.ended_at
+        and after.serial == @inbox.last_serial()
         and if gap > @settings.max_silence {
           after.history.size == 1 and signal.is_rounded_down(after.history.at(0), level)
         } else {
@@ -258,6 +275,9 @@ pub fn Coordinator.hear(
         }
     }
   }
+
+  claim @newest(frame.sensor) == (old self).newest(frame.sensor)
+    .map(newest => if is_new { max(newest, frame.counter) } else { newest })
 
   claim @sensors.has(frame.sensor) == (old @sensors).has(frame.sensor)
   claim every other: u32 {
@@ -382,6 +402,13 @@ pub fn Coordinator.reply(edit self, uplink: Uplink, now: Moment, message: [u8] =
     @has_no_room(uplink, Contents { is_ack: false, message: [], tuning }, now)
   }
 
+  // It doesn't bring either about itself, by closing other windows or skipping a gateway's time.
+  claim @has_not_passed(old self, now)
+  claim every address: u32 {
+    (address == uplink.sensor and sent is not none)
+      or @sensors.get(address) == (old @sensors).get(address)
+  }
+
   // `replies.book` chose among gateways that had all got back the airtime that was due to them.
   claim if sent is not none { @are_up_to_date(uplink, now) }
 
@@ -407,8 +434,10 @@ pub fn Coordinator.reply(edit self, uplink: Uplink, now: Moment, message: [u8] =
   if not replies.is_in_time(uplink, timing) { return decline(is_needed, :not_listening) }
   for reception in uplink.receptions { replies.gateway_of(edit @gateways, reception).advance(now) }
 
-  // Refunds leave the histories alone. The proof of `is_booked` is slow without this step.
+  // Refunds leave the histories alone. The proofs are slow without these steps.
   prove replies.is_booked(old @gateways, @gateways, none)
+  prove @are_up_to_date(uplink, now) and @has_not_passed(old self, now)
+  prove timing == @timing_at(now)
 
   downlink =
     replies.book(edit @gateways, uplink, contents, timing) else return decline(is_needed, :no_room)
@@ -425,6 +454,10 @@ fn decline(is_needed: Bool, reason: Refusal) -> Downlink? fails Refusal {
 
 // The airtime that a gateway could still be given, or none if it hasn't been added.
 pub fn Coordinator.airtime_left(edit self, id: GatewayId, now: Moment) -> Duration? {
+  claim @has_not_passed(old self, now)
+  claim result == @gateways.get(id)?.ledger.left
+  claim if @gateways.get(id) is some(asked) { asked.ledger.now >= now }
+
   edit gateway = try @gateways.get(id)
   gateway.advance(now)
   gateway.ledger.left
@@ -487,6 +520,13 @@ spec fn Coordinator.has_no_room(self, uplink: Uplink, contents: Contents, now: M
 spec fn Coordinator.are_up_to_date(self, uplink: Uplink, now: Moment) -> Bool {
   every reception in uplink.receptions {
     @gateways.get(reception.gateway) is some(gateway) and gateway.ledger.now >= now
+  }
+}
+
+// Whether no gateway's time has been moved beyond `now`.
+spec fn Coordinator.has_not_passed(self, before: Coordinator, now: Moment) -> Bool {
+  @gateways.size == before.gateways.size and every id, gateway in @gateways {
+    gateway.ledger.now <= max(before.gateways[id].ledger.now, now)
   }
 }
 

@@ -37,7 +37,7 @@ pub fn Gateway.advance(edit self, now: Moment) {
 // if there's no such moment, or if less than `reserve` of the allowance would be left.
 pub fn Gateway.book(edit self, opening: Opening, airtime: Duration, reserve: Duration) -> Span? {
   require airtime > 0s and reserve >= 0s
-  claim @ledger.allowance == old @ledger.allowance
+  claim @ledger.allowance == old @ledger.allowance and @ledger.now == old @ledger.now
   claim if result is some(span) {
     opening.opens <= span.start < opening.closes
       and span.end == span.start + airtime

@@ -81,6 +81,7 @@ pub fn book(
   timing: Timing,
 ) -> Downlink? {
   claim is_booked(old gateways, gateways, result)
+  claim every id, gateway in gateways { gateway.ledger.now == (old gateways)[id].ledger.now }
   claim if result is some(downlink) {
     downlink.sensor == uplink.sensor
       and downlink.start >= timing.earliest
