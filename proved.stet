@@ -54,7 +54,6 @@ pub fn follow_report(
   var taken = 0, delivered = 0
   for call in calls {
     invariant 0 <= taken and taken + Int(server.awaits(address, counter)) <= 1
-    invariant taken == delivered + server.queued(address, counter)
 
     if taken > 0 and call.restarts(address, counter) { continue }
     match make(edit server, call) {

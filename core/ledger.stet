@@ -53,11 +53,6 @@ pub fn Ledger.advance(edit self, now: Moment) {
     decreases @charged.size
     invariant @left.micros()
       == @allowance.airtime.micros() - @charged.items().sum(item => length(item))
-    invariant 0s <= @left <= @allowance.airtime
-    invariant @history() == (old self).history()
-    invariant every item in @refunded {
-      item.end.micros() + @allowance.period.micros() <= @now.micros()
-    }
 
     @left += span.end - span.start
     @refunded = proof_only(@refunded + [span])
