@@ -51,7 +51,9 @@ It prints `7: dry`, and then `gateway 1 replies 1s later`.
 
 A sensor listens 1 s after it transmits, at its own rate, and again after 2 s, at the slowest rate. A gateway is deaf while it transmits, so a reply goes in the quick first window if any gateway that heard the sensor has room, and the strongest of those sends it.
 
-The state is in memory. After a restart, give `add_sensor` the last counter that you stored, so that no report comes twice. Allowances start full, so hold back replies for one period if they must hold across the restart.
+The state is in memory. After a restart, give `add_sensor` the last counter that you stored, so that no report comes twice. Allowances start full, so hold back replies for one period if they must hold across the restart. To restore a sensor that you removed, give the highest counter that `hear` took, since that report may still be waiting.
+
+If gateways' clocks can run ahead of yours, add the most that they can to `lead_time`.
 
 ## Programs to try
 Build each with `stet build FOLDER/main.stet -o tmp/NAME`, and run tmp/NAME.
@@ -61,10 +63,33 @@ Build each with `stet build FOLDER/main.stet -o tmp/NAME`, and run tmp/NAME.
 - **bench/** times the package alone. With 100,000 sensors, a report with three copies and its reply took 150 to 350 ns on a noisy machine. The sensors took about 9 MB.
 
 ## What's proved
-- **A report is never delivered twice,** whatever calls are made, unless its sensor is removed. Its first valid copy is taken if it's fewer than 64 reports behind, and it stays queued until it's delivered. That it comes out on time, with its own payload, is only tested.
-- **A reply begins inside one of the sensor's two windows,** as timed by the reception in the uplink of the gateway that sends it, and leaves that gateway its lead time.
-- **No gateway is booked for more than its allowance** in any stretch as long as its period, or for two replies at once. The formula for a frame's airtime is only tested, against published values.
-- **A sensor is told to speak faster or more softly only if all 16 readings in its history leave the margin there.** Which transmissions go into that history is only tested.
-- **The package panics in only two places:** when it's given another coordinator's uplink that names a gateway it lacks, and after 2^56 uplinks.
+The claims are in coordinator.stet and core/, and the laws about whole runs of calls are in proved.stet.
 
-Also only tested: that a reply is sent whenever there's room, the choice of gateway and rate, that a transmission is answered once, and that a weakening sensor is slowed down. simulation/audit.stet checks the rules on generated traffic and on the simulated field, and shares no code with the package. Nothing has been tried on real radios.
+**Reports**
+- A report is never delivered twice, whatever calls are made, unless its sensor is removed and then added back with a lower counter or none. Its first valid copy is taken if it's fewer than 64 reports behind.
+- It comes out with its first copy's payload, in the order first heard, and as soon as it has waited for `merge_time`, or the clock is set back to before it was heard.
+- While a sensor's latest transmission is waiting, each other gateway's copy is merged if it agrees with the first, and rejected if it doesn't. The strongest gateway is listed first, and of equals, the one that came first. A duplicate or a rejected copy changes nothing.
+
+**Replies**
+- A reply begins inside one of the sensor's two windows, by the clock of the gateway that sends it, at the rate and on the channel that the sensor listens to. It leaves the lead time by *your* clock, so a gateway whose clock is ahead gets that much less.
+- A transmission makes at most one uplink, and an uplink gets at most one reply. The first needs the gateways' clocks to agree within a second, and a sensor that's removed to be restored with its highest counter.
+- No gateway is booked for more than its allowance in any stretch as long as its period, or for two replies at once.
+- A reply acknowledges just when the sensor asked, carries your message unchanged, and fits the size limit of its rate.
+- An acknowledgment or a message is only refused if it's too long, if the sensor isn't listening, or if no gateway that heard it has the airtime and a free moment in either window. A reply that only tunes is put off just for the last two reasons, or to leave a quarter of the allowance.
+- The function that books a reply takes the first window with room and the strongest gateway there, and only leaves a tuning out to keep that window. That `reply` hands it the tuning that's due, along with an acknowledgment or a message, is only tested.
+
+The proofs take a frame's size and airtime as the code works them out. Those formulas are only tested, and the airtime is compared with published values and with the data sheet's formula at every size and rate.
+
+**Tuning**
+- A sensor is told to speak faster or more softly only if all 16 readings in its history leave the margin there.
+- Each new latest transmission adds one reading, which only a merged copy can raise. A silence longer than `max_silence` empties the history first. Nothing else puts a reading in it.
+- The advice is the fastest rate that a full history allows. If a reading has lost more than half of the margin, it's a tuning that gets the margin back, or else the one that carries the farthest. Which tuning that is, and how soft a sensor is made, are only tested.
+
+**Panics.** The package panics in only two places: when it's given another coordinator's uplink that names a gateway it lacks, and after 2^56 uplinks.
+
+## What's only tested
+Besides what's named above:
+- A sensor's record is at most 64 bytes and owns no other memory, 100,000 sensors take at most 100 bytes each, and traffic leaves nothing behind.
+- The default settings, and the reason that's given for most rejections.
+
+simulation/audit.stet watches whole runs, and calls none of the package's code. It checks the rules about reports, replies and tuning, and works out the reply that's owed at each call, so it notices one that's missing or misplaced. It's run on the simulated field, and on generated traffic with varied settings, gateways that have their own allowances and clocks up to 999 ms apart, and sensors that are removed, restored and started again. In those runs your clock is never set back. Nothing has been tried on real radios.
