@@ -352,6 +352,15 @@ pub fn Coordinator.reply(edit self, uplink: Uplink, now: Moment, message: [u8] =
       and replies.is_in_window(downlink, uplink, @settings.window_length)
   }
 
+  // The sensor has waited at least since its first copy came in. However wrong a gateway's clock
+  // is, the reply isn't booked for a part of that wait that's over before the gateway is told.
+  claim if sent is some(downlink) {
+    any reception in uplink.receptions {
+      reception.gateway == downlink.gateway
+        and downlink.start - reception.ended_at >= now + @settings.lead_time - uplink.heard_at()
+    }
+  }
+
   // It carries just what was asked for, in a frame that the sensor can receive in that window.
   claim if sent is some(downlink) {
     downlink.contents.is_ack == uplink.wants_ack

@@ -40,6 +40,7 @@ type SensorLog {
 // `ended_at` is the true time. `copies` has each gateway's first, of those that came in time.
 type Transmission {
   ended_at: Moment,
+  first_heard: Moment,
   tuning: Tuning,
   copies: List<Reception>,
   stage: Stage = :merging,
@@ -80,7 +81,7 @@ pub fn Audit.note_return(edit self, sensor: u32, last_counter: u32?) {
 }
 
 // A copy that the coordinator didn't reject, and what it made of it.
-pub fn Audit.note_copy(edit self, frame: Frame, reception: Reception, heard: Heard) {
+pub fn Audit.note_copy(edit self, frame: Frame, reception: Reception, now: Moment, heard: Heard) {
   edit log = @sensors[frame.sensor]
   if log.reports.size <= frame.counter { log.reports.grow_to(frame.counter + 1, :unheard) }
   if log.reports[frame.counter] == :unheard { log.reports[frame.counter] = :heard }
@@ -113,7 +114,13 @@ pub fn Audit.note_copy(edit self, frame: Frame, reception: Reception, heard: Hea
     if reception.ended_at - latest.copies[0].ended_at > @settings.max_silence { log.levels.clear() }
   }
 
-  log.latest = Transmission { ended_at, tuning: frame.tuning, copies: [reception] }
+  log.latest = Transmission {
+    ended_at,
+    first_heard: now,
+    tuning: frame.tuning,
+    copies: [reception],
+  }
+
   log.levels.push(level)
   log.restored = none
 }
@@ -218,6 +225,8 @@ fn Audit.note_downlink(edit self, downlink: Downlink, now: Moment) {
   check(0s <= offset < @settings.window_length, "a reply begins inside a window")
   check(downlink.rate == rate, "a reply uses the rate that the sensor listens at")
   check(downlink.start >= now + @settings.lead_time, "a gateway is told in time")
+  waited = now + @settings.lead_time - latest.first_heard
+  check(delay + offset >= waited, "a reply isn't booked for a moment that's known to have passed")
   check(
     downlink.end - downlink.start == plain.airtime(downlink.rate, downlink.contents),
     "a reply is booked for its airtime",

@@ -9,6 +9,7 @@ fn heard_by_gateway_0(allowance: Allowance = Allowance {}) -> Audit {
     audit.note_copy(
       frame,
       Reception { gateway: 0, ended_at: Moment.epoch(), snr: 9.0 },
+      Moment.epoch(),
       :new_report,
     )
   }
@@ -54,8 +55,18 @@ test "it notices a report that never came out" {
 test "it times a window by the true clock, and not by another gateway's" {
   var audit = Audit(Settings {}, [Station {}, Station { clock_error: 500ms }], sensors: 1)
   frame = Frame { sensor: 0, counter: 0, payload: [] }
-  audit.note_copy(frame, Reception { gateway: 0, ended_at: Moment.epoch(), snr: 9.0 }, :new_report)
-  audit.note_copy(frame, Reception { gateway: 1, ended_at: Moment.from_ms(500), snr: 9.0 }, :merged)
+  audit.note_copy(
+    frame,
+    Reception { gateway: 0, ended_at: Moment.epoch(), snr: 9.0 },
+    Moment.epoch(),
+    :new_report,
+  )
+  audit.note_copy(
+    frame,
+    Reception { gateway: 1, ended_at: Moment.from_ms(500), snr: 9.0 },
+    Moment.epoch(),
+    :merged,
+  )
   if each(false, true) {
     expect audit.note_downlink(Downlink { ..ack(0, 1500), gateway: 1 }, Moment.epoch()) succeeds
   } else {
@@ -78,11 +89,13 @@ test "it remembers a transmission when its sensor is removed and restored" {
   expect audit.note_copy(
     frame,
     Reception { gateway: 1, ended_at: Moment.epoch(), snr: 9.0 },
+    Moment.epoch(),
     :repeat,
   ) fails Violation { rule: "a slow copy isn't taken for a repeat" }
   expect audit.note_copy(
     frame,
     Reception { gateway: 1, ended_at: Moment.from_ms(2000), snr: 9.0 },
+    Moment.from_ms(2000),
     :duplicate,
   ) fails Violation { rule: "a new transmission isn't taken for a duplicate" }
 }
@@ -95,7 +108,7 @@ fn verdict(reply: Downlink?, allowance: Allowance = Allowance {}) -> Text {
   frame = Frame { sensor: 0, counter: 0, payload: [], wants_ack: true }
   for snr in [Snr(9.0), 3.0] {
     reception = Reception { gateway: server.add_gateway(), ended_at: Moment.epoch(), snr }
-    audit.note_copy(frame, reception, server.hear(frame, reception, Moment.epoch()))
+    audit.note_copy(frame, reception, Moment.epoch(), server.hear(frame, reception, Moment.epoch()))
   }
 
   now = Moment.from_ms(200)

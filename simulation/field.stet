@@ -154,7 +154,7 @@ fn Field.transmit(edit self, sensor: u32, now: Moment) {
 fn Field.pass_on(edit self, item: Copy, now: Moment) {
   Copy { sensor, counter, tuning, wants_ack, reception } = item
   frame = Frame { sensor, counter, payload, tuning, wants_ack }
-  @audit.note_copy(frame, reception, @server.hear(frame, reception, now))
+  @audit.note_copy(frame, reception, now, @server.hear(frame, reception, now))
   @tally.copies += 1
 }
 

@@ -114,7 +114,7 @@ fn Crowd.pass_on(edit self, sensor: u32, item: Copy, now: Moment) {
     return
   }
 
-  @audit.note_copy(frame, reception, @server.hear(frame, reception, now))
+  @audit.note_copy(frame, reception, now, @server.hear(frame, reception, now))
   @highest[sensor] = max(@highest.get(sensor) else 0, counter)
 }
 
