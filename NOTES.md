@@ -8,7 +8,7 @@ SPEC.md is a short brief, so these were decided without the owner.
 - **What margin is required, and how recent is the history?** 5 dB on every one of the last 16 transmissions, and not just on the best of them. The margin is a setting.
 - **What's the allowance?** One for each gateway, over a sliding period, shared by both windows.
 - **Does anything survive a restart?** No. The state is in memory.
-- **What if a gateway's clock runs ahead?** The coordinator can't see by how much, so the caller has to add that to the lead time. Otherwise a late reply can be booked for a moment that has already passed at that gateway. The default of 100 ms leaves nothing for it.
+- **What if a gateway's clock runs ahead?** It's taken to be ahead by as much as its copy seems to end after the first one came in. The first copy's own delay hides the rest, so the caller has to add that delay to the lead time. Is the default of 100 ms enough for the trip both ways?
 - **What does removing a sensor forget?** Its counters and its history. Added back with the highest counter that was taken from it, it's the same sensor. With a lower one or none, it's a new sensor, and a slow copy from the old one is delivered and answered as a new report.
 
 ## What must always hold

@@ -53,7 +53,7 @@ A sensor listens 1 s after it transmits, at its own rate, and again after 2 s, a
 
 The state is in memory. After a restart, give `add_sensor` the last counter that you stored, so that no report comes twice. Allowances start full, so hold back replies for one period if they must hold across the restart. To restore a sensor that you removed, give the highest counter that `hear` took, since that report may still be waiting.
 
-If gateways' clocks can run ahead of yours, add the most that they can to `lead_time`.
+A gateway's clock may be up to a second ahead of yours. The coordinator allows for as much of that as it can see, but the time that a first copy takes to come in hides the rest. If clocks can run ahead, add that time to `lead_time`.
 
 ## Programs to try
 Build each with `stet build FOLDER/main.stet -o tmp/NAME`, and run tmp/NAME.
@@ -71,7 +71,7 @@ The claims are in coordinator.stet and core/, and the laws about whole runs of c
 - While a sensor's latest transmission is waiting, each other gateway's copy is merged if it agrees with the first, and rejected if it doesn't. The strongest gateway is listed first, and of equals, the one that came first. A duplicate or a rejected copy changes nothing.
 
 **Replies**
-- A reply begins inside one of the sensor's two windows, by the clock of the gateway that sends it, at the rate and on the channel that the sensor listens to. It leaves the lead time by *your* clock, so a gateway whose clock is ahead gets that much less.
+- A reply begins inside one of the sensor's two windows, by the clock of the gateway that sends it, at the rate and on the channel that the sensor listens to. It leaves the lead time both by your clock and by the time since the first copy came in. So a gateway whose clock is ahead loses no more of it than that copy took to arrive.
 - A transmission makes at most one uplink, and an uplink gets at most one reply. The first needs the gateways' clocks to agree within a second, and a sensor that's removed to be restored with its highest counter.
 - No gateway is booked for more than its allowance in any stretch as long as its period, or for two replies at once.
 - A reply acknowledges just when the sensor asked, carries your message unchanged, and fits the size limit of its rate.

@@ -42,7 +42,8 @@ pub data Settings {
   // How long a transmission's first copy waits for the others.
   merge_time: Delay = 200ms,
 
-  // How long a downlink takes to reach its gateway, plus the most that a gateway's clock is ahead.
+  // How long a downlink takes to reach its gateway. If gateways' clocks can be ahead, add the time
+  // that a first copy takes to come in, since that much of their error can't be seen.
   lead_time: Delay = 100ms,
 
   // How long a sensor waits in each window for a reply to begin.

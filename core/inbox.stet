@@ -122,6 +122,11 @@ fn Uplink.matches(self, frame: Frame) -> Bool {
     and @wants_ack == frame.wants_ack
 }
 
+// The least that a gateway's clock is ahead of the caller's, since a frame ends before it's heard.
+internal fn Uplink.clock_lead(self, reception: Reception) -> Duration {
+  max(reception.ended_at - @first_heard, 0s)
+}
+
 // When the oldest uplink will have waited for `merge_time`.
 pub fn Inbox.due_at(self, merge_time: Duration) -> Moment? {
   (try @waiting.first()).first_heard + merge_time

@@ -15,7 +15,8 @@ pub table Window | delay: Duration {
 // A window can't be so long that it runs into the next.
 pub type WindowLength = Duration where 0s < it <= 1s
 
-// When a reply may begin: not before `earliest`, and within `window_length` of a window's opening.
+// When a reply may begin: not before `earliest` on the caller's clock, and within `window_length`
+// of a window's opening.
 pub data Timing { earliest: Moment, window_length: WindowLength }
 
 // A reply that has been booked. The gateway has to send it from `start` to `end`.
@@ -65,7 +66,7 @@ pub fn is_in_time(uplink: Uplink, timing: Timing) -> Bool {
   claim result == not has_closed(uplink, timing)
 
   uplink.receptions.any(reception => {
-    timing.earliest < opening(reception.ended_at, :second, timing).closes
+    timing.earliest_at(uplink, reception) < opening(uplink, reception, :second, timing).closes
   })
 }
 
@@ -84,7 +85,7 @@ pub fn book(
   claim every id, gateway in gateways { gateway.ledger.now == (old gateways)[id].ledger.now }
   claim if result is some(downlink) {
     downlink.sensor == uplink.sensor
-      and downlink.start >= timing.earliest
+      and is_reachable(downlink, uplink, timing)
       and is_in_window(downlink, uplink, timing.window_length)
       and is_receivable(downlink, uplink)
       and downlink.end
@@ -161,8 +162,9 @@ fn book_in(
   }
 
   claim if result is some((id, span)) {
-    span.start >= timing.earliest and any reception in uplink.receptions {
+    any reception in uplink.receptions {
       reception.gateway == id
+        and is_still_ahead(span.start, uplink, reception, timing)
         and is_listening(window, reception.ended_at, timing.window_length, span.start)
     }
   }
@@ -189,7 +191,7 @@ fn book_in(
       gateway.ledger.allowance.airtime / reserve_divisor
     }
 
-    if gateway.book(opening(reception.ended_at, window, timing), airtime, reserve) is some(span) {
+    if gateway.book(opening(uplink, reception, window, timing), airtime, reserve) is some(span) {
       return (reception.gateway, span)
     }
   }
@@ -209,9 +211,15 @@ fn Window.rate(self, uplink: Uplink) -> Rate {
   }
 }
 
-fn opening(ended_at: Moment, window: Window, timing: Timing) -> Opening {
-  opens = ended_at + window.delay
-  Opening { opens: max(opens, timing.earliest), closes: opens + timing.window_length }
+fn Timing.earliest_at(self, uplink: Uplink, reception: Reception) -> Moment {
+  @earliest + uplink.clock_lead(reception)
+}
+
+// What's left of a window, on the clock of one gateway.
+fn opening(uplink: Uplink, reception: Reception, window: Window, timing: Timing) -> Opening {
+  opens = reception.ended_at + window.delay
+  earliest = timing.earliest_at(uplink, reception)
+  Opening { opens: max(opens, earliest), closes: opens + timing.window_length }
 }
 
 // Whether the gateways' histories have gained this downlink, if there is one, and nothing else.
@@ -242,6 +250,20 @@ spec fn is_listening(window: Window, ended_at: Moment, length: WindowLength, at:
   opens <= at.micros() < opens + length.micros()
 }
 
+// Whether a downlink's gateway can be told of it in time.
+spec fn is_reachable(downlink: Downlink, uplink: Uplink, timing: Timing) -> Bool {
+  any reception in uplink.receptions {
+    reception.gateway == downlink.gateway
+      and is_still_ahead(downlink.start, uplink, reception, timing)
+  }
+}
+
+// Whether a moment on a gateway's clock is late enough, both by the caller's clock and by how long
+// ago the sensor was first heard.
+spec fn is_still_ahead(at: Moment, uplink: Uplink, reception: Reception, timing: Timing) -> Bool {
+  at >= timing.earliest and at - reception.ended_at >= timing.earliest - uplink.heard_at()
+}
+
 // Whether a downlink is on the channel and at the rate that the sensor listens to, and fits a
 // frame.
 pub spec fn is_receivable(downlink: Downlink, uplink: Uplink) -> Bool {
@@ -269,7 +291,8 @@ pub spec fn body_limit(rate: Rate) -> Int {
 // Whether it's too late for the second window, by the clock of every gateway that heard the sensor.
 pub spec fn has_closed(uplink: Uplink, timing: Timing) -> Bool {
   every reception in uplink.receptions {
-    reception.ended_at + 2s + timing.window_length <= timing.earliest
+    closes = reception.ended_at + 2s + timing.window_length
+    closes <= timing.earliest or closes - reception.ended_at <= timing.earliest - uplink.heard_at()
   }
 }
 
@@ -316,7 +339,7 @@ spec fn is_full_at(
   gateway = gateways.get(reception.gateway) else return true
   reserve = if is_awaited(contents) { 0 } else { gateway.ledger.allowance.airtime.micros() / 4 }
   every span: Span {
-    if span.start >= timing.earliest
+    if is_still_ahead(span.start, uplink, reception, timing)
         and is_listening(window, reception.ended_at, timing.window_length, span.start)
         and span.end - span.start == downlink_airtime(rate, contents.frame_size()) {
       not gateway.has_room(span, reserve)

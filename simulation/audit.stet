@@ -176,7 +176,11 @@ fn Audit.owed_reply(self, uplink: Uplink, now: Moment, message: [u8]) -> Downlin
   for window in Window.all {
     for contents in choices {
       for reception in uplink.receptions {
-        if @place(uplink, contents, window, reception, now) is some(downlink) { return downlink }
+        // The gateway's clock has run at least this far.
+        its_now = max(now, reception.ended_at + (now - latest.first_heard))
+        if @place(uplink, contents, window, reception, now, its_now) is some(downlink) {
+          return downlink
+        }
       }
     }
   }
@@ -192,6 +196,7 @@ fn Audit.place(
   window: Window,
   reception: Reception,
   now: Moment,
+  its_now: Moment,
 ) -> Downlink? {
   (delay, rate) = if window == :first { (1s, uplink.tuning.rate) } else { (2s, Rate.sf12) }
   if not plain.fits(rate, contents) { return none }
@@ -203,7 +208,7 @@ fn Audit.place(
   if plain.airtime_left(@sent[gateway], allowance, now) < length + reserve { return none }
 
   opens = reception.ended_at + delay
-  start = plain.first_free(@sent[gateway], max(opens, now + @settings.lead_time), length)
+  start = plain.first_free(@sent[gateway], max(opens, its_now + @settings.lead_time), length)
   if start >= opens + @settings.window_length { return none }
 
   channel = if window == :first { uplink.channel } else { none }

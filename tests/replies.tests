@@ -75,7 +75,7 @@ test "a window is timed by the clock of the gateway that sends in it" {
 
 test "a reply goes out while any gateway's second window is open" {
   var server = network()
-  uplink = transmit(edit server, asking(1), [via(0, 0, each(-3.0, 3.0)), via(1, 500)])
+  uplink = transmit(edit server, asking(1), [via(1, 500), via(0, 0, each(-3.0, 3.0))])
   expect server.reply(uplink, at(2420)) fails :not_listening
   expect slot(server.reply(uplink, at(2419))) == (1, :second, 2_519_000)
 }

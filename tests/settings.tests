@@ -32,10 +32,10 @@ test "a gateway with no allowance only listens" {
   expect server.reply(uplink, at(200)) fails :no_room
 }
 
-// The coordinator can't see a clock's error, so NOTES.md asks for it to be part of the lead time.
-test "a lead time that covers a fast clock keeps a reply out of a window that has passed" {
-  var server = network(Settings { lead_time: 100ms + 900ms })
-  server.hear(asking, via(0, 900), at(0))
-  uplink = server.next_uplink(at(1500)) else panic("the uplink is due")
-  expect server.reply(uplink, at(1500))?.start == at(2900)
+// A copy that took 300 ms to come in hides that much of a clock that's 900 ms ahead.
+test "a lead time that covers a slow copy keeps a reply out of a window that has passed" {
+  var server = network(Settings { lead_time: 100ms + 300ms })
+  server.hear(asking, via(0, 900), at(300))
+  uplink = server.next_uplink(at(920)) else panic("the uplink is due")
+  expect server.reply(uplink, at(920))?.start == at(2900)
 }
