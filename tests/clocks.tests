@@ -11,3 +11,13 @@ test "a gateway whose clock is ahead isn't booked for a window that has passed" 
   expect server.reply(uplink, at(2050), "open") fails :not_listening
   expect server.reply(uplink, at(1050), "open")?.start == at(2000 + ahead)
 }
+
+test "a sensor that spoke before the clocks were set back isn't answered an hour later" {
+  var server = network()
+  server.hear(asking, via(0, 3_600_000), at(3_600_000))
+  uplink = server.next_uplink(at(100)) else panic("the uplink is released")
+  expect server.reply(uplink, at(each(100, 3_599_000)), "open") fails :not_listening
+
+  // After a smaller step, the gateway's clock may not have moved.
+  expect server.reply(uplink, at(3_599_001), "open")?.start == at(3_601_000)
+}
