@@ -362,6 +362,10 @@ pub fn Coordinator.reply(edit self, uplink: Uplink, now: Moment, message: [u8] =
     }
   }
 
+  // Nor is it booked for when any sensor that has spoken by now will be asleep. That's after the
+  // second window, on a clock that's a second ahead.
+  claim if sent is some(downlink) { downlink.start - now < 3s + @settings.window_length }
+
   // It carries just what was asked for, in a frame that the sensor can receive in that window.
   claim if sent is some(downlink) {
     downlink.contents.is_ack == uplink.wants_ack
