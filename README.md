@@ -72,6 +72,7 @@ The claims are in coordinator.stet and core/, and the laws about whole runs of c
 
 **Replies**
 - A reply begins inside one of the sensor's two windows, by the clock of the gateway that sends it, at the rate and on the channel that the sensor listens to. It leaves the lead time both by your clock and by the time since the first copy came in. So a gateway whose clock is ahead loses no more of it than that copy took to arrive.
+- No reply is booked more than 3 s and a window's length ahead, even if your clock is set back.
 - A transmission makes at most one uplink, and an uplink gets at most one reply. The first needs the gateways' clocks to agree within a second, and a sensor that's removed to be restored with its highest counter.
 - No gateway is booked for more than its allowance in any stretch as long as its period, or for two replies at once.
 - A reply acknowledges just when the sensor asked, carries your message unchanged, and fits the size limit of its rate.

@@ -10,11 +10,11 @@ must only panic explicitly
 
 import ./core/counters { Counters }
 import ./core/gateway { Gateway }
-import ./core/inbox { Inbox }
+import ./core/inbox { Inbox, is_from_the_future }
 import ./core/ledger
 import ./core/radio
 import ./core/replies { Timing }
-import ./core/sensor { Sensor, clock_tolerance, no_serial }
+import ./core/sensor { Sensor, no_serial }
 import ./core/signal
 
 pub type Airtime = ledger.Airtime
@@ -286,7 +286,7 @@ pub fn Coordinator.hear(
   }
 
   if not 0 <= reception.gateway < @gateways.size { fail :unknown_gateway }
-  if reception.ended_at - now >= clock_tolerance { fail :from_the_future }
+  if is_from_the_future(reception, now) { fail :from_the_future }
   edit record = @sensors.get(frame.sensor) else fail :unknown_sensor
   arrival = record.classify(frame.counter, reception.ended_at)
   match arrival {
@@ -439,6 +439,11 @@ pub fn Coordinator.reply(edit self, uplink: Uplink, now: Moment, message: [u8] =
   if not contents.fits(uplink.tuning.rate) { fail :too_long }
   is_needed = contents.is_needed()
 
+  // If the clocks have been set back since, the uplink's times no longer say when its windows are.
+  if uplink.receptions.any(reception => is_from_the_future(reception, now)) {
+    return decline(is_needed, :not_listening)
+  }
+
   edit record = @sensors.get(uplink.sensor) else return decline(is_needed, :not_listening)
   if record.serial != uplink.serial { return decline(is_needed, :not_listening) }
   advised = record.history.advise(uplink.tuning, @settings.margin)
@@ -521,7 +526,9 @@ spec fn Coordinator.due_tuning(self, uplink: Uplink) -> Tuning? {
 }
 
 spec fn Coordinator.is_listening(self, uplink: Uplink, now: Moment) -> Bool {
-  @may_answer(uplink) and not replies.has_closed(uplink, @timing_at(now))
+  @may_answer(uplink)
+    and not replies.has_closed(uplink, @timing_at(now))
+    and every reception in uplink.receptions { reception.ended_at - now < 1s }
 }
 
 spec fn Coordinator.has_no_room(self, uplink: Uplink, contents: Contents, now: Moment) -> Bool {

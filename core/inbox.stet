@@ -1,7 +1,7 @@
 // Holds each transmission for a moment, so that its copies can be merged into one uplink.
 
 import ./radio { Snr, Tuning }
-import ./sensor { Serial, no_serial }
+import ./sensor { Serial, clock_tolerance, no_serial }
 
 // What a sensor sent. Every gateway that heard it passes on the same frame.
 pub data Frame {
@@ -18,6 +18,11 @@ pub type GatewayId = Int
 
 // How one gateway heard a frame. `ended_at` is when the frame ended, by that gateway's clock.
 pub data Reception { gateway: GatewayId, ended_at: Moment, snr: Snr }
+
+// Whether a gateway whose clock agrees with the caller's can't have heard this yet.
+pub fn is_from_the_future(reception: Reception, now: Moment) -> Bool {
+  reception.ended_at - now >= clock_tolerance
+}
 
 // One transmission, however many gateways heard it.
 pub type Uplink {
