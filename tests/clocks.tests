@@ -1,5 +1,5 @@
 import coordinator { Frame }
-import ./helpers { at, network, via }
+import ./helpers { at, drain, network, via }
 
 const asking = Frame { sensor: 1, counter: 0, payload: [], wants_ack: true }
 
@@ -20,4 +20,12 @@ test "a sensor that spoke before the clocks were set back isn't answered an hour
 
   // After a smaller step, the gateway's clock may not have moved.
   expect server.reply(uplink, at(3_599_001), "open")?.start == at(3_601_000)
+}
+
+test "a server that sleeps until the next uplink is due isn't held up by a clock that's set back" {
+  var server = network()
+  server.hear(asking, via(0, 3_600_000), at(3_600_000))
+  server.hear(Frame { ..asking, sensor: 2 }, via(0, 0), at(0))
+  expect server.next_due() == at(200)
+  expect drain(edit server, at(200)).map(uplink => uplink.sensor) == [1, 2]
 }
