@@ -334,6 +334,11 @@ pub fn Coordinator.next_uplink(edit self, now: Moment) -> Uplink? {
 pub fn Coordinator.next_due(self) -> Moment? {
   claim result == @inbox.items().first().map(oldest => oldest.heard_at() + @settings.merge_time)
 
+  // A caller that sleeps until then doesn't hold up the newest uplink, even if its clock went back.
+  claim if @inbox.items().last() is some(newest) {
+    result is some(due) and due - newest.heard_at() <= 2 * @settings.merge_time
+  }
+
   @inbox.due_at(@settings.merge_time)
 }
 
