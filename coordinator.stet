@@ -332,7 +332,13 @@ pub fn Coordinator.next_uplink(edit self, now: Moment) -> Uplink? {
 
 // When `next_uplink` will next have something, or none if nothing is waiting.
 pub fn Coordinator.next_due(self) -> Moment? {
-  claim result == @inbox.items().first().map(oldest => oldest.heard_at() + @settings.merge_time)
+  // It's when the oldest has waited, or else a time before it was heard, which also releases it.
+  claim if @inbox.items().first() is some(oldest) and @inbox.items().last() is some(newest) {
+    result == oldest.heard_at() + @settings.merge_time
+      or (result is some(due) and newest.heard_at() <= due < oldest.heard_at())
+  } else {
+    result is none
+  }
 
   // A caller that sleeps until then doesn't hold up the newest uplink, even if its clock went back.
   claim if @inbox.items().last() is some(newest) {

@@ -132,9 +132,12 @@ internal fn Uplink.clock_lead(self, reception: Reception) -> Duration {
   max(reception.ended_at - @first_heard, 0s)
 }
 
-// When the oldest uplink will have waited for `merge_time`.
+// When the oldest uplink will have waited for `merge_time`. If the clock was set back so far that
+// the newest is due before the oldest was heard, it's then.
 pub fn Inbox.due_at(self, merge_time: Duration) -> Moment? {
-  (try @waiting.first()).first_heard + merge_time
+  oldest = (try @waiting.first()).first_heard
+  newest_due = (try @waiting.last()).first_heard + merge_time
+  if newest_due < oldest { newest_due } else { oldest + merge_time }
 }
 
 // Removes the oldest uplink, once it has waited for `merge_time`.
