@@ -1,5 +1,5 @@
 import coordinator { Frame }
-import ./helpers { at, drain, network, via }
+import ./helpers { at, drain, network, transmit, via }
 
 const asking = Frame { sensor: 1, counter: 0, payload: [], wants_ack: true }
 
@@ -28,4 +28,13 @@ test "a server that sleeps until the next uplink is due isn't held up by a clock
   server.hear(Frame { ..asking, sensor: 2 }, via(0, 0), at(0))
   expect server.next_due() == at(200)
   expect drain(edit server, at(200)).map(uplink => uplink.sensor) == [1, 2]
+}
+
+test "asking how much airtime a gateway will have doesn't silence it until then" {
+  var server = network()
+  uplink = transmit(edit server, asking, [via(0, 0)])
+  expect server.airtime_left(0, at(7_200_000)) == 36s
+  expect server.reply(uplink, at(200))?.start == at(1000)
+  expect server.airtime_left(0, at(7_200_000)) == 36s
+  expect server.airtime_left(0, at(300)) == 36s - 991_232us
 }
