@@ -95,9 +95,7 @@ pub type Coordinator {
     }
   }
 
-  claim every pub method except [add_gateway, airtime_left, reply] {
-    identical(@gateways, old @gateways)
-  }
+  claim every pub method except [add_gateway, reply] { identical(@gateways, old @gateways) }
 
   // Nothing but `hear` puts a reading in a history, or changes one.
   claim every pub method except [hear] {
