@@ -30,4 +30,4 @@ SPEC.md is a short brief, so these were decided without the owner.
 - A tuning is sent again after each report until the sensor uses it. It's left out if the acknowledgment or the message would otherwise lose its window. A reply that only tunes leaves a quarter of the gateway's allowance unspent.
 - A message holds 51 bytes at the three slowest rates and in the second window, 115 at SF9, and 222 above that. The coordinator doesn't keep a refused message, or learn whether one arrived.
 - Airtime is charged when it's booked, and comes back a period after the transmission ends, in the order of booking.
-- If the caller's clock is set back, waiting reports are released at once. One that then seems to end a second or more ahead gets no reply. A gateway takes no booking before the latest time that it was given.
+- If the caller's clock is set back, waiting reports are released at once. One that then seems to end a second or more ahead gets no reply. A gateway takes no booking before the latest time at which `reply` tried it.

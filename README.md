@@ -47,7 +47,7 @@ It prints `7: dry`, and then `gateway 1 replies 1s later`.
 | `hear(frame, reception, now)` | Takes one gateway's copy. It fails with a `Rejection`, such as `:unknown_sensor`. |
 | `next_uplink(now)`, `next_due()` | Return the next merged uplink, and when it's due. Its `report` is none if the sensor is only repeating itself. |
 | `reply(uplink, now, message)` | Books an acknowledgment, a message and a new tuning, as needed. Call it for every uplink, even with no message, or sensors are never acknowledged or tuned. It fails with a `Refusal`, such as `:no_room`. |
-| `airtime_left(gateway, now)` | What's left of a gateway's allowance. |
+| `airtime_left(gateway, now)` | What's left of a gateway's allowance. It changes nothing, so you can ask about a later time. |
 
 A sensor listens 1 s after it transmits, at its own rate, and again after 2 s, at the slowest rate. A gateway is deaf while it transmits, so a reply goes in the quick first window if any gateway that heard the sensor has room, and the strongest of those sends it.
 

@@ -481,14 +481,10 @@ fn decline(is_needed: Bool, reason: Refusal) -> Downlink? fails Refusal {
 }
 
 // The airtime that a gateway could still be given, or none if it hasn't been added.
-pub fn Coordinator.airtime_left(edit self, id: GatewayId, now: Moment) -> Duration? {
-  claim @has_not_passed(old self, now)
-  claim result == @gateways.get(id)?.ledger.left
-  claim if @gateways.get(id) is some(asked) { asked.ledger.now >= now }
+pub fn Coordinator.airtime_left(self, id: GatewayId, now: Moment) -> Duration? {
+  claim result == @gateways.get(id).map(asked => asked.ledger.as_of(now).left)
 
-  edit gateway = try @gateways.get(id)
-  gateway.advance(now)
-  gateway.ledger.left
+  (try @gateways.get(id)).ledger.as_of(now).left
 }
 
 // How long a sensor's frame is on the air. LoRaWAN adds 13 bytes to a payload.

@@ -60,6 +60,15 @@ pub fn Ledger.advance(edit self, now: Moment) {
   }
 }
 
+// What it would be after `advance`.
+pub fn Ledger.as_of(take self, now: Moment) -> Ledger {
+  claim result.now == max(old @now, now) and result.allowance == old @allowance
+  claim result.history() == (old self).history()
+
+  @advance(now)
+  self
+}
+
 pub fn Ledger.charge(edit self, span: Span) {
   require span.start >= @now and span.end - span.start <= @left
   claim @now == old @now and @allowance == old @allowance

@@ -23,8 +23,7 @@ test "a hundred thousand sensors that have all reported take at most 100 bytes e
 }
 
 test "reports, replies and sensors that came and went leave nothing behind" {
-  var server = network()
-  empty = measure(server)
+  var server = network(), sizes = Set<Int>()
   for n in 0..1000 {
     sensor = u32(if n % 2 == 0 { 1 } else { 100 + n })
     is_visitor = server.add_sensor(sensor)
@@ -32,8 +31,11 @@ test "reports, replies and sensors that came and went leave nothing behind" {
     uplink = transmit(edit server, frame, [via(0, n * day), via(1, n * day)])
     expect server.reply(uplink, at(n * day + 200), "open") is not none
     if is_visitor { server.remove_sensor(sensor) }
+    sizes.add(measure(server))
   }
 
   expect server.airtime_left(0, at(1000 * day)) == 36s
-  expect measure(server) == empty
+
+  // Each day ends with just that day's reply on the books.
+  expect sizes.size == 1
 }
