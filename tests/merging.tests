@@ -88,6 +88,16 @@ test "copies of a repeat have to agree too" {
   expect server.hear(report(7, "dry"), via(1, 5000), at(5010)) fails :conflicting_copy
 }
 
+test "a different report under the newest counter isn't taken for a repeat" {
+  var server = network()
+  server.hear(report(0), via(0, 0), at(0))
+  expect server.hear(report(0, "dry"), via(0, 60_000), at(60_000)) fails :counter_went_back
+
+  // A true repeat may be on another channel, and at another rate.
+  again = Frame { ..report(0), channel: 2, tuning: Tuning { rate: :sf9 } }
+  expect server.hear(again, via(0, 70_000), at(70_000)) == :repeat
+}
+
 test "a sensor only starts again once it has been removed" {
   var server = network()
   server.hear(report(0), via(0, 0), at(0))
