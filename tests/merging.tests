@@ -145,6 +145,19 @@ test "copies in any order give each report once, in the order first heard" (copi
   expect delivered == sent
 }
 
+test "whatever a sensor says is either delivered or rejected" (said: List<(Few, Few)>) {
+  var server = network(), delivered = List<(u32, List<u8>)>()
+  for n, (counter, word) in said {
+    frame = report(counter, ["", "wet", "dry"][word])
+    server.hear(frame, via(0, 5000 * n), at(5000 * n)) catch :counter_went_back { continue }
+    for uplink in drain(edit server, at(5000 * n + 200)) {
+      if uplink.report is some(payload) { delivered.push((uplink.counter, payload)) }
+    }
+
+    expect delivered.count(item => item.0 == frame.counter and item.1 == frame.payload) == 1
+  }
+}
+
 test "a hundred thousand sensors can all report in the same moment" {
   set_time_limit(120s)
   var server = network()
