@@ -68,6 +68,7 @@ The claims are in coordinator.stet and core/, and the laws about whole runs of c
 **Reports**
 - A report is never delivered twice, whatever calls are made, unless its sensor is removed and then added back with a lower counter or none. Its first valid copy is taken if it's fewer than 64 reports behind.
 - It comes out with its first copy's payload, in the order first heard, and as soon as it has waited for `merge_time`, or the clock is set back to before it was heard.
+- A repeat is rejected if its payload's checksum isn't that of the transmission before it, unless the sensor hasn't been heard since it was added.
 - `next_due` is never more than twice `merge_time` after the newest uplink was heard, even if the clock was set back before that.
 - While a sensor's latest transmission is waiting, each other gateway's copy is merged if it agrees with the first, and rejected if it doesn't. The strongest gateway is listed first, and of equals, the one that came first. A duplicate or a rejected copy changes nothing.
 

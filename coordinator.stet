@@ -8,6 +8,7 @@ pub module
 
 must only panic explicitly
 
+import crc
 import ./core/counters { Counters }
 import ./core/gateway { Gateway }
 import ./core/inbox { Inbox, is_from_the_future }
@@ -97,12 +98,12 @@ pub type Coordinator {
 
   claim every pub method except [add_gateway, reply] { identical(@gateways, old @gateways) }
 
-  // Nothing but `hear` puts a reading in a history, or changes one.
+  // Nothing but `hear` puts a reading in a history, or changes what's known of a sensor.
   claim every pub method except [hear] {
     every address: u32 {
       if @sensors.get(address) is some(after) {
         if (old @sensors).get(address) is some(before) {
-          after.history == before.history and after.ended_at == before.ended_at
+          after == Sensor { ..before, serial: after.serial }
         } else {
           after.history.size == 0
         }
@@ -226,7 +227,7 @@ pub fn Coordinator.hear(
       and (uplink.sensor, uplink.counter) == (frame.sensor, frame.counter)
   }
 
-  // Another copy of the newest report is a repeat, or else is merged if it can be.
+  // Another copy of the newest report is a repeat if it says the same, or is merged if it can be.
   claim if 0 <= reception.gateway < @gateways.size
       and reception.ended_at - now < 1s
       and (old @sensors).get(frame.sensor) is some(record)
@@ -234,7 +235,11 @@ pub fn Coordinator.hear(
       and not (old self).awaits(frame.sensor, frame.counter) {
     gap = reception.ended_at - record.ended_at
     if gap >= 1s {
-      succeeds and result == :repeat
+      if record.history.size > 0 and record.checksum != crc.crc32_of(0, frame.payload) {
+        fails :counter_went_back
+      } else {
+        succeeds and result == :repeat
+      }
     } else if gap > -1s and (old @inbox).find(record.serial) is some(uplink) {
       if uplink.agrees_with(frame) {
         succeeds
@@ -258,6 +263,7 @@ pub fn Coordinator.hear(
       is_newest
         and (result == :new_report or gap >= 1s)
         and after.ended_at == reception.ended_at
+        and after.checksum == crc.crc32_of(0, frame.payload)
         and after.serial == @inbox.last_serial()
         and if gap > @settings.max_silence {
           after.history.size == 1 and signal.is_rounded_down(after.history.at(0), level)
@@ -266,6 +272,7 @@ pub fn Coordinator.hear(
         }
     } else {
       after.ended_at == before.ended_at
+        and after.checksum == before.checksum
         and after.serial == before.serial
         and if result == :merged {
           is_newest and -1s < gap < 1s and after.history.improves(before.history, level)
@@ -288,10 +295,11 @@ pub fn Coordinator.hear(
   edit record = @sensors.get(frame.sensor) else fail :unknown_sensor
   arrival = record.classify(frame.counter, reception.ended_at)
   match arrival {
+    :repeat if not record.may_repeat(frame.payload) => fail :counter_went_back
     :newest_report | :repeat => {
       record.counters.mark(frame.counter)
       record.note_transmission(
-        reception.ended_at, reception.snr, frame.tuning, @settings.max_silence,
+        frame.payload, reception.ended_at, reception.snr, frame.tuning, @settings.max_silence,
       )
       record.serial = @inbox.open(frame, reception, arrival.is_new_report, now)
       if arrival.is_new_report { :new_report } else { :repeat }

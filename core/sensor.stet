@@ -1,5 +1,6 @@
 // The one record that's kept for each sensor. It owns no other memory.
 
+import crc
 import ./counters { Counters }
 import ./radio { Snr, Tuning, long_ago }
 import ./signal { History }
@@ -11,6 +12,9 @@ pub const clock_tolerance = 1s
 pub data Sensor {
   counters: Counters,
   history: History = History(),
+
+  // Stands for its latest payload. Here it takes no room, since it fills the history's padding.
+  checksum: u32 = 0,
 
   // When its latest transmission ended.
   ended_at: Moment = long_ago,
@@ -51,10 +55,16 @@ pub fn Sensor.classify(self, counter: u32, ended_at: Moment) -> Arrival {
   }
 }
 
+// Whether this may be its latest payload. That's unknown until a transmission has been noted.
+pub fn Sensor.may_repeat(self, payload: [u8]) -> Bool {
+  @history.size == 0 or @checksum == crc.crc32(0, payload)
+}
+
 // Notes a transmission that's later than any other. After a long silence the history starts again,
 // since the crop may have grown or the sensor may have been moved.
 pub fn Sensor.note_transmission(
   edit self,
+  payload: [u8],
   ended_at: Moment,
   snr: Snr,
   tuning: Tuning,
@@ -63,4 +73,5 @@ pub fn Sensor.note_transmission(
   if ended_at - @ended_at > max_silence { @history = History() }
   @history.add(snr, tuning)
   @ended_at = ended_at
+  @checksum = crc.crc32(0, payload)
 }
