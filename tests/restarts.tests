@@ -1,4 +1,5 @@
-import coordinator { Coordinator, Frame }
+import coordinator { Coordinator, Frame, Reception }
+import random
 import ./helpers { at, drain, network, via }
 
 fn report(counter: u32) -> Frame { Frame { sensor: 1, counter, payload: [] } }
@@ -19,4 +20,43 @@ test "a slow copy from before a sensor restarted isn't delivered again, and does
   expect server.hear(report(500), via(1, each(-999, 0, 999)), at(20_000)) fails :too_old
   expect server.hear(report(1), via(0, 60_000), at(60_000)) == :new_report
   expect drain(edit server, at(61_000)).map(uplink => uplink.counter) == [500, 0, 1]
+}
+
+data Copy { now_ms: Int, counter: u32, number: u8, reception: Reception }
+
+// Forty reports from a sensor that often loses power, through gateways whose clocks are 999 ms
+// apart. One copy of each comes before the next is sent, and the others take up to a minute.
+fn brownouts(edit rng: random.Rng) -> List<Copy> {
+  var copies = List<Copy>(), ended_ms = 0, counter: u32 = 0
+  for number in 0..40 {
+    ended_ms += rng.between(2100, 9000)
+    for longest in [300, 300, 60_000, 60_000] {
+      gateway = rng.below(3)
+      reception = via(gateway, ended_ms + [-500, 0, 499][gateway])
+      now_ms = ended_ms + rng.below(longest)
+      copies.push(Copy { now_ms, counter, number: u8(number), reception })
+    }
+
+    counter = if rng.chance(0.2) { 0 } else { counter + 1 }
+  }
+
+  copies.sorted_by(item => item.now_ms)
+}
+
+test "each report is delivered once, however its copies and its sensor's restarts fall" (
+  seed: u32,
+) {
+  var server = network(), rng = random.new(seed)
+  for Copy { now_ms, counter, number, reception } in brownouts(edit rng) {
+    frame = Frame { sensor: 1, counter, payload: [number] }
+    _ = server.hear(frame, reception, at(now_ms)) catch e {
+      if e != :counter_went_back { continue }
+      server.remove_sensor(1)
+      server.add_sensor(1)
+      server.hear(frame, reception, at(now_ms))
+    }
+  }
+
+  delivered = drain(edit server, at(1_000_000)).flat_map(uplink => uplink.report else [])
+  expect delivered == List.filled_by(40, number => u8(number))
 }
