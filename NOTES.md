@@ -9,7 +9,7 @@ SPEC.md is a short brief, so these were decided without the owner.
 - **What's the allowance?** One for each gateway, over a sliding period, shared by both windows.
 - **Does anything survive a restart?** No. The state is in memory.
 - **What if a gateway's clock runs ahead?** It's taken to be ahead by as much as its copy seems to end after the first one came in. The first copy's own delay hides the rest, so the caller has to add that delay to the lead time. Is the default of 100 ms enough for the trip both ways?
-- **What does removing a sensor forget?** Its counters and its history. Added back with the highest counter that was taken from it, it's the same sensor. With a lower one or none, it's a new sensor, and a slow copy from the old one is delivered and answered as a new report.
+- **What does removing a sensor forget?** Its counters and its history. Added back with the highest counter that was taken from it, it's the same sensor. With a lower one or none, it's a new sensor, and a slow copy from the old one is delivered again, after which lower counters are rejected. So `restart_sensor` is the call for a counter that starts again.
 
 ## What must always hold
 1. Each report reaches the application once, however many gateways heard it and however often the sensor repeated it.
@@ -25,6 +25,7 @@ SPEC.md is a short brief, so these were decided without the owner.
 - A repeat has to carry the same payload, going by a 32-bit checksum, or it's rejected as a counter that went back. The first one from a sensor that was added with a last counter is taken on trust.
 - If copies disagree, the first one stands. A later one is rejected while the first is still waiting, and is a duplicate once that has left or been overtaken.
 - A sensor that's added with a last counter isn't taken to repeat that report until a second after the latest transmission of any removed sensor. Until then, a copy of it is a duplicate.
+- Once a sensor is restarted, copies from before are rejected as too old, even if they were never delivered. They're known by their time, so if the clocks are set back to before a restart, that sensor has to be removed and restored.
 - A report that was overtaken by a later one is delivered with its first copy only. It gets no reply, and stays out of the signal history.
 - A reading is the best ratio among the copies that were merged, corrected to full power and rounded down to half a decibel. Each frame says how softly it was sent. A repeat adds a reading, and a report that nobody heard adds none.
 - A sensor is sped up first, and made softer only at the fastest rate. Once any reading has lost more than half of the margin, it's made louder and then slower, even on a short history.

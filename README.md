@@ -43,7 +43,8 @@ It prints `7: dry`, and then `gateway 1 replies 1s later`.
 |-|-|
 | `Coordinator(settings)` | `Settings` has the time to wait for copies (200 ms), the time to reach a gateway (100 ms), a window's length (20 ms), the margin (5 dB) and the silence that ends a history (7 days). |
 | `add_gateway(allowance)` | Returns the gateway's number. The default allowance is 36 s in any hour. |
-| `add_sensor(address, last_counter)`, `remove_sensor(address)` | Only sensors that were added are heard. If a sensor's counter starts again, remove it and add it back. |
+| `add_sensor(address, last_counter)`, `remove_sensor(address)` | Only sensors that were added are heard. |
+| `restart_sensor(address, ended_at)` | For a sensor whose counter has started again, which `hear` rejects with `:counter_went_back`. Pass that copy's time, and then hear it again. A replayed frame is rejected in the same way, so only do this if you believe that the sensor restarted. |
 | `hear(frame, reception, now)` | Takes one gateway's copy. It fails with a `Rejection`, such as `:unknown_sensor`. |
 | `next_uplink(now)`, `next_due()` | Return the next merged uplink, and when it's due. Its `report` is none if the sensor is only repeating itself. |
 | `reply(uplink, now, message)` | Books an acknowledgment, a message and a new tuning, as needed. Call it for every uplink, even with no message, or sensors are never acknowledged or tuned. It fails with a `Refusal`, such as `:no_room`. |
@@ -66,7 +67,8 @@ Build each with `stet build FOLDER/main.stet -o tmp/NAME`, and run tmp/NAME.
 The claims are in coordinator.stet and core/, and the laws about whole runs of calls are in proved.stet.
 
 **Reports**
-- A report is never delivered twice, whatever calls are made, unless its sensor is removed and then added back with a lower counter or none. Its first valid copy is taken if it's fewer than 64 reports behind.
+- A report is never delivered twice, whatever calls are made, unless its sensor is restarted, or is removed and then added back with a lower counter or none. Its first valid copy is taken if it's fewer than 64 reports behind, and isn't from before a restart.
+- After `restart_sensor`, and until the sensor is removed, a copy is rejected if it ended more than a second before the time that you gave, or less than a second after the latest transmission that had been taken. That each report then comes once across restarts is only tested.
 - It comes out with its first copy's payload, in the order first heard, and as soon as it has waited for `merge_time`, or the clock is set back to before it was heard.
 - A repeat is rejected if its payload's checksum isn't that of the transmission before it, unless the sensor hasn't been heard since it was added.
 - `next_due` is never more than twice `merge_time` after the newest uplink was heard, even if the clock was set back before that.
@@ -75,7 +77,7 @@ The claims are in coordinator.stet and core/, and the laws about whole runs of c
 **Replies**
 - A reply begins inside one of the sensor's two windows, by the clock of the gateway that sends it, at the rate and on the channel that the sensor listens to. It leaves the lead time both by your clock and by the time since the first copy came in. So a gateway whose clock is ahead loses no more of it than that copy took to arrive.
 - No reply is booked more than 3 s and a window's length ahead, even if your clock is set back.
-- A transmission makes at most one uplink, and an uplink gets at most one reply. The first needs the gateways' clocks to agree within a second, and a sensor that's removed to be restored with its highest counter.
+- A transmission makes at most one uplink, and an uplink gets at most one reply. The first needs the gateways' clocks to agree within a second, no restart between its copies, and a sensor that's removed to be restored with its highest counter.
 - No gateway is booked for more than its allowance in any stretch as long as its period, or for two replies at once.
 - A reply acknowledges just when the sensor asked, carries your message unchanged, and fits the size limit of its rate.
 - An acknowledgment or a message is only refused if it's too long, if the sensor isn't listening, or if no gateway that heard it has the airtime and a free moment in either window. A reply that only tunes is put off just for the last two reasons, or to leave a quarter of the allowance.

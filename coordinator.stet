@@ -88,7 +88,7 @@ pub type Coordinator {
   claim every pub method except [hear, next_uplink] { identical(@inbox, old @inbox) }
 
   // No other call closes a sensor's windows, or moves a gateway's time on.
-  claim every pub method except [hear, reply] {
+  claim every pub method except [hear, reply, restart_sensor] {
     every address: u32 {
       if @sensors.get(address) is some(after) and (old @sensors).get(address) is some(before) {
         after.serial == before.serial and after.counters == before.counters
@@ -98,8 +98,8 @@ pub type Coordinator {
 
   claim every pub method except [add_gateway, reply] { identical(@gateways, old @gateways) }
 
-  // Nothing but `hear` puts a reading in a history, or changes what's known of a sensor.
-  claim every pub method except [hear] {
+  // No other call puts a reading in a history, or changes what's known of a sensor.
+  claim every pub method except [hear, restart_sensor] {
     every address: u32 {
       if @sensors.get(address) is some(after) {
         if (old @sensors).get(address) is some(before) {
@@ -123,7 +123,7 @@ pub table Rejection | explanation: Str {
   unknown_sensor    | "the sensor hasn't been added"
   unknown_gateway   | "the gateway hasn't been added"
   from_the_future   | "the gateway's clock is a second or more ahead"
-  too_old           | "the report is 64 or more behind the sensor's newest, and may be a duplicate"
+  too_old           | "the report is 64 or more behind or predates a restart, so may be a duplicate"
   counter_went_back | "the sensor used an old counter, so it restarted or is being replayed"
   conflicting_copy  | "another gateway heard a different frame with the same counter"
 }
@@ -178,6 +178,40 @@ pub fn Coordinator.remove_sensor(edit self, address: u32) -> ignorable Bool {
   true
 }
 
+// Starts a sensor's counter and history again. Pass the `ended_at` of the copy that was rejected
+// with `:counter_went_back`, and then give that copy to `hear` again. Unlike removing the sensor
+// and adding it back, this keeps out slow copies of its old reports.
+//
+// Returns false, and changes nothing, if the sensor isn't there or has been heard since then.
+pub fn Coordinator.restart_sensor(edit self, address: u32, ended_at: Moment) -> ignorable Bool {
+  claim result == ((old self).knows(address) and ended_at - (old self).heard_until(address) >= 1s)
+  claim every other: u32 {
+    (result and other == address) or @sensors.get(other) == (old @sensors).get(other)
+  }
+
+  claim if result {
+    @sensors.get(address) is some(record) and record.history.size == 0
+  }
+
+  claim if result {
+    every counter: u32 { @awaits(address, counter) }
+  }
+
+  // What's kept out from now on is every copy of the latest transmission that was taken, or of one
+  // before the restart, and nothing else.
+  claim if result {
+    every at: Moment {
+      @predates_restart(address, at)
+        == ((old self).predates_restart(address, at)
+          or at - (old self).heard_until(address) < 1s
+          or ended_at - at > 1s)
+    }
+  }
+
+  edit record = @sensors.get(address) else return false
+  record.restart(ended_at)
+}
+
 // Takes in one gateway's copy of a frame. A rejected copy or a duplicate changes nothing.
 pub fn Coordinator.hear(
   edit self,
@@ -186,13 +220,17 @@ pub fn Coordinator.hear(
   now: Moment,
 ) -> ignorable Heard fails Rejection {
   spec is_new = succeeds and result == :new_report
+  spec is_outdated = (old self).predates_restart(frame.sensor, reception.ended_at)
 
   claim if fails or result == :duplicate { identical(self, old self) }
 
-  // The first copy of a report is taken, unless its gateway is unknown or has a wrong clock.
+  // The first copy of a report is taken, unless its gateway is unknown or has a wrong clock, or
+  // it's from before a restart. Those are never taken in any way.
+  claim if is_outdated { fails }
   claim is_new
     == ((old self).awaits(frame.sensor, frame.counter)
       and 0 <= reception.gateway < @gateways.size
+      and not is_outdated
       and reception.ended_at - now < 1s)
 
   // It's queued once, and is no longer awaited. Nothing else is queued or awaited again.
@@ -229,6 +267,7 @@ pub fn Coordinator.hear(
 
   // Another copy of the newest report is a repeat if it says the same, or is merged if it can be.
   claim if 0 <= reception.gateway < @gateways.size
+      and not is_outdated
       and reception.ended_at - now < 1s
       and (old @sensors).get(frame.sensor) is some(record)
       and frame.counter == record.counters.newest
@@ -286,6 +325,8 @@ pub fn Coordinator.hear(
     .map(newest => if is_new { max(newest, frame.counter) } else { newest })
 
   claim @sensors.has(frame.sensor) == (old @sensors).has(frame.sensor)
+  claim @sensors.get(frame.sensor)?.counting_since
+    == (old @sensors).get(frame.sensor)?.counting_since
   claim every other: u32 {
     other == frame.sensor or @sensors.get(other) == (old @sensors).get(other)
   }
@@ -293,6 +334,7 @@ pub fn Coordinator.hear(
   if not 0 <= reception.gateway < @gateways.size { fail :unknown_gateway }
   if is_from_the_future(reception, now) { fail :from_the_future }
   edit record = @sensors.get(frame.sensor) else fail :unknown_sensor
+  if reception.ended_at < record.counting_since { fail :too_old }
   arrival = record.classify(frame.counter, reception.ended_at)
   match arrival {
     :repeat if not record.may_repeat(frame.payload) => fail :counter_went_back
@@ -500,9 +542,13 @@ pub fn uplink_airtime(rate: Rate, size: FrameSize) -> Duration { radio.uplink_ai
 
 // The claims' terms, which are never compiled.
 
-// Whether a copy of this report would be taken as new.
+// Whether a copy of this report would be taken as new, unless it predates a restart.
 pub spec fn Coordinator.awaits(self, address: u32, counter: u32) -> Bool {
   @sensors.get(address) is some(record) and record.counters.status(counter) == :unseen
+}
+
+pub spec fn Coordinator.predates_restart(self, address: u32, ended_at: Moment) -> Bool {
+  @sensors.get(address) is some(record) and ended_at < record.counting_since
 }
 
 // How many times this report is waiting for `next_uplink`.

@@ -8,10 +8,11 @@ pub type Call =
   | reply(Uplink, Moment, List<u8>)
   | add_sensor(u32, u32?)
   | remove_sensor(u32)
+  | restart_sensor(u32, Moment)
   | add_gateway(Allowance)
   | airtime_left(Int, Moment)
 
-type Outcome = heard(Heard) | delivered(Uplink) | answered | added | other
+type Outcome = heard(Heard) | delivered(Uplink) | answered | added | restarted | other
 
 fn make(edit server: Coordinator, call: Call) -> Outcome {
   match call {
@@ -26,6 +27,7 @@ fn make(edit server: Coordinator, call: Call) -> Outcome {
     }
     :add_sensor(address, last) => if server.add_sensor(address, last) { return :added }
     :remove_sensor(address) => server.remove_sensor(address)
+    :restart_sensor(address, at) => if server.restart_sensor(address, at) { return :restarted }
     :add_gateway(allowance) => _ = server.add_gateway(allowance)
     :airtime_left(gateway, now) => _ = server.airtime_left(gateway, now)
   }
@@ -33,9 +35,10 @@ fn make(edit server: Coordinator, call: Call) -> Outcome {
   :other
 }
 
-// Whether the call adds this sensor with a last counter below `counter`, or with none. If the
-// sensor was removed, that's how its counters are started again.
+// Whether the call restarts this sensor, or adds it with a last counter below `counter` or with
+// none. If the sensor was removed, that starts its counters again too.
 fn Call.restarts(self, address: u32, counter: u32) -> Bool {
+  if self is :restart_sensor(restarted, _) { return restarted == address }
   self is :add_sensor(added, last) and added == address and not (last is some(n) and n >= counter)
 }
 
@@ -69,8 +72,8 @@ pub fn follow_report(
 }
 
 // Returns how many uplinks were made from one transmission, whose copies all say that it ended in
-// the second that begins at `from`. Any call may be made, apart from restoring its sensor with less
-// than the highest counter that it had.
+// the second that begins at `from`. Any call may be made, apart from restarting its sensor, or
+// restoring it with less than the highest counter that it had.
 pub fn follow_transmission(
   edit server: Coordinator,
   address: u32,
@@ -98,6 +101,7 @@ pub fn follow_transmission(
         uplinks += Int(frame.counter == counter and 0s <= reception.ended_at - from < 1s)
       }
       :added if call is :add_sensor(added, last) and added == address => highest = last else 0
+      :restarted if call.restarts(address, highest) => highest = 0
       else => {}
     }
   }

@@ -21,6 +21,9 @@ pub data Sensor {
 
   // The uplink for that transmission, or `no_serial` if there's none left to answer.
   serial: Serial = no_serial,
+
+  // A copy that ended before this was numbered before the counter last started again.
+  counting_since: Moment = long_ago,
 }
 
 // Uplinks are numbered from 1, in the order that they were first heard.
@@ -74,4 +77,18 @@ pub fn Sensor.note_transmission(
   @history.add(snr, tuning)
   @ended_at = ended_at
   @checksum = crc.crc32(0, payload)
+}
+
+// Forgets its counters and history, given when a transmission with the new counters ended. Returns
+// false, and changes nothing, if that isn't later than the latest one that was taken.
+pub fn Sensor.restart(edit self, ended_at: Moment) -> Bool {
+  if ended_at - @ended_at < clock_tolerance { return false }
+  cutoff = max(@ended_at + clock_tolerance, ended_at - clock_tolerance)
+  self = Sensor {
+    counters: Counters(),
+    ended_at: @ended_at,
+    counting_since: max(@counting_since, cutoff),
+  }
+
+  true
 }

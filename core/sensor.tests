@@ -29,6 +29,9 @@ fn has_fixed_size<T: Plain>(_value: T) -> Bool { true }
 
 expect has_fixed_size(Sensor { counters: Counters() })
 
+// `memory_size` adds a header and rounds up, so this compares it with that of as many plain bytes.
 test "a sensor's record fits in 64 bytes" {
-  expect bytes.memory_size(Sensor { counters: Counters() }) is some(size) and size <= 64
+  limit = bytes.memory_size([u8(0); 9 * 64]) else panic("bytes can be measured")
+  expect bytes.memory_size([Sensor { counters: Counters() }; 9]) is some(size) and size <= limit
+  expect bytes.memory_size([u8(0); 9 * 72]) is some(larger) and larger > limit
 }

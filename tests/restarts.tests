@@ -9,8 +9,7 @@ fn restarted() -> Coordinator {
   var server = network()
   server.hear(report(500), via(0, 0), at(0))
   expect server.hear(report(0), via(0, 10_000), at(10_000)) fails :counter_went_back
-  server.remove_sensor(1)
-  server.add_sensor(1)
+  expect server.restart_sensor(1, at(10_000))
   expect server.hear(report(0), via(0, 10_000), at(10_000)) == :new_report
   server
 }
@@ -20,6 +19,19 @@ test "a slow copy from before a sensor restarted isn't delivered again, and does
   expect server.hear(report(500), via(1, each(-999, 0, 999)), at(20_000)) fails :too_old
   expect server.hear(report(1), via(0, 60_000), at(60_000)) == :new_report
   expect drain(edit server, at(61_000)).map(uplink => uplink.counter) == [500, 0, 1]
+}
+
+test "an old report that nobody had passed on doesn't lock a restarted sensor out" {
+  var server = restarted()
+  expect server.hear(report(501), via(1, 8999), at(10_100)) fails :too_old
+  expect server.hear(report(0), via(1, 9001), at(10_100)) == :merged
+}
+
+test "restarting again for each copy that was rejected changes nothing" {
+  var server = restarted()
+  expect not server.restart_sensor(1, at(each(9001, 10_000, 10_999)))
+  expect not server.restart_sensor(10, at(20_000))
+  expect server.hear(report(0), via(1, 10_000), at(10_100)) == :merged
 }
 
 data Copy { now_ms: Int, counter: u32, number: u8, reception: Reception }
@@ -51,8 +63,7 @@ test "each report is delivered once, however its copies and its sensor's restart
     frame = Frame { sensor: 1, counter, payload: [number] }
     _ = server.hear(frame, reception, at(now_ms)) catch e {
       if e != :counter_went_back { continue }
-      server.remove_sensor(1)
-      server.add_sensor(1)
+      expect server.restart_sensor(1, reception.ended_at)
       server.hear(frame, reception, at(now_ms))
     }
   }
