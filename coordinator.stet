@@ -87,6 +87,11 @@ pub type Coordinator {
   claim every pub method { @settings == old @settings }
   claim every pub method except [hear, next_uplink] { identical(@inbox, old @inbox) }
 
+  // Only these two change which sensors are heard.
+  claim every pub method except [add_sensor, remove_sensor] {
+    every address: u32 { @sensors.has(address) == (old @sensors).has(address) }
+  }
+
   // No other call closes a sensor's windows, or moves a gateway's time on.
   claim every pub method except [hear, reply, restart_sensor] {
     every address: u32 {
@@ -144,6 +149,8 @@ pub Refusal is Shown {
 }
 
 pub fn Coordinator.new(settings: Settings = Settings {}) -> Coordinator {
+  claim result.settings == settings
+
   Coordinator { settings, gateways: [], sensors: Map(), inbox: Inbox() }
 }
 
@@ -165,6 +172,17 @@ pub fn Coordinator.add_sensor(
 ) -> ignorable Bool {
   claim result == not (old self).knows(address)
   claim if result { @newest(address) == (last_counter else 0) }
+  claim every other: u32 {
+    @knows(other) == (other == address or (old self).knows(other))
+  }
+
+  // Every report after its last one will be taken, and no other.
+  claim if result { not @predates_restart(address, radio.long_ago) }
+  claim if result {
+    every counter: u32 {
+      @awaits(address, counter) == not (last_counter is some(last) and counter <= last)
+    }
+  }
 
   if @sensors.has(address) { return false }
   @sensors[address] = Sensor { counters: Counters(last_counter), ended_at: @removed_until }
@@ -173,6 +191,11 @@ pub fn Coordinator.add_sensor(
 
 // Forgets a sensor, and returns false if it wasn't there. Its waiting reports are still delivered.
 pub fn Coordinator.remove_sensor(edit self, address: u32) -> ignorable Bool {
+  claim result == (old self).knows(address)
+  claim every other: u32 {
+    @knows(other) == (other != address and (old self).knows(other))
+  }
+
   record = @sensors.swap_remove(address) else return false
   @removed_until = max(@removed_until, record.ended_at)
   true
