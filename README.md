@@ -89,7 +89,8 @@ The proofs take a frame's size and airtime as the code works them out. Those for
 **Tuning**
 - A sensor is told to speak faster or more softly only if all 16 readings in its history leave the margin there.
 - Each new latest transmission adds one reading, which only a merged copy can raise. A silence longer than `max_silence` empties the history first. Nothing else puts a reading in it.
-- The advice is the fastest rate that a full history allows. If a reading has lost more than half of the margin, it's a tuning that gets the margin back, or else the one that carries the farthest. Which tuning that is, and how soft a sensor is made, are only tested.
+- The advice is the fastest rate that a full history allows. If a reading has lost more than half of the margin, it's a tuning that gets the margin back, or else the one that carries the farthest. Only then is a sensor made louder or slower, in that order, and by no more than it needs.
+- A sensor is only made softer at the fastest rate, and then as soft as its history allows.
 
 **Panics.** The package panics in only two places: when it's given another coordinator's uplink that names a gateway it lacks, and after 2^56 uplinks.
 

@@ -60,6 +60,30 @@ pub fn History.advise(self, current: Tuning, margin: Margin) -> Tuning {
     @leaves(result, margin) or result == Tuning { rate: :sf12, softness: 0 }
   }
 
+  // It spends no more battery than it has to. With the margin, at the fastest rate, it's made as
+  // soft as a full history allows. One that's made louder couldn't have been a step softer.
+  spec has_spare_power = every age in 0..@size { @headroom(age, result) - 20 >= margin.units }
+
+  claim if @size == history_size and @leaves(current, margin) and result.rate == :sf7 {
+    result.softness == 7 or not has_spare_power
+  }
+
+  claim if result.softness < current.softness and result.rate == current.rate {
+    not has_spare_power
+  }
+
+  claim if result.softness > current.softness { result.rate == :sf7 }
+
+  // It's only slowed at full power, and no more than it has to be.
+  claim if Int(result.rate) < Int(current.rate) {
+    result.softness == 0 and any age in 0..@size { @headroom(age, result) - 25 < margin.units }
+  }
+
+  // It's neither slowed nor made louder while every reading keeps half of the margin.
+  claim if Int(result.rate) < Int(current.rate) or result.softness < current.softness {
+    any age in 0..@size { 2 * @headroom(age, current) < margin.units }
+  }
+
   if @size == 0 { return current }
   level = @weakest() - margin
   shortfall = needed_level(current) - level
