@@ -82,7 +82,7 @@ The claims are in coordinator.stet and core/, and the laws about whole runs of c
 - No gateway is booked for more than its allowance in any stretch as long as its period, or for two replies at once.
 - A reply acknowledges just when the sensor asked, carries your message unchanged, and fits the size limit of its rate.
 - An acknowledgment or a message is only refused if it's too long, if the sensor isn't listening, or if no gateway that heard it has the airtime and a free moment in either window. A reply that only tunes is put off just for the last two reasons, or to leave a quarter of the allowance.
-- The function that books a reply takes the first window with room and the strongest gateway there, and only leaves a tuning out to keep that window. That `reply` hands it the tuning that's due, along with an acknowledgment or a message, is only tested.
+- A reply takes the first window with room and the strongest gateway there, and only leaves out a tuning that's due to keep that window.
 
 The proofs take a frame's size and airtime as the code works them out. Those formulas are only tested, and the airtime is compared with published values and with the data sheet's formula at every size and rate.
 

@@ -87,6 +87,11 @@ pub type Coordinator {
   claim every pub method { @settings == old @settings }
   claim every pub method except [hear, next_uplink] { identical(@inbox, old @inbox) }
 
+  // Only `hear` can move back the time that a sensor's repeats are measured from.
+  claim every pub method except [hear] {
+    every address: u32 { @heard_until(address) >= (old self).heard_until(address) }
+  }
+
   // Only these two change which sensors are heard.
   claim every pub method except [add_sensor, remove_sensor] {
     every address: u32 { @sensors.has(address) == (old @sensors).has(address) }
@@ -507,6 +512,18 @@ pub fn Coordinator.reply(edit self, uplink: Uplink, now: Moment, message: [u8] =
 
   // `replies.book` chose among gateways that had all got back the airtime that was due to them.
   claim if sent is not none { @are_up_to_date(uplink, now) }
+
+  // The claims of `replies.book` say that it finds the best place. It's offered the tuning that's
+  // due and all of the time that's left, and what it books is what's returned.
+  claim before replies.book(_, asked, offered, allowed) {
+    asked == uplink
+      and offered.tuning == (old self).due_tuning(uplink)
+      and allowed == (old self).timing_at(now)
+  }
+
+  claim if sent is not none {
+    any replies.book returned booked { booked == sent }
+  }
 
   // A reply has no tuning but the one that's due, and is never empty.
   claim if sent is some(downlink) {
