@@ -5,11 +5,16 @@ SPEC.md is a short brief, so these were decided without the owner.
 - **Which radio?** It's taken to be LoRa, with LoRaWAN's class A timing and frame sizes for the 868 MHz band.
 - **Who reads the bytes?** The package takes frames that are already decoded and authenticated, since SPEC.md gives no wire format or keys.
 - **What does "inside a listening window" mean?** A reply begins inside one. A sensor that catches the start stays awake for the rest.
-- **What margin is required, and how recent is the history?** 5 dB on every one of the last 16 transmissions, and not just on the best of them. The margin is a setting.
+- **What margin is required, and how recent is the history?** 5 dB on every one of the last 16 transmissions that were heard in order, and not just on the best of them. The margin is a setting.
 - **What's the allowance?** One for each gateway, over a sliding period, shared by both windows.
 - **Does anything survive a restart?** No. The state is in memory.
 - **What if a gateway's clock runs ahead?** It's taken to be ahead by as much as its copy seems to end after the first one came in. The first copy's own delay hides the rest, so the caller has to add that delay to the lead time. Is the default of 100 ms enough for the trip both ways?
 - **What does removing a sensor forget?** Its counters and its history. Added back with the highest counter that was taken from it, it's the same sensor. With a lower one or none, it's a new sensor, and a slow copy from the old one is delivered again, after which lower counters are rejected. So `restart_sensor` is the call for a counter that starts again.
+- **Should missed reports hold a sensor back?** They don't. One that's heard strongly on one report in ten is sped up after 16 of those. Emptying the history at a gap in the counters would stop that, but a gateway's deaf moments would then delay tuning too.
+- **What if two gateways' clocks are a second or more apart?** That isn't noticed. A report still comes once, but the second copy can pass for a repeat, so it's answered twice, and a sensor can be sped up after 8 transmissions. Checking each gateway's clock would need its time as an input.
+- **Should a restored sensor's overtaken reports be delivered?** They aren't, since one stored counter can't say which earlier ones are missing. The application would have to store all 64.
+- **Should a gateway answer just after the clocks are set back?** It doesn't, for as long as the step, since it can't tell how much of its allowance is really spent. A clock that never steps avoids this.
+- **Can two gateways' replies drown each other out?** That isn't modeled. Two that heard the same sensor may be booked for the same moment, channel and rate.
 
 ## What must always hold
 1. Each report reaches the application once, however many gateways heard it and however often the sensor repeated it.

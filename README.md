@@ -44,7 +44,7 @@ It prints `7: dry`, and then `gateway 1 replies 1s later`.
 | `Coordinator(settings)` | `Settings` has the time to wait for copies (200 ms), the time to reach a gateway (100 ms), a window's length (20 ms), the margin (5 dB) and the silence that ends a history (7 days). |
 | `add_gateway(allowance)` | Returns the gateway's number. The default allowance is 36 s in any hour. |
 | `add_sensor(address, last_counter)`, `remove_sensor(address)` | Only sensors that were added are heard. |
-| `restart_sensor(address, ended_at)` | For a sensor whose counter has started again, which `hear` rejects with `:counter_went_back`. Pass that copy's time, and then hear it again. A replayed frame is rejected in the same way, so only do this if you believe that the sensor restarted. |
+| `restart_sensor(address, ended_at)` | For a sensor whose counter has started again, which `hear` rejects with `:counter_went_back`. Pass that copy's time, and then hear it again. A replayed frame is rejected in the same way, and so is an old report's slow copy after the server restarts, so only do this if you believe that the sensor restarted. |
 | `hear(frame, reception, now)` | Takes one gateway's copy. It fails with a `Rejection`, such as `:unknown_sensor`. |
 | `next_uplink(now)`, `next_due()` | Return the next merged uplink, and when it's due. Its `report` is none if the sensor is only repeating itself. |
 | `reply(uplink, now, message)` | Books an acknowledgment, a message and a new tuning, as needed. Call it for every uplink, even with no message, or sensors are never acknowledged or tuned. It fails with a `Refusal`, such as `:no_room`. |
@@ -52,7 +52,7 @@ It prints `7: dry`, and then `gateway 1 replies 1s later`.
 
 A sensor listens 1 s after it transmits, at its own rate, and again after 2 s, at the slowest rate. A gateway is deaf while it transmits, so a reply goes in the quick first window if any gateway that heard the sensor has room, and the strongest of those sends it.
 
-The state is in memory. After a restart, give `add_sensor` the last counter that you stored, so that no report comes twice. Allowances start full, so hold back replies for one period if they must hold across the restart. To restore a sensor that you removed, give the highest counter that `hear` took, since that report may still be waiting.
+The state is in memory. After the server restarts, give `add_sensor` the last counter that you stored, so that no report comes twice. Earlier ones that are still on their way are then dropped too. Allowances start full, so hold back replies for one period if they must hold across the restart. To restore a sensor that you removed, give the highest counter that `hear` took, since that report may still be waiting.
 
 A gateway's clock may be up to a second ahead of yours. The coordinator allows for as much of that as it can see, but the time that a first copy takes to come in hides the rest. If clocks can run ahead, add that time to `lead_time`.
 
@@ -61,7 +61,7 @@ Build each with `stet build FOLDER/main.stet -o tmp/NAME`, and run tmp/NAME.
 
 - **demo/** follows one sensor as it's sped up and then told to open a valve.
 - **simulation/** runs 100,000 sensors and 400 gateways for two days, with fading, deaf gateways, slow copies and lost replies, and audits the run. It takes about 15 s. Of 4.8 million reports, 99.96% reach a gateway, and 61% of the sensors end at the fastest rate.
-- **bench/** times the package alone. With 100,000 sensors, a report with three copies and its reply took 150 to 350 ns on a noisy machine. The sensors took about 9 MB.
+- **bench/** times the package alone. With 100,000 sensors, a report with three copies and its reply took 150 to 430 ns on a noisy machine. The sensors took about 9 MB.
 
 ## What's proved
 The claims are in coordinator.stet and core/, and the laws about whole runs of calls are in proved.stet.
@@ -81,14 +81,14 @@ The claims are in coordinator.stet and core/, and the laws about whole runs of c
 - A transmission makes at most one uplink, and an uplink gets at most one reply. The first needs the gateways' clocks to agree within a second, no restart between its copies, and a sensor that's removed to be restored with its highest counter.
 - No gateway is booked for more than its allowance in any stretch as long as its period, or for two replies at once.
 - A reply acknowledges just when the sensor asked, carries your message unchanged, and fits the size limit of its rate.
-- An acknowledgment or a message is only refused if it's too long, if the sensor isn't listening, or if no gateway that heard it has the airtime and a free moment in either window. A reply that only tunes is put off just for the last two reasons, or to leave a quarter of the allowance.
+- An acknowledgment or a message is only refused if it's too long, if the sensor isn't listening, or if no gateway that heard it has the airtime and a free moment in a window that it fits. So a message of more than 51 bytes that misses the first window gets `:no_room` even from an idle gateway. After your clock is set back, a gateway has no free moment before the latest time at which `reply` tried it. A reply that only tunes is put off just for the last two reasons, or to leave a quarter of the allowance.
 - A reply takes the first window with room and the strongest gateway there, and only leaves out a tuning that's due to keep that window.
 
 The proofs take a frame's size and airtime as the code works them out. Those formulas are only tested, and the airtime is compared with published values and with the data sheet's formula at every size and rate.
 
 **Tuning**
 - A sensor is told to speak faster or more softly only if all 16 readings in its history leave the margin there.
-- Each new latest transmission adds one reading, which only a merged copy can raise. A silence longer than `max_silence` empties the history first. Nothing else puts a reading in it.
+- Each new latest transmission adds one reading, which only a merged copy can raise. Copies whose times are a second or more apart count as two transmissions. A silence longer than `max_silence` empties the history first. Nothing else puts a reading in it.
 - The advice is the fastest rate that a full history allows. If a reading has lost more than half of the margin, it's a tuning that gets the margin back, or else the one that carries the farthest. Only then is a sensor made louder or slower, in that order, and by no more than it needs.
 - A sensor is only made softer at the fastest rate, and then as soft as its history allows.
 
@@ -96,7 +96,7 @@ The proofs take a frame's size and airtime as the code works them out. Those for
 
 ## What's only tested
 Besides what's named above:
-- A sensor's record is at most 64 bytes and owns no other memory, 100,000 sensors take at most 100 bytes each, and traffic leaves nothing behind.
+- A sensor's record is at most 64 bytes and owns no other memory, 100,000 sensors take at most 100 bytes each, and traffic leaves nothing behind. The last two leave out spare capacity, such as the queue's after a burst.
 - The default settings, and the reason that's given for most rejections.
 
 simulation/audit.stet watches whole runs, and calls none of the package's code. It checks the rules about reports, replies and tuning, and works out the reply that's owed at each call, so it notices one that's missing or misplaced. It's run on the simulated field, and on generated traffic with varied settings, gateways that have their own allowances and clocks up to 999 ms apart, and sensors that are removed, restored and started again. In those runs your clock is never set back. Nothing has been tried on real radios.
