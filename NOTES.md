@@ -9,7 +9,7 @@ SPEC.md is a short brief, so these were decided without the owner.
 - **What's the allowance?** One for each gateway, over a sliding period, shared by both windows.
 - **Does anything survive a restart?** No. The state is in memory.
 - **What if a gateway's clock runs ahead?** It's taken to be ahead by as much as its copy seems to end after the first one came in. The first copy's own delay hides the rest, so the caller has to add that delay to the lead time. Is the default of 100 ms enough for the trip both ways?
-- **What does removing a sensor forget?** Its counters and its history. Added back with the highest counter that was taken from it, it's the same sensor. With a lower one or none, it's a new sensor, and a slow copy from the old one is delivered again, after which lower counters are rejected. So `restart_sensor` is the call for a counter that starts again.
+- **What does removing a sensor forget?** Its counters, its history and when it was restarted. Added back with the highest counter that was taken from it, it's the same sensor. With a lower one or none, it's a new sensor, and a slow copy from the old one is delivered again, after which lower counters are rejected. So `restart_sensor` is the call for a counter that starts again.
 - **Should missed reports hold a sensor back?** They don't. One that's heard strongly on one report in ten is sped up after 16 of those. Emptying the history at a gap in the counters would stop that, but a gateway's deaf moments would then delay tuning too.
 - **What if two gateways' clocks are a second or more apart?** That isn't noticed. A report still comes once, but the second copy can pass for a repeat, so it's answered twice, and a sensor can be sped up after 8 transmissions. Checking each gateway's clock would need its time as an input.
 - **Should a restored sensor's overtaken reports be delivered?** They aren't, since one stored counter can't say which earlier ones are missing. The application would have to store all 64.

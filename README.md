@@ -69,7 +69,7 @@ The claims are in coordinator.stet and core/, and the laws about whole runs of c
 **Reports**
 - A sensor that's added is open to every report after its last counter, and stays until you remove that sensor.
 - A report is never delivered twice, whatever calls are made, unless its sensor is restarted, or is removed and then added back with a lower counter or none. Its first valid copy is taken if it's fewer than 64 reports behind, and isn't from before a restart.
-- After `restart_sensor`, and until the sensor is removed, a copy is rejected if it ended more than a second before the time that you gave, or less than a second after the latest transmission that had been taken. That each report then comes once across restarts is only tested.
+- Once `restart_sensor` has returned true, and until the sensor is removed, a copy is rejected if it ended more than a second before the time that you gave, or less than a second after the latest transmission that had been taken. That each report then comes once across restarts is only tested.
 - It comes out with its first copy's payload, in the order first heard, and as soon as it has waited for `merge_time`, or the clock is set back to before it was heard.
 - A repeat is rejected if its payload's checksum isn't that of the transmission before it, unless the sensor hasn't been heard since it was added.
 - `next_due` is never more than twice `merge_time` after the newest uplink was heard, even if the clock was set back before that.
