@@ -1,14 +1,20 @@
 # Notes
 
 ## Open questions
-SPEC.md is a short brief, so these were decided without the owner.
+These came up with queued messages, and were answered without the owner.
+- **Is a removed sensor's overdue message expired or cancelled?** `remove_sensor` isn't given the time, so it's cancelled unless an earlier call had shown that its time was up. Collecting the outcomes just before the removal settles it.
+- **Can an old sensor's slow report confirm a new sensor's message?** Yes, if the sensor was removed and added back with a lower counter or none, since "later" goes by the counter alone. That's the same slow copy that's delivered again, and `restart_sensor` keeps it out. Going by the time too would lose real confirmations when clocks are set back.
+- **Should a message that doesn't fit be given up early?** It isn't. One that's too long for its sensor's rate holds up those behind it until it expires or is cancelled.
+
+## Decided
+The owner has confirmed each of these answers.
 - **Which radio?** It's taken to be LoRa, with LoRaWAN's class A timing and frame sizes for the 868 MHz band.
 - **Who reads the bytes?** The package takes frames that are already decoded and authenticated, since SPEC.md gives no wire format or keys.
 - **What does "inside a listening window" mean?** A reply begins inside one. A sensor that catches the start stays awake for the rest.
 - **What margin is required, and how recent is the history?** 5 dB on every one of the last 16 transmissions that were heard in order, and not just on the best of them. The margin is a setting.
 - **What's the allowance?** One for each gateway, over a sliding period, shared by both windows.
-- **Does anything survive a restart?** No. The state is in memory.
-- **What if a gateway's clock runs ahead?** It's taken to be ahead by as much as its copy seems to end after the first one came in. The first copy's own delay hides the rest, so the caller has to add that delay to the lead time. Is the default of 100 ms enough for the trip both ways?
+- **Does anything survive a restart?** No. The state is in memory, and that includes queued messages and their numbers.
+- **What if a gateway's clock runs ahead?** It's taken to be ahead by as much as its copy seems to end after the first one came in. The first copy's own delay hides the rest, so the caller has to add that delay to the lead time. The default lead time stays at 100 ms.
 - **What does removing a sensor forget?** Its counters, its history and when it was restarted. Added back with the highest counter that was taken from it, it's the same sensor. With a lower one or none, it's a new sensor, and a slow copy from the old one is delivered again, after which lower counters are rejected. So `restart_sensor` is the call for a counter that starts again.
 - **Should missed reports hold a sensor back?** They don't. One that's heard strongly on one report in ten is sped up after 16 of those. Emptying the history at a gap in the counters would stop that, but a gateway's deaf moments would then delay tuning too.
 - **What if two gateways' clocks are a second or more apart?** That isn't noticed. A report still comes once, but the second copy can pass for a repeat, so it's answered twice, and a sensor can be sped up after 8 transmissions. Checking each gateway's clock would need its time as an input.
@@ -23,6 +29,9 @@ SPEC.md is a short brief, so these were decided without the owner.
 4. No gateway is asked to send two replies at once.
 5. A sensor is told to speak faster or more softly only if its recent signal history leaves the required margin there.
 6. A sensor takes one small record, however much it reports.
+7. Every queued message ends in exactly one outcome, and is never sent after that.
+8. A message is called confirmed only if a new report, later than a sending of that very message, carried the flag.
+9. A sensor's messages go out in the order queued, and never cost it an acknowledgment that it would otherwise get in that reply.
 
 ## Other rules
 - A sensor's counter alone says which report a frame is. A report that's 64 or more behind the newest is rejected, since it can't be told from a duplicate.
@@ -35,6 +44,16 @@ SPEC.md is a short brief, so these were decided without the owner.
 - A reading is the best ratio among the copies that were merged, corrected to full power and rounded down to half a decibel. Each frame says how softly it was sent. A repeat adds a reading, and a report that nobody heard adds none.
 - A sensor is sped up first, and made softer only at the fastest rate. Once any reading has lost more than half of the margin, it's made louder and then slower, even on a short history.
 - A tuning is sent again after each report until the sensor uses it. It's left out if the acknowledgment or the message would otherwise lose its window. A reply that only tunes leaves a quarter of the gateway's allowance unspent.
-- A message holds 51 bytes at the three slowest rates and in the second window, 115 at SF9, and 222 above that. The coordinator doesn't keep a refused message, or learn whether one arrived.
+- A message holds 51 bytes at the three slowest rates and in the second window, 115 at SF9, and 222 above that. One that's passed directly to `reply` isn't kept if it's refused, asks for no confirmation, and keeps the queued one out of that reply.
 - Airtime is charged when it's booked, and comes back a period after the transmission ends, in the order of booking.
 - If the caller's clock is set back, waiting reports are released at once. One that then seems to end a second or more ahead gets no reply. A gateway takes no booking before the latest time at which `reply` tried it.
+- A queued message has 1 to 222 bytes, a deadline that hasn't come, and a number that's never used again. A sensor has at most eight unfinished ones.
+- Only a sensor's oldest unfinished message is sent: first in reply to a new report, and then to repeats too. It's sent three times at most, and never in a reply that's asked for at or after its deadline.
+- It's booked as if it had been passed directly, and its number costs no bytes. If that would be refused, the reply is what it would be with no message, and the queue waits.
+- A frame's flag says that the sensor has received a message asking for confirmation since its previous report. Copies that differ in it conflict, but a repeat may differ from the transmission before it.
+- When `hear` takes a new report with the flag, even an overtaken one, it confirms the oldest unfinished message, if that was first sent in reply to a lower counter. The next message can go in the reply to that report.
+- A message that was never sent expires at its deadline, wherever it stands in the queue.
+- A message is unconfirmed once it has been sent three times, or was sent and its deadline has come, and `hear` then takes a new report that isn't overtaken and doesn't confirm it. Failing that, a sent message is unconfirmed 24 hours after its deadline.
+- Removing a sensor cancels its messages. Restarting it keeps them and their times sent, but only sendings after the restart can be confirmed. The first of those may answer a repeat, if the message was sent before.
+- A message whose time is up is finished, whether or not its outcome has been collected. Queueing, cancelling, collecting, replying and taking a new report each notice that first, and setting the clock back afterward doesn't undo it.
+- Outcomes come in the order that the messages ended, and those that ran out of time together come in the order queued.
