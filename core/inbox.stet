@@ -11,6 +11,9 @@ pub data Frame {
   tuning: Tuning = Tuning {},
   channel: u8 = 0,
   wants_ack: Bool = false,
+
+  // The sensor has received a message that asked for confirmation, since its previous report.
+  confirms: Bool = false,
 }
 
 // Gateways are numbered from 0, in the order that they were added.
@@ -42,7 +45,8 @@ pub type Uplink {
   pub readonly serial: Serial,
   first_heard: Moment,
 
-  // A repeat's payload, which is only kept to compare its copies with.
+  // The frame's flag and a repeat's payload, which are only kept to compare its copies with.
+  confirms: Bool,
   repeated: List<u8>,
 }
   claim @serial != no_serial
@@ -88,6 +92,7 @@ pub fn Inbox.open(
     receptions: [reception],
     serial,
     first_heard: now,
+    confirms: frame.confirms,
     repeated: if is_new_report { [] } else { copy frame.payload },
   })
 
@@ -125,6 +130,7 @@ fn Uplink.matches(self, frame: Frame) -> Bool {
     and @tuning == frame.tuning
     and @channel == frame.channel
     and @wants_ack == frame.wants_ack
+    and @confirms == frame.confirms
 }
 
 // The least that a gateway's clock is ahead of the caller's, since a frame ends before it's heard.
@@ -221,6 +227,7 @@ spec fn Uplink.differs_only_in_receptions(self, other: Uplink) -> Bool {
 
 pub spec fn Uplink.agrees_with(self, frame: Frame) -> Bool {
   (@tuning, @channel, @wants_ack) == (frame.tuning, frame.channel, frame.wants_ack)
+    and @confirms == frame.confirms
     and if @report is some(payload) { payload == frame.payload } else { @repeated == frame.payload }
 }
 

@@ -81,6 +81,17 @@ test "a bad copy is rejected, and leaves no trace" {
   expect server.hear(report(101), via(0, 20_000), at(20_000)) == :new_report
 }
 
+test "copies that differ in the flag conflict, but a repeat may differ from its report" {
+  confirms = each(false, true)
+  (first, other) = (Frame { ..report(7), confirms }, Frame { ..report(7), confirms: not confirms })
+  var server = network()
+  server.hear(first, via(0, 0), at(0))
+  expect server.hear(other, via(1, 0), at(10)) fails :conflicting_copy
+  expect server.hear(first, via(1, 0), at(10)) == :merged
+  expect server.hear(other, via(0, 5000), at(5000)) == :repeat
+  expect server.hear(first, via(1, 5000), at(5010)) fails :conflicting_copy
+}
+
 test "copies of a repeat have to agree too" {
   var server = network()
   server.hear(report(7), via(0, 0), at(0))
