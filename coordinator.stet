@@ -13,6 +13,7 @@ import ./core/counters { Counters }
 import ./core/gateway { Gateway }
 import ./core/inbox { Inbox, is_from_the_future }
 import ./core/ledger
+import ./core/outbox { Outbox }
 import ./core/radio
 import ./core/replies { Timing }
 import ./core/sensor { Sensor, no_serial }
@@ -23,13 +24,18 @@ pub type Allowance = ledger.Allowance
 pub type Contents = replies.Contents
 pub type Decibels = radio.Decibels
 pub type Downlink = replies.Downlink
+pub type Ending = outbox.Ending
 pub type Frame = inbox.Frame
 pub type FrameSize = radio.FrameSize
 pub type GatewayId = inbox.GatewayId
 pub type Margin = signal.Margin
+pub type MessageNumber = outbox.MessageNumber
+pub type Outcome = outbox.Outcome
 pub type Period = ledger.Period
+pub type QueueRefusal = outbox.QueueRefusal
 pub type Rate = radio.Rate
 pub type Reception = inbox.Reception
+pub type Sendings = outbox.Sendings
 pub type Snr = radio.Snr
 pub type Softness = radio.Softness
 pub type Tuning = radio.Tuning
@@ -62,6 +68,7 @@ pub type Coordinator {
   gateways: List<Gateway>,
   sensors: Map<u32, Sensor>,
   inbox: Inbox,
+  outbox: Outbox,
 
   // When the latest transmission of any removed sensor ended. A sensor that's added starts from
   // here, or a slow copy from before its removal would pass for a repeat, and be answered again.
@@ -156,7 +163,7 @@ pub Refusal is Shown {
 pub fn Coordinator.new(settings: Settings = Settings {}) -> Coordinator {
   claim result.settings == settings
 
-  Coordinator { settings, gateways: [], sensors: Map(), inbox: Inbox() }
+  Coordinator { settings, gateways: [], sensors: Map(), inbox: Inbox(), outbox: Outbox() }
 }
 
 pub fn Coordinator.add_gateway(edit self, allowance: Allowance = Allowance {}) -> GatewayId {
@@ -195,6 +202,8 @@ pub fn Coordinator.add_sensor(
 }
 
 // Forgets a sensor, and returns false if it wasn't there. Its waiting reports are still delivered.
+// Its messages are cancelled, even any whose time has run out since the last call that gave the
+// time.
 pub fn Coordinator.remove_sensor(edit self, address: u32) -> ignorable Bool {
   claim result == (old self).knows(address)
   claim every other: u32 {
@@ -203,6 +212,7 @@ pub fn Coordinator.remove_sensor(edit self, address: u32) -> ignorable Bool {
 
   record = @sensors.swap_remove(address) else return false
   @removed_until = max(@removed_until, record.ended_at)
+  @outbox.cancel_all(address)
   true
 }
 
@@ -569,6 +579,37 @@ fn decline(is_needed: Bool, reason: Refusal) -> Downlink? fails Refusal {
   if is_needed { fail reason }
   none
 }
+
+// Keeps a message for `reply` to send, until the sensor confirms it or it ends in another way.
+// Returns its number, which its reply and its outcome will give.
+pub fn Coordinator.queue_message(
+  edit self,
+  address: u32,
+  message: [u8],
+  deadline: Moment,
+  now: Moment,
+) -> MessageNumber fails QueueRefusal {
+  @outbox.advance(now)
+  if not @sensors.has(address) { fail :unknown_sensor }
+  @outbox.add(address, message, deadline, now)
+}
+
+// Returns false if the number is unknown, or its message has finished by `now`. A reply that has
+// already been booked isn't taken back.
+pub fn Coordinator.cancel_message(edit self, number: MessageNumber, now: Moment) -> ignorable Bool {
+  @outbox.advance(now)
+  @outbox.cancel(number)
+}
+
+// Returns how each message that has finished by `now` ended, once, in the order that they ended.
+pub fn Coordinator.collect_outcomes(edit self, now: Moment) -> List<Outcome> {
+  @outbox.advance(now)
+  @outbox.take_outcomes()
+}
+
+// When `collect_outcomes` will next have something if no other call is made, or none if it never
+// will. If it has something already, that's a time that has come.
+pub fn Coordinator.next_outcome_due(self) -> Moment? { @outbox.due_at() }
 
 // The airtime that a gateway could still be given, or none if it hasn't been added.
 pub fn Coordinator.airtime_left(self, id: GatewayId, now: Moment) -> Duration? {

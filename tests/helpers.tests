@@ -1,6 +1,7 @@
 import coordinator { Allowance, Coordinator, Frame, Reception, Settings, Snr, Uplink }
 
 pub fn at(ms: Int) -> Moment { Moment.from_ms(ms) }
+pub fn hour(n: Int) -> Moment { at(0) + n * 1h }
 
 // It has the gateways 0 to 2, and the sensors 0 to 9.
 pub fn network(

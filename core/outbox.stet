@@ -1,0 +1,121 @@
+// Keeps each queued message until it ends, and its outcome until that's collected.
+
+import sorted { SortedMap }
+import ./radio { long_ago }
+
+// Messages are numbered from 1, in the order that they were queued.
+pub type MessageNumber = Int
+
+pub type Sendings = Int where 0 <= it <= max_sendings
+
+const max_sendings = 3
+const max_unfinished = 8
+
+// What fits in a frame at the fastest rates.
+const max_size = 222
+
+// How a queued message ended.
+pub type Ending =
+  | expired    // Its deadline came, and it was never sent.
+  | cancelled  // The application cancelled it, or removed its sensor.
+
+pub data Outcome { number: MessageNumber, sensor: u32, times_sent: Sendings, ending: Ending }
+
+// Why a message can't be queued.
+pub table QueueRefusal | explanation: Str {
+  unknown_sensor       | "the sensor hasn't been added"
+  wrong_size           | "a message has to have from 1 to 222 bytes"
+  past_deadline        | "the deadline has already come"
+  queue_full           | "the sensor already has eight unfinished messages"
+}
+
+pub QueueRefusal is Shown {
+  fn text(self) -> Text { @explanation }
+}
+
+pub data Message { sensor: u32, bytes: List<u8>, deadline: Moment, times_sent: Sendings = 0 }
+
+// When it ends, unless something ends it sooner.
+fn Message.ends_at(self) -> Moment { @deadline }
+
+pub type Outbox {
+  // The unfinished messages, and two indexes of them. A sensor with none has no queue.
+  messages: Map<MessageNumber, Message> = Map(),
+  queues: Map<u32, List<MessageNumber>> = Map(),
+  timers: SortedMap<(Moment, MessageNumber), ()> = SortedMap.new(),
+
+  last_number: Size = 0,
+  outcomes: List<Outcome> = [],
+
+  // When `outcomes` fell due. It's never after the time that was last given.
+  due_since: Moment = long_ago,
+}
+
+pub fn Outbox.new() -> Outbox { Outbox {} }
+
+// Ends the messages whose time is up. Call it before anything else that happens at `now`, so that
+// how a message ends doesn't depend on when the application collects.
+pub fn Outbox.advance(edit self, now: Moment) {
+  @due_since = min(@due_at() else now, now)
+  while @timers.first()?.key is some((ends_at, number)) and ends_at <= now {
+    decreases @messages.size
+
+    @finish(number, :expired)
+  }
+}
+
+pub fn Outbox.add(
+  edit self,
+  sensor: u32,
+  bytes: [u8],
+  deadline: Moment,
+  now: Moment,
+) -> MessageNumber fails QueueRefusal {
+  if not 1 <= bytes.size <= max_size { fail :wrong_size }
+  if deadline <= now { fail :past_deadline }
+  if @queues.get(sensor) is some(queue) and queue.size >= max_unfinished { fail :queue_full }
+
+  number = Size.of(@last_number + 1) else panic("there are fewer than 2^56 messages")
+  message = Message { sensor, bytes: copy bytes, deadline }
+  @last_number = number
+  @queues.get_or_insert(sensor, []).push(number)
+  _ = @timers.put((message.ends_at(), number), ())
+  @messages[number] = message
+  number
+}
+
+// Returns false if there's no such unfinished message.
+pub fn Outbox.cancel(edit self, number: MessageNumber) -> Bool {
+  if not @messages.has(number) { return false }
+  @finish(number, :cancelled)
+  true
+}
+
+pub fn Outbox.cancel_all(edit self, sensor: u32) {
+  while @oldest(sensor) is some(number) {
+    decreases @messages.size
+
+    @finish(number, :cancelled)
+  }
+}
+
+pub fn Outbox.take_outcomes(edit self) -> List<Outcome> { replace(edit @outcomes, []) }
+
+// When there will next be an outcome to take, if nothing else happens.
+pub fn Outbox.due_at(self) -> Moment? {
+  if @outcomes.is_empty() { @timers.first()?.key.0 } else { @due_since }
+}
+
+fn Outbox.oldest(self, sensor: u32) -> MessageNumber? { (try @queues.get(sensor)).first() }
+
+// This is the only way that a message leaves, and the only way that an outcome is made.
+fn Outbox.finish(edit self, number: MessageNumber, ending: Ending) {
+  require @messages.has(number)
+
+  Message { sensor, times_sent, .. } = @messages[number]
+  _ = @timers.remove((@messages[number].ends_at(), number))
+  @messages.swap_remove(number)
+  @queues[sensor].retain(other => other != number)
+  if @queues[sensor].is_empty() { @queues.swap_remove(sensor) }
+  @outcomes.push(Outcome { number, sensor, times_sent, ending })
+}
