@@ -438,7 +438,10 @@ pub fn Coordinator.next_due(self) -> Moment? {
 // for one, `message` unless it's empty, and a new tuning if one is due and there's room for it.
 // Returns none if there's nothing to send. A tuning that's left out is tried again next time.
 //
-// A refusal spends nothing. Keep the message, and offer it again after the sensor's next uplink.
+// With no `message`, it sends the sensor's oldest queued one if it can, and otherwise replies as if
+// nothing were queued.
+//
+// A refusal spends nothing. If you passed a message, offer it again after the sensor's next uplink.
 pub fn Coordinator.reply(edit self, uplink: Uplink, now: Moment, message: [u8] = []) -> Downlink?
     fails Refusal {
   spec sent = if succeeds { result } else { none }
@@ -544,6 +547,7 @@ pub fn Coordinator.reply(edit self, uplink: Uplink, now: Moment, message: [u8] =
     }
   }
 
+  @outbox.advance(now)
   var contents = Contents { is_ack: uplink.wants_ack, message: copy message, tuning: none }
   if not contents.fits(uplink.tuning.rate) { fail :too_long }
   is_needed = contents.is_needed()
@@ -556,7 +560,15 @@ pub fn Coordinator.reply(edit self, uplink: Uplink, now: Moment, message: [u8] =
   edit record = @sensors.get(uplink.sensor) else return decline(is_needed, :not_listening)
   if record.serial != uplink.serial { return decline(is_needed, :not_listening) }
   advised = record.history.advise(uplink.tuning, @settings.margin)
-  if advised != uplink.tuning { contents.tuning = advised } else if not is_needed { return none }
+  if advised != uplink.tuning { contents.tuning = advised }
+  queued = if message.is_empty() {
+    @outbox.next_to_send(uplink.sensor, uplink.report is not none, now)
+  } else {
+    none
+  }
+
+  is_empty = not is_needed and contents.tuning is none
+  if is_empty and queued is none { return none }
 
   timing = Timing { earliest: now + @settings.lead_time, window_length: @settings.window_length }
   if not replies.is_in_time(uplink, timing) { return decline(is_needed, :not_listening) }
@@ -567,6 +579,16 @@ pub fn Coordinator.reply(edit self, uplink: Uplink, now: Moment, message: [u8] =
   prove @are_up_to_date(uplink, now) and @has_not_passed(old self, now)
   prove timing == @timing_at(now)
 
+  if queued is some(number) {
+    loaded = Contents { ..contents, message: @outbox.messages[number].bytes, number }
+    if replies.book(edit @gateways, uplink, loaded, timing) is some(downlink) {
+      @outbox.note_sending(number)
+      record.serial = no_serial
+      return downlink
+    }
+  }
+
+  if is_empty { return none }
   downlink =
     replies.book(edit @gateways, uplink, contents, timing) else return decline(is_needed, :no_room)
 

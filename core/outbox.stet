@@ -14,10 +14,14 @@ const max_unfinished = 8
 // What fits in a frame at the fastest rates.
 const max_size = 222
 
+// How long after its deadline a message that was sent can still be confirmed.
+const grace = 24h
+
 // How a queued message ended.
 pub type Ending =
-  | expired    // Its deadline came, and it was never sent.
-  | cancelled  // The application cancelled it, or removed its sensor.
+  | expired      // Its deadline came, and it was never sent.
+  | unconfirmed  // It was sent, and may have arrived, but the sensor didn't say so in time.
+  | cancelled    // The application cancelled it, or removed its sensor.
 
 pub data Outcome { number: MessageNumber, sensor: u32, times_sent: Sendings, ending: Ending }
 
@@ -36,11 +40,13 @@ pub QueueRefusal is Shown {
 pub data Message { sensor: u32, bytes: List<u8>, deadline: Moment, times_sent: Sendings = 0 }
 
 // When it ends, unless something ends it sooner.
-fn Message.ends_at(self) -> Moment { @deadline }
+fn Message.ends_at(self) -> Moment {
+  if @times_sent == 0 { @deadline } else { @deadline + grace }
+}
 
 pub type Outbox {
   // The unfinished messages, and two indexes of them. A sensor with none has no queue.
-  messages: Map<MessageNumber, Message> = Map(),
+  pub readonly messages: Map<MessageNumber, Message> = Map(),
   queues: Map<u32, List<MessageNumber>> = Map(),
   timers: SortedMap<(Moment, MessageNumber), ()> = SortedMap.new(),
 
@@ -60,7 +66,7 @@ pub fn Outbox.advance(edit self, now: Moment) {
   while @timers.first()?.key is some((ends_at, number)) and ends_at <= now {
     decreases @messages.size
 
-    @finish(number, :expired)
+    @finish(number, if @messages[number].times_sent == 0 { :expired } else { :unconfirmed })
   }
 }
 
@@ -82,6 +88,27 @@ pub fn Outbox.add(
   _ = @timers.put((message.ends_at(), number), ())
   @messages[number] = message
   number
+}
+
+// The message that may go in a reply to this sensor now, if there is one.
+//
+// A first sending can't answer a repeat. An earlier message may have answered the same report, and
+// the flag in the next one wouldn't say which of the two had arrived.
+pub fn Outbox.next_to_send(self, sensor: u32, is_new_report: Bool, now: Moment) -> MessageNumber? {
+  number = try @oldest(sensor)
+  Message { deadline, times_sent, .. } = @messages[number]
+  if now >= deadline or times_sent == max_sendings { return none }
+  if times_sent == 0 and not is_new_report { return none }
+  number
+}
+
+pub fn Outbox.note_sending(edit self, number: MessageNumber) {
+  require @messages.get(number) is some(message) and message.times_sent < max_sendings
+
+  edit message = @messages[number]
+  _ = @timers.remove((message.ends_at(), number))
+  message.times_sent += 1
+  _ = @timers.put((message.ends_at(), number), ())
 }
 
 // Returns false if there's no such unfinished message.

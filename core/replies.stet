@@ -3,6 +3,7 @@
 import ./gateway { Gateway, Opening }
 import ./inbox { GatewayId, Reception, Uplink }
 import ./ledger { Span }
+import ./outbox { MessageNumber }
 import ./radio { Rate, Tuning, downlink_airtime }
 
 // A sensor listens twice after each transmission. In the first window it keeps the channel and the
@@ -35,7 +36,17 @@ pub data Downlink {
 }
 
 // `tuning` is how the sensor should speak from now on. An empty message isn't sent.
-pub data Contents { is_ack: Bool, message: List<u8>, tuning: Tuning? }
+pub data Contents {
+  is_ack: Bool,
+  message: List<u8>,
+  tuning: Tuning?,
+
+  // The message's number, if it was queued. That's for the application, and isn't transmitted.
+  number: MessageNumber? = none,
+}
+
+// Whether the frame asks the sensor to confirm its message. The header has room for that.
+pub fn Contents.wants_confirmation(self) -> Bool { @number is not none }
 
 // The address, the counter, the flags and the signature.
 const header_size = 12

@@ -1,4 +1,6 @@
-import coordinator { Allowance, Coordinator, Frame, Reception, Settings, Snr, Uplink }
+import coordinator {
+  Allowance, Coordinator, Downlink, Frame, Rate, Reception, Settings, Snr, Tuning, Uplink,
+}
 
 pub fn at(ms: Int) -> Moment { Moment.from_ms(ms) }
 pub fn hour(n: Int) -> Moment { at(0) + n * 1h }
@@ -29,4 +31,36 @@ pub fn transmit(edit server: Coordinator, frame: Frame, receptions: [Reception])
   now = receptions[0].ended_at
   for reception in receptions { server.hear(frame, reception, now) }
   server.next_uplink(now + server.settings.merge_time) else panic("the uplink is due")
+}
+
+// Sensor 7's report, at full power.
+pub fn from_7(
+  counter: u32,
+  rate: Rate = :sf7,
+  wants_ack: Bool = false,
+  confirms: Bool = false,
+) -> Frame {
+  Frame { sensor: 7, counter, payload: [], tuning: Tuning { rate }, wants_ack, confirms }
+}
+
+// Gateway 0 hears the frame at 5 dB as it ends, and its reply is asked for 200 ms later.
+pub fn exchange(
+  edit server: Coordinator,
+  frame: Frame,
+  ended_at: Moment,
+  message: [u8] = [],
+) -> Downlink? {
+  uplink = transmit(edit server, frame, [Reception { gateway: 0, ended_at, snr: 5.0 }])
+  server.reply(uplink, ended_at + 200ms, message)
+}
+
+// What a reply carries, such as "ack open #1".
+pub fn said(reply: Downlink?) -> Text {
+  contents = reply?.contents else return "nothing"
+  var words = List<Text>()
+  if contents.is_ack { words.push("ack") }
+  if not contents.message.is_empty() { words.push(contents.message.utf8_lossy()) }
+  if contents.number is some(number) { words.push("#{number}") }
+  if contents.tuning is not none { words.push("tuning") }
+  words.join(" ")
 }
