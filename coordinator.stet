@@ -218,7 +218,8 @@ pub fn Coordinator.remove_sensor(edit self, address: u32) -> ignorable Bool {
 
 // Starts a sensor's counter and history again. Pass the `ended_at` of the copy that was rejected
 // with `:counter_went_back`, and then give that copy to `hear` again. Unlike removing the sensor
-// and adding it back, this keeps out slow copies of its old reports.
+// and adding it back, this keeps out slow copies of its old reports. Its messages are kept, but
+// have to be sent again before they can be confirmed.
 //
 // Returns false, and changes nothing, if the sensor isn't there or has been heard since then.
 pub fn Coordinator.restart_sensor(edit self, address: u32, ended_at: Moment) -> ignorable Bool {
@@ -247,10 +248,13 @@ pub fn Coordinator.restart_sensor(edit self, address: u32, ended_at: Moment) -> 
   }
 
   edit record = @sensors.get(address) else return false
-  record.restart(ended_at)
+  if not record.restart(ended_at) { return false }
+  @outbox.note_restart(address)
+  true
 }
 
-// Takes in one gateway's copy of a frame. A rejected copy or a duplicate changes nothing.
+// Takes in one gateway's copy of a frame. A rejected copy or a duplicate changes nothing. A new
+// report may end its sensor's oldest message, as confirmed or unconfirmed.
 pub fn Coordinator.hear(
   edit self,
   frame: Frame,
@@ -374,6 +378,11 @@ pub fn Coordinator.hear(
   edit record = @sensors.get(frame.sensor) else fail :unknown_sensor
   if reception.ended_at < record.counting_since { fail :too_old }
   arrival = record.classify(frame.counter, reception.ended_at)
+  if arrival.is_new_report {
+    @outbox.advance(now)
+    @outbox.note_report(frame, is_overtaken: arrival == :overtaken_report, now: now)
+  }
+
   match arrival {
     :repeat if not record.may_repeat(frame.payload) => fail :counter_went_back
     :newest_report | :repeat => {
@@ -582,7 +591,7 @@ pub fn Coordinator.reply(edit self, uplink: Uplink, now: Moment, message: [u8] =
   if queued is some(number) {
     loaded = Contents { ..contents, message: @outbox.messages[number].bytes, number }
     if replies.book(edit @gateways, uplink, loaded, timing) is some(downlink) {
-      @outbox.note_sending(number)
+      @outbox.note_sending(number, uplink.counter)
       record.serial = no_serial
       return downlink
     }

@@ -1,6 +1,7 @@
 // Keeps each queued message until it ends, and its outcome until that's collected.
 
 import sorted { SortedMap }
+import ./inbox { Frame }
 import ./radio { long_ago }
 
 // Messages are numbered from 1, in the order that they were queued.
@@ -19,6 +20,7 @@ const grace = 24h
 
 // How a queued message ended.
 pub type Ending =
+  | confirmed    // A later report said that it had arrived.
   | expired      // Its deadline came, and it was never sent.
   | unconfirmed  // It was sent, and may have arrived, but the sensor didn't say so in time.
   | cancelled    // The application cancelled it, or removed its sensor.
@@ -37,7 +39,18 @@ pub QueueRefusal is Shown {
   fn text(self) -> Text { @explanation }
 }
 
-pub data Message { sensor: u32, bytes: List<u8>, deadline: Moment, times_sent: Sendings = 0 }
+pub data Message {
+  sensor: u32,
+  bytes: List<u8>,
+  deadline: Moment,
+  times_sent: Sendings = 0,
+
+  // The counter that it was first sent in reply to, since its sensor last restarted.
+  first_answered: u32? = none,
+}
+
+// Whether it won't be sent again. Only one that has been sent can still be unfinished then.
+fn Message.is_spent(self, now: Moment) -> Bool { @times_sent == max_sendings or now >= @deadline }
 
 // When it ends, unless something ends it sooner.
 fn Message.ends_at(self) -> Moment {
@@ -96,19 +109,37 @@ pub fn Outbox.add(
 // the flag in the next one wouldn't say which of the two had arrived.
 pub fn Outbox.next_to_send(self, sensor: u32, is_new_report: Bool, now: Moment) -> MessageNumber? {
   number = try @oldest(sensor)
-  Message { deadline, times_sent, .. } = @messages[number]
-  if now >= deadline or times_sent == max_sendings { return none }
-  if times_sent == 0 and not is_new_report { return none }
+  message = @messages[number]
+  if message.is_spent(now) or (message.times_sent == 0 and not is_new_report) { return none }
   number
 }
 
-pub fn Outbox.note_sending(edit self, number: MessageNumber) {
+pub fn Outbox.note_sending(edit self, number: MessageNumber, counter: u32) {
   require @messages.get(number) is some(message) and message.times_sent < max_sendings
 
   edit message = @messages[number]
   _ = @timers.remove((message.ends_at(), number))
   message.times_sent += 1
+  if message.first_answered is none { message.first_answered = counter }
   _ = @timers.put((message.ends_at(), number), ())
+}
+
+// A new report can confirm its sensor's oldest message, or show that its last sending was in vain.
+pub fn Outbox.note_report(edit self, frame: Frame, is_overtaken: Bool, now: Moment) {
+  number = @oldest(frame.sensor) else return
+  message = @messages[number]
+  if frame.confirms and message.first_answered is some(first) and first < frame.counter {
+    @finish(number, :confirmed)
+  } else if not is_overtaken and message.times_sent > 0 and message.is_spent(now) {
+    @finish(number, :unconfirmed)
+  }
+}
+
+// The sensor's counter has started again, so it no longer says whether a report came after a
+// sending.
+pub fn Outbox.note_restart(edit self, sensor: u32) {
+  number = @oldest(sensor) else return
+  @messages[number].first_answered = none
 }
 
 // Returns false if there's no such unfinished message.
