@@ -4,6 +4,7 @@
 import coordinator {
   Allowance, Contents, Downlink, Frame, Heard, Rate, Reception, Settings, Tuning, Uplink, Window,
 }
+import ./letters { Letters }
 import ./plain
 
 pub data Violation { rule: Text }
@@ -22,6 +23,9 @@ pub type Audit {
   sensors: List<SensorLog>,
   sent: List<List<(Moment, Moment)>>,
   last_removal: Moment? = none,
+
+  // Whoever queues, cancels or collects has to do the same here.
+  pub letters: Letters = Letters(),
 }
 
 type Progress = unheard | heard | delivered
@@ -63,6 +67,7 @@ pub fn Audit.note_removal(edit self, sensor: u32, now: Moment) {
   if edit log.latest is some(latest) and latest.stage != :answered { latest.stage = :forgotten }
   log.levels.clear()
   @last_removal = now
+  @letters.note_removal(sensor)
 }
 
 // A sensor that was removed is added back. With no last counter, it has started again from 0.
@@ -84,7 +89,10 @@ pub fn Audit.note_return(edit self, sensor: u32, last_counter: u32?) {
 pub fn Audit.note_copy(edit self, frame: Frame, reception: Reception, now: Moment, heard: Heard) {
   edit log = @sensors[frame.sensor]
   if log.reports.size <= frame.counter { log.reports.grow_to(frame.counter + 1, :unheard) }
-  if log.reports[frame.counter] == :unheard { log.reports[frame.counter] = :heard }
+  if log.reports[frame.counter] == :unheard {
+    log.reports[frame.counter] = :heard
+    @letters.note_new_report(frame, is_overtaken: frame.counter + 1 < log.reports.size, now: now)
+  }
 
   ended_at = reception.ended_at - @stations[reception.gateway].clock_error
   level = i32(reception.snr.units + 20 * Int(frame.tuning.softness))
@@ -154,7 +162,14 @@ fn Audit.true_end(self, uplink: Uplink) -> Moment {
 // What came of a call of `reply`, which is none if it was refused. It has to be the reply that's
 // owed.
 pub fn Audit.note_reply(edit self, uplink: Uplink, now: Moment, message: [u8], reply: Downlink?) {
-  owed = @owed_reply(uplink, now, message)
+  var owed = @owed_reply(uplink, now, message)
+  if @letters.owed(uplink, now) is some(letter)
+      and message.is_empty()
+      and @owed_reply(uplink, now, letter.bytes) is some(direct) {
+    owed = Downlink { ..direct, contents: Contents { ..direct.contents, number: letter.number } }
+    @letters.note_sending(letter.number, uplink.counter)
+  }
+
   downlink = reply else return check(owed is none, "a reply goes out whenever there's room")
   @note_downlink(downlink, now)
   check(owed?.contents == downlink.contents, "a reply carries just what's due")

@@ -5,6 +5,7 @@ import coordinator {
 }
 import random
 import ../simulation/audit { Audit, Station }
+import ../simulation/letters { Letter }
 import ./helpers { at, drain }
 
 data Copy { counter: u32, tuning: Tuning, reception: Reception }
@@ -107,6 +108,7 @@ fn Crowd.pass_on(edit self, sensor: u32, item: Copy, now: Moment) {
     tuning,
     channel: u8(counter % 3),
     wants_ack: counter % 2 == 0,
+    confirms: (sensor + counter) % 5 < 2,
   }
 
   if @removed.has(sensor) {
@@ -132,7 +134,35 @@ fn Crowd.serve(edit self, now: Moment) {
   }
 }
 
-test "no rule is broken in a crowd" (seed: u32) {
+// The application queues a message, or now and then collects the outcomes.
+fn Crowd.write(edit self, sensor: u32, now: Moment) {
+  if @rng.chance(0.1) { return @collect(now) }
+  bytes = @rng.bytes(@rng.between(1, if @rng.chance(0.8) { 55 } else { 222 }))
+  deadline = now + @rng.between(1, 60) * 1s
+  refusal = @audit.letters.refusal(sensor, bytes.size, deadline, now)
+  number = @server.queue_message(sensor, bytes, deadline, now) catch e {
+    expect e == if @removed.has(sensor) { :unknown_sensor } else { refusal }
+    return
+  }
+
+  expect refusal is none and not @removed.has(sensor)
+  expect @audit.letters.add(Letter { number, sensor, bytes, deadline })
+}
+
+fn Crowd.collect(edit self, now: Moment) {
+  outcomes = @server.collect_outcomes(now)
+  expect outcomes.sorted_by(outcome => outcome.number) == @audit.letters.collect(now)
+  expect @server.next_outcome_due() == @audit.letters.next_due()
+}
+
+test "no rule is broken in a crowd" (seed: u32) { run_crowd(seed, writing: 0.0) }
+
+test "no rule is broken in a crowd with queued messages" (seed: u32) {
+  run_crowd(seed, writing: 0.2)
+}
+
+// `writing` is the chance that the application uses the queue after each event.
+fn run_crowd(seed: u32, writing: F64) {
   var rng = random.new(seed), events = List<Event>()
   (settings, stations) = (any_settings(edit rng), any_stations(edit rng))
   for sensor in 0..sensors { events.append(traffic(edit rng, u32(sensor), stations)) }
@@ -159,9 +189,12 @@ test "no rule is broken in a crowd" (seed: u32) {
       }
     }
 
+    if crowd.rng.chance(writing) { crowd.write(sensor, now) }
     crowd.serve(now)
   }
 
   crowd.serve(at(1_000_000))
   expect crowd.audit.finish() > 0s
+  crowd.collect(at(100_000_000))
+  expect crowd.server.next_outcome_due() is none
 }
