@@ -1,7 +1,7 @@
 // The record's own size is tested in core/sensor.tests. These would notice a table beside it.
 
 import bytes
-import coordinator { Coordinator, Frame }
+import coordinator { Coordinator, Ending, Frame }
 import ./helpers { at, network, transmit, via }
 
 const day = 24 * 3_600_000
@@ -38,4 +38,29 @@ test "reports, replies and sensors that came and went leave nothing behind" {
 
   // Each day ends with just that day's reply on the books.
   expect sizes.size == 1
+}
+
+test "a message leaves nothing behind once its outcome is collected, however it ended" {
+  var server = network(), sizes = Set<Int>(), endings = Set<Ending>()
+  for n in 0..200 {
+    (sensor, ms) = (u32(100 + n), 3 * n * day)
+    server.add_sensor(sensor)
+    for _ in 0..4 {
+      _ = server.queue_message(sensor, "open", at(ms + day), at(ms))
+    }
+
+    server.cancel_message(server.queue_message(sensor, "shut", at(ms + day), at(ms)), at(ms))
+    for counter in 0..2 {
+      frame = Frame { sensor, counter: u32(counter), payload: [], confirms: true }
+      ended_ms = ms + 10_000 * counter
+      uplink = transmit(edit server, frame, [via(0, ended_ms)])
+      expect server.reply(uplink, at(ended_ms + 200)) is not none
+    }
+
+    for outcome in server.collect_outcomes(at(ms + 2 * day)) { endings.add(outcome.ending) }
+    server.remove_sensor(sensor)
+    sizes.add(measure(server))
+  }
+
+  expect endings.size == 4 and sizes.size == 1
 }
