@@ -13,7 +13,7 @@ import ./core/counters { Counters }
 import ./core/gateway { Gateway }
 import ./core/inbox { Inbox, is_from_the_future }
 import ./core/ledger
-import ./core/outbox { Outbox }
+import ./core/outbox { Message, Outbox }
 import ./core/radio
 import ./core/replies { Timing }
 import ./core/sensor { Sensor, no_serial }
@@ -128,6 +128,15 @@ pub type Coordinator {
     }
   }
 
+  // Every unfinished message is for a sensor that's there.
+  claim every _, message in @outbox.messages { @sensors.has(message.sensor) }
+
+  // No other call takes a number, or changes how many outcomes are still to be collected for one.
+  claim every pub method except [queue_message] { @outbox.last_number == old @outbox.last_number }
+  claim every pub method except [queue_message, collect_outcomes] {
+    @outbox.owes_as_much_as(old @outbox)
+  }
+
 // What became of a copy.
 pub type Heard =
   | new_report  // It's the first copy of a report, which `next_uplink` will return.
@@ -210,6 +219,8 @@ pub fn Coordinator.remove_sensor(edit self, address: u32) -> ignorable Bool {
     @knows(other) == (other != address and (old self).knows(other))
   }
 
+  claim @outbox.has_cancelled_only(old @outbox, address)
+
   record = @sensors.swap_remove(address) else return false
   @removed_until = max(@removed_until, record.ended_at)
   @outbox.cancel_all(address)
@@ -245,6 +256,16 @@ pub fn Coordinator.restart_sensor(edit self, address: u32, ended_at: Moment) -> 
           or at - (old self).heard_until(address) < 1s
           or ended_at - at > 1s)
     }
+  }
+
+  claim @outbox.outcomes == old @outbox.outcomes
+  claim every number: Int {
+    @outbox.messages.get(number)
+      == if result {
+        (old @outbox).after_restart(number, address)
+      } else {
+        (old @outbox).messages.get(number)
+      }
   }
 
   edit record = @sensors.get(address) else return false
@@ -373,13 +394,19 @@ pub fn Coordinator.hear(
     other == frame.sensor or @sensors.get(other) == (old @sensors).get(other)
   }
 
+  // Only a new report does anything to a message.
+  claim if is_new and (old self).newest(frame.sensor) is some(newest) {
+    @outbox.has_judged(old @outbox, frame, frame.counter < newest, now)
+  } else {
+    identical(@outbox, old @outbox)
+  }
+
   if not 0 <= reception.gateway < @gateways.size { fail :unknown_gateway }
   if is_from_the_future(reception, now) { fail :from_the_future }
   edit record = @sensors.get(frame.sensor) else fail :unknown_sensor
   if reception.ended_at < record.counting_since { fail :too_old }
   arrival = record.classify(frame.counter, reception.ended_at)
   if arrival.is_new_report {
-    @outbox.advance(now)
     @outbox.note_report(frame, is_overtaken: arrival == :overtaken_report, now: now)
   }
 
@@ -454,6 +481,7 @@ pub fn Coordinator.next_due(self) -> Moment? {
 pub fn Coordinator.reply(edit self, uplink: Uplink, now: Moment, message: [u8] = []) -> Downlink?
     fails Refusal {
   spec sent = if succeeds { result } else { none }
+  spec sent_number = sent?.contents.number
 
   // It begins in one of the sensor's windows, by the clock of a gateway that heard the sensor.
   claim if sent is some(downlink) {
@@ -478,8 +506,25 @@ pub fn Coordinator.reply(edit self, uplink: Uplink, now: Moment, message: [u8] =
   // It carries just what was asked for, in a frame that the sensor can receive in that window.
   claim if sent is some(downlink) {
     downlink.contents.is_ack == uplink.wants_ack
-      and downlink.contents.message == message
+      and (sent_number is not none or downlink.contents.message == message)
       and replies.is_receivable(downlink, uplink)
+  }
+
+  // A queued message only goes when it may, and none was passed. Nothing else counts as a sending.
+  claim if sent is some(downlink) and downlink.contents.number is some(number) {
+    message.size == 0
+      and (old @outbox).sendable(number, uplink, now) is some(before)
+      and downlink.contents.message == before.bytes
+      and @outbox.messages.get(number) is some(after)
+      and after.is_sent_again(before, uplink.counter)
+  }
+
+  claim every number: Int {
+    sent_number == number or @outbox.messages.get(number) == (old @outbox).unfinished(number, now)
+  }
+
+  claim every outcome: Outcome {
+    @outbox.outcomes.has(outcome) == (old @outbox).has_ended(outcome, now)
   }
 
   claim (fails :too_long) == (message.size > replies.body_limit(uplink.tuning.rate))
@@ -523,6 +568,17 @@ pub fn Coordinator.reply(edit self, uplink: Uplink, now: Moment, message: [u8] =
 
   claim if succeeds and result is none and is_listening and @due_tuning(uplink) is some(tuning) {
     @has_no_room(uplink, Contents { is_ack: false, message: [], tuning }, now)
+  }
+
+  // A queued message that may go is only held back for the same reasons.
+  claim if message.size == 0 and is_listening and sent_number is none {
+    every number: Int {
+      if (old @outbox).sendable(number, uplink, now) is some(waiting) {
+        any replies.book(_, _, offered, _) returned none {
+          offered.message == waiting.bytes and offered.is_ack == uplink.wants_ack
+        }
+      }
+    }
   }
 
   // It doesn't bring either about itself, by closing other windows or skipping a gateway's time.
@@ -570,11 +626,7 @@ pub fn Coordinator.reply(edit self, uplink: Uplink, now: Moment, message: [u8] =
   if record.serial != uplink.serial { return decline(is_needed, :not_listening) }
   advised = record.history.advise(uplink.tuning, @settings.margin)
   if advised != uplink.tuning { contents.tuning = advised }
-  queued = if message.is_empty() {
-    @outbox.next_to_send(uplink.sensor, uplink.report is not none, now)
-  } else {
-    none
-  }
+  queued = if message.is_empty() { @outbox.next_to_send(uplink, now) } else { none }
 
   is_empty = not is_needed and contents.tuning is none
   if is_empty and queued is none { return none }
@@ -598,8 +650,12 @@ pub fn Coordinator.reply(edit self, uplink: Uplink, now: Moment, message: [u8] =
   }
 
   if is_empty { return none }
-  downlink =
-    replies.book(edit @gateways, uplink, contents, timing) else return decline(is_needed, :no_room)
+  spec least = if is_needed { Contents { ..contents, tuning: none } } else { contents }
+  downlink = replies.book(edit @gateways, uplink, contents, timing) else {
+    // The claims about a lack of room are slow without this step.
+    prove @has_no_room(uplink, least, now)
+    return decline(is_needed, :no_room)
+  }
 
   record.serial = no_serial
   downlink
@@ -620,6 +676,32 @@ pub fn Coordinator.queue_message(
   deadline: Moment,
   now: Moment,
 ) -> MessageNumber fails QueueRefusal {
+  claim (fails :unknown_sensor) == not @knows(address)
+  claim if fails :wrong_size { not 1 <= message.size <= 222 }
+  claim if fails :past_deadline { deadline <= now }
+  claim if fails :queue_full { @outbox.queue_size(address) == 8 }
+  claim if succeeds { 1 <= message.size <= 222 and now < deadline }
+
+  // It takes a number that's higher than any before, and is owed one outcome for it.
+  claim @outbox.last_number == old @outbox.last_number + Int(succeeds)
+  claim if succeeds {
+    result == @outbox.last_number and (old self).owes(result) == 0
+  }
+
+  claim every number: Int {
+    if succeeds and number == result {
+      @outbox.messages.get(number) == Message { sensor: address, bytes: copy message, deadline }
+        and @owes(number) == 1
+    } else {
+      @outbox.messages.get(number) == (old @outbox).unfinished(number, now)
+        and @owes(number) == (old self).owes(number)
+    }
+  }
+
+  claim every outcome: Outcome {
+    @outbox.outcomes.has(outcome) == (old @outbox).has_ended(outcome, now)
+  }
+
   @outbox.advance(now)
   if not @sensors.has(address) { fail :unknown_sensor }
   @outbox.add(address, message, deadline, now)
@@ -628,19 +710,53 @@ pub fn Coordinator.queue_message(
 // Returns false if the number is unknown, or its message has finished by `now`. A reply that has
 // already been booked isn't taken back.
 pub fn Coordinator.cancel_message(edit self, number: MessageNumber, now: Moment) -> ignorable Bool {
+  spec cancelled = (old @outbox).unfinished(number, now)
+
+  claim result == (cancelled is not none) and not @outbox.messages.has(number)
+  claim every other: Int {
+    other == number or @outbox.messages.get(other) == (old @outbox).unfinished(other, now)
+  }
+
+  claim every outcome: Outcome {
+    @outbox.outcomes.has(outcome)
+      == ((old @outbox).has_ended(outcome, now)
+        or (cancelled is some(message) and outcome == message.outcome(number, :cancelled)))
+  }
+
   @outbox.advance(now)
   @outbox.cancel(number)
 }
 
 // Returns how each message that has finished by `now` ended, once, in the order that they ended.
 pub fn Coordinator.collect_outcomes(edit self, now: Moment) -> List<Outcome> {
+  claim every outcome: Outcome { result.has(outcome) == (old @outbox).has_ended(outcome, now) }
+  claim @outbox.outcomes.size == 0
+  claim every number: Int {
+    @outbox.messages.get(number) == (old @outbox).unfinished(number, now)
+  }
+
+  claim every number: Int {
+    (old self).owes(number) == @owes(number) + result.count(outcome => outcome.number == number)
+  }
+
   @outbox.advance(now)
   @outbox.take_outcomes()
 }
 
 // When `collect_outcomes` will next have something if no other call is made, or none if it never
 // will. If it has something already, that's a time that has come.
-pub fn Coordinator.next_outcome_due(self) -> Moment? { @outbox.due_at() }
+pub fn Coordinator.next_outcome_due(self) -> Moment? {
+  claim (result is none) == (@outbox.outcomes.size == 0 and @outbox.messages.size == 0)
+
+  // With none waiting, it's the first moment at which a message runs out of time.
+  claim if @outbox.outcomes.size == 0 and result is some(due) {
+    every now: Moment {
+      (now >= due) == any _, message in @outbox.messages { message.has_run_out(now) }
+    }
+  }
+
+  @outbox.due_at()
+}
 
 // The airtime that a gateway could still be given, or none if it hasn't been added.
 pub fn Coordinator.airtime_left(self, id: GatewayId, now: Moment) -> Duration? {
@@ -669,6 +785,29 @@ pub spec fn Coordinator.queued(self, address: u32, counter: u32) -> Int {
 }
 
 pub spec fn Coordinator.knows(self, address: u32) -> Bool { @sensors.has(address) }
+
+// How many outcomes the application has yet to collect for this number.
+pub spec fn Coordinator.owes(self, number: MessageNumber) -> Int { @outbox.owed(number) }
+
+// These three are none for a message that has finished.
+pub spec fn Coordinator.recipient(self, number: MessageNumber) -> u32? {
+  @outbox.messages.get(number)?.sensor
+}
+
+pub spec fn Coordinator.times_sent(self, number: MessageNumber) -> Int? {
+  @outbox.messages.get(number)?.times_sent
+}
+
+pub spec fn Coordinator.first_answered(self, number: MessageNumber) -> u32? {
+  @outbox.messages.get(number)?.first_answered
+}
+
+// The outcomes that are waiting to be collected.
+pub spec fn Coordinator.outcomes(self) -> [Outcome] { @outbox.outcomes }
+
+pub spec fn Coordinator.has_numbered(self, number: MessageNumber) -> Bool {
+  number <= @outbox.last_number
+}
 
 // The sensor's highest counter.
 pub spec fn Coordinator.newest(self, address: u32) -> u32? {

@@ -1,6 +1,8 @@
 // Laws about any run of calls. This file is only here for its proofs, and users can't import it.
 
-import ./coordinator { Allowance, Coordinator, Frame, Heard, Reception, Uplink }
+import ./coordinator {
+  Allowance, Coordinator, Frame, Heard, MessageNumber, Outcome, Reception, Uplink,
+}
 
 pub type Call =
   | hear(Frame, Reception, Moment)
@@ -11,10 +13,20 @@ pub type Call =
   | restart_sensor(u32, Moment)
   | add_gateway(Allowance)
   | airtime_left(Int, Moment)
+  | queue_message(u32, List<u8>, Moment, Moment)
+  | cancel_message(MessageNumber, Moment)
+  | collect_outcomes(Moment)
 
-type Outcome = heard(Heard) | delivered(Uplink) | answered | added | restarted | other
+type Effect =
+  | heard(Heard)
+  | delivered(Uplink)
+  | answered(MessageNumber?)
+  | added
+  | restarted
+  | collected(List<Outcome>)
+  | other
 
-fn make(edit server: Coordinator, call: Call) -> Outcome {
+fn make(edit server: Coordinator, call: Call) -> Effect {
   match call {
     :hear(frame, reception, now) => {
       heard = server.hear(frame, reception, now) catch _ { return :other }
@@ -23,13 +35,18 @@ fn make(edit server: Coordinator, call: Call) -> Outcome {
     :next_uplink(now) => if server.next_uplink(now) is some(uplink) { return :delivered(uplink) }
     :reply(uplink, now, message) => {
       reply = server.reply(uplink, now, message) catch _ { return :other }
-      if reply is not none { return :answered }
+      if reply is some(downlink) { return :answered(downlink.contents.number) }
     }
     :add_sensor(address, last) => if server.add_sensor(address, last) { return :added }
     :remove_sensor(address) => server.remove_sensor(address)
     :restart_sensor(address, at) => if server.restart_sensor(address, at) { return :restarted }
     :add_gateway(allowance) => _ = server.add_gateway(allowance)
     :airtime_left(gateway, now) => _ = server.airtime_left(gateway, now)
+    :queue_message(address, message, deadline, now) => {
+      _ = server.queue_message(address, message, deadline, now) catch _ { return :other }
+    }
+    :cancel_message(number, now) => server.cancel_message(number, now)
+    :collect_outcomes(now) => return :collected(server.collect_outcomes(now))
   }
 
   :other
@@ -119,10 +136,135 @@ pub fn follow_uplink(edit server: Coordinator, uplink: Uplink, calls: [Call]) ->
     invariant server.has_made(uplink)
     invariant 0 <= replies and replies + Int(server.may_answer(uplink)) <= 1
 
-    if make(edit server, call) is :answered and call is :reply(answered, _, _) {
+    if make(edit server, call) is :answered(_) and call is :reply(answered, _, _) {
       replies += Int(answered == uplink)
     }
   }
 
   replies
+}
+
+// Returns how many outcomes were collected for a queued message. Any call may be made.
+pub fn follow_message(edit server: Coordinator, number: MessageNumber, calls: [Call]) -> Int {
+  proved require server.recipient(number) is not none
+  claim result + server.owes(number) == 1
+
+  var collected = 0
+  for call in calls {
+    invariant server.has_numbered(number)
+    invariant 0 <= collected and collected + server.owes(number) == 1
+
+    if make(edit server, call) is :collected(outcomes) {
+      collected += outcomes.count(outcome => outcome.number == number)
+    }
+  }
+
+  collected
+}
+
+// Returns whether a message that has finished was sent again. Any call may be made.
+pub fn follow_finished(edit server: Coordinator, number: MessageNumber, calls: [Call]) -> Bool {
+  proved require server.has_numbered(number) and server.recipient(number) is none
+  claim not result
+
+  for call in calls {
+    invariant server.has_numbered(number) and server.recipient(number) is none
+
+    if make(edit server, call) is :answered(sent) and sent == number { return true }
+  }
+
+  false
+}
+
+// Returns how often a message that hasn't been sent yet went out. Any call may be made.
+pub fn follow_sendings(edit server: Coordinator, number: MessageNumber, calls: [Call]) -> Int {
+  proved require server.times_sent(number) == 0
+  claim result <= 3
+  claim every outcome in server.outcomes() {
+    outcome.number != number or outcome.times_sent == result
+  }
+
+  var sendings = 0
+  for call in calls {
+    invariant server.has_numbered(number) and 0 <= sendings <= 3
+    invariant if server.times_sent(number) is some(times) { times == sendings }
+    invariant every outcome in server.outcomes() {
+      outcome.number != number or outcome.times_sent == sendings
+    }
+
+    if make(edit server, call) is :answered(sent) and sent == number { sendings += 1 }
+  }
+
+  sendings
+}
+
+// Returns whether a new report carried the flag after this very message had been sent in reply to a
+// lower counter, with no restart in between. Without that, it's never confirmed. Any call may be
+// made.
+pub fn follow_confirmation(
+  edit server: Coordinator,
+  address: u32,
+  number: MessageNumber,
+  calls: [Call],
+) -> Bool {
+  proved require server.recipient(number) == address and server.times_sent(number) == 0
+  claim result or not is_confirmed(server, number)
+
+  var lowest: u32? = none, is_earned = false
+  for call in calls {
+    invariant server.has_numbered(number)
+    invariant is_earned or not is_confirmed(server, number)
+    invariant if server.recipient(number) is some(sensor) { sensor == address }
+    invariant if server.first_answered(number) is some(first) {
+      lowest is some(counter) and counter <= first
+    }
+
+    match make(edit server, call) {
+      :answered(sent) if sent == number and call is :reply(uplink, _, _) => {
+        lowest = min(lowest else uplink.counter, uplink.counter)
+      }
+      :restarted if call is :restart_sensor(restarted, _) and restarted == address => lowest = none
+      :heard(:new_report) if call is :hear(frame, _, _) and frame.sensor == address => {
+        if frame.confirms and lowest is some(counter) and counter < frame.counter {
+          is_earned = true
+        }
+      }
+      else => {}
+    }
+  }
+
+  is_earned
+}
+
+spec fn is_confirmed(server: Coordinator, number: MessageNumber) -> Bool {
+  any outcome in server.outcomes() { outcome.number == number and outcome.ending == :confirmed }
+}
+
+// Returns whether a message was sent after one that was queued later for the same sensor. Any call
+// may be made.
+pub fn follow_order(
+  edit server: Coordinator,
+  address: u32,
+  earlier: MessageNumber,
+  later: MessageNumber,
+  calls: [Call],
+) -> Bool {
+  proved require earlier < later
+  proved require server.recipient(earlier) == address and server.recipient(later) == address
+  claim not result
+
+  var has_sent_later = false
+  for call in calls {
+    invariant server.has_numbered(later)
+    invariant if server.recipient(later) is some(sensor) { sensor == address }
+    invariant if server.recipient(earlier) is some(sensor) {
+      sensor == address and not has_sent_later
+    }
+
+    :answered(sent) = make(edit server, call) else continue
+    if sent == earlier and has_sent_later { return true }
+    if sent == later { has_sent_later = true }
+  }
+
+  false
 }

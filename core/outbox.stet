@@ -1,7 +1,7 @@
 // Keeps each queued message until it ends, and its outcome until that's collected.
 
 import sorted { SortedMap }
-import ./inbox { Frame }
+import ./inbox { Frame, Uplink }
 import ./radio { long_ago }
 
 // Messages are numbered from 1, in the order that they were queued.
@@ -63,21 +63,66 @@ pub type Outbox {
   queues: Map<u32, List<MessageNumber>> = Map(),
   timers: SortedMap<(Moment, MessageNumber), ()> = SortedMap.new(),
 
-  last_number: Size = 0,
-  outcomes: List<Outcome> = [],
+  pub readonly last_number: Size = 0,
+  pub readonly outcomes: List<Outcome> = [],
 
   // When `outcomes` fell due. It's never after the time that was last given.
   due_since: Moment = long_ago,
 }
+  // Each message has one timer, which is set for when it runs out of time.
+  claim @timers.is_valid()
+  claim every number, message in @messages { @timers.has((message.ends_at(), number)) }
+  claim every timer in @timers.entries() {
+    @messages.get(timer.key.1) is some(message) and message.ends_at() == timer.key.0
+  }
 
-pub fn Outbox.new() -> Outbox { Outbox {} }
+  // A sensor's queue lists just its own messages, in the order queued.
+  claim every number, message in @messages {
+    1 <= number <= @last_number and @queues.get(message.sensor) is some(queue) and queue.has(number)
+  }
+
+  claim every sensor, queue in @queues {
+    1 <= queue.size <= 8
+      and (every number in queue { @messages.get(number)?.sensor == sensor })
+      and every later in 0..queue.size {
+        every earlier in 0..later { queue[earlier] < queue[later] }
+      }
+  }
+
+  claim every _, message in @messages { 1 <= message.bytes.size <= 222 }
+
+  // Only a sensor's oldest message has ever been sent.
+  claim every number, message in @messages {
+    if message.times_sent == 0 { message.first_answered is none } else { @is_oldest(number) }
+  }
+
+  // A message that has an outcome is finished.
+  claim every outcome in @outcomes {
+    outcome.number <= @last_number and not @messages.has(outcome.number)
+  }
+
+pub fn Outbox.new() -> Outbox {
+  claim result.messages.size == 0
+
+  Outbox {}
+}
 
 // Ends the messages whose time is up. Call it before anything else that happens at `now`, so that
 // how a message ends doesn't depend on when the application collects.
 pub fn Outbox.advance(edit self, now: Moment) {
+  claim @last_number == old @last_number and @owes_as_much_as(old self)
+  claim every number: Int { @messages.get(number) == (old self).unfinished(number, now) }
+  claim every number: Int { @at_front(number, now) == (old self).at_front(number, now) }
+  claim every outcome: Outcome { @outcomes.has(outcome) == (old self).has_ended(outcome, now) }
+
   @due_since = min(@due_at() else now, now)
   while @timers.first()?.key is some((ends_at, number)) and ends_at <= now {
     decreases @messages.size
+    invariant @last_number == old @last_number and @owes_as_much_as(old self)
+    invariant every other: Int { @unfinished(other, now) == (old self).unfinished(other, now) }
+    invariant every outcome: Outcome {
+      @has_ended(outcome, now) == (old self).has_ended(outcome, now)
+    }
 
     @finish(number, if @messages[number].times_sent == 0 { :expired } else { :unconfirmed })
   }
@@ -90,6 +135,23 @@ pub fn Outbox.add(
   deadline: Moment,
   now: Moment,
 ) -> MessageNumber fails QueueRefusal {
+  claim if fails { identical(self, old self) }
+  claim (fails :wrong_size) == not 1 <= bytes.size <= 222
+  claim if fails :past_deadline { deadline <= now }
+  claim if fails :queue_full { @queue_size(sensor) == 8 }
+  claim if succeeds {
+    now < deadline and result == old @last_number + 1 and result == @last_number
+  }
+
+  claim @outcomes == old @outcomes
+  claim every number: Int {
+    if succeeds and number == result {
+      @messages.get(number) == Message { sensor, bytes: copy bytes, deadline }
+    } else {
+      @messages.get(number) == (old @messages).get(number)
+    }
+  }
+
   if not 1 <= bytes.size <= max_size { fail :wrong_size }
   if deadline <= now { fail :past_deadline }
   if @queues.get(sensor) is some(queue) and queue.size >= max_unfinished { fail :queue_full }
@@ -107,15 +169,26 @@ pub fn Outbox.add(
 //
 // A first sending can't answer a repeat. An earlier message may have answered the same report, and
 // the flag in the next one wouldn't say which of the two had arrived.
-pub fn Outbox.next_to_send(self, sensor: u32, is_new_report: Bool, now: Moment) -> MessageNumber? {
-  number = try @oldest(sensor)
+pub fn Outbox.next_to_send(self, uplink: Uplink, now: Moment) -> MessageNumber? {
+  proved require every _, message in @messages { not message.has_run_out(now) }
+  claim every number: Int {
+    (result == number) == (@sendable(number, uplink, now) is not none)
+  }
+
+  number = try @oldest(uplink.sensor)
   message = @messages[number]
-  if message.is_spent(now) or (message.times_sent == 0 and not is_new_report) { return none }
+  if message.is_spent(now) or (message.times_sent == 0 and uplink.report is none) { return none }
   number
 }
 
 pub fn Outbox.note_sending(edit self, number: MessageNumber, counter: u32) {
-  require @messages.get(number) is some(message) and message.times_sent < max_sendings
+  proved require @is_oldest(number) and @messages[number].times_sent < max_sendings
+  claim @last_number == old @last_number and @outcomes == old @outcomes
+  claim @messages.get(number) is some(after)
+    and after.is_sent_again((old @messages)[number], counter)
+  claim every other: Int {
+    other == number or @messages.get(other) == (old @messages).get(other)
+  }
 
   edit message = @messages[number]
   _ = @timers.remove((message.ends_at(), number))
@@ -126,6 +199,10 @@ pub fn Outbox.note_sending(edit self, number: MessageNumber, counter: u32) {
 
 // A new report can confirm its sensor's oldest message, or show that its last sending was in vain.
 pub fn Outbox.note_report(edit self, frame: Frame, is_overtaken: Bool, now: Moment) {
+  claim @last_number == old @last_number and @owes_as_much_as(old self)
+  claim @has_judged(old self, frame, is_overtaken, now)
+
+  @advance(now)
   number = @oldest(frame.sensor) else return
   message = @messages[number]
   if frame.confirms and message.first_answered is some(first) and first < frame.counter {
@@ -138,6 +215,11 @@ pub fn Outbox.note_report(edit self, frame: Frame, is_overtaken: Bool, now: Mome
 // The sensor's counter has started again, so it no longer says whether a report came after a
 // sending.
 pub fn Outbox.note_restart(edit self, sensor: u32) {
+  claim @last_number == old @last_number and @outcomes == old @outcomes
+  claim every number: Int {
+    @messages.get(number) == (old self).after_restart(number, sensor)
+  }
+
   number = @oldest(sensor) else return
   @messages[number].first_answered = none
 }
@@ -150,8 +232,12 @@ pub fn Outbox.cancel(edit self, number: MessageNumber) -> Bool {
 }
 
 pub fn Outbox.cancel_all(edit self, sensor: u32) {
+  claim @has_cancelled_only(old self, sensor)
+  claim every _, message in @messages { message.sensor != sensor }
+
   while @oldest(sensor) is some(number) {
     decreases @messages.size
+    invariant @has_cancelled_only(old self, sensor)
 
     @finish(number, :cancelled)
   }
@@ -164,11 +250,25 @@ pub fn Outbox.due_at(self) -> Moment? {
   if @outcomes.is_empty() { @timers.first()?.key.0 } else { @due_since }
 }
 
-fn Outbox.oldest(self, sensor: u32) -> MessageNumber? { (try @queues.get(sensor)).first() }
+fn Outbox.oldest(self, sensor: u32) -> MessageNumber? {
+  claim if result is some(number) {
+    @is_oldest(number) and @messages[number].sensor == sensor
+  } else {
+    every _, message in @messages { message.sensor != sensor }
+  }
+
+  (try @queues.get(sensor)).first()
+}
 
 // This is the only way that a message leaves, and the only way that an outcome is made.
 fn Outbox.finish(edit self, number: MessageNumber, ending: Ending) {
-  require @messages.has(number)
+  proved require @messages.has(number)
+  claim @last_number == old @last_number and @messages.size == old @messages.size - 1
+  claim @owes_as_much_as(old self)
+  claim @outcomes == old @outcomes + [(old @messages)[number].outcome(number, ending)]
+  claim every other: Int {
+    @messages.get(other) == if other == number { none } else { (old @messages).get(other) }
+  }
 
   Message { sensor, times_sent, .. } = @messages[number]
   _ = @timers.remove((@messages[number].ends_at(), number))
@@ -176,4 +276,141 @@ fn Outbox.finish(edit self, number: MessageNumber, ending: Ending) {
   @queues[sensor].retain(other => other != number)
   if @queues[sensor].is_empty() { @queues.swap_remove(sensor) }
   @outcomes.push(Outcome { number, sensor, times_sent, ending })
+}
+
+// The claims' terms, which are never compiled.
+
+// How many outcomes the application has yet to collect for this number.
+pub spec fn Outbox.owed(self, number: MessageNumber) -> Int {
+  Int(@messages.has(number)) + @outcomes.count(outcome => outcome.number == number)
+}
+
+pub spec fn Outbox.owes_as_much_as(self, before: Outbox) -> Bool {
+  every number: Int { @owed(number) == before.owed(number) }
+}
+
+pub spec fn Outbox.queue_size(self, sensor: u32) -> Int { @queues.get(sensor)?.size else 0 }
+
+// Whether it's unfinished, and its sensor has no unfinished message that was queued before it.
+pub spec fn Outbox.is_oldest(self, number: MessageNumber) -> Bool {
+  @messages.get(number) is some(message)
+    and every other, rival in @messages { rival.sensor != message.sensor or number <= other }
+}
+
+// The message, unless it has finished or will have run out of time by `now`.
+pub spec fn Outbox.unfinished(self, number: MessageNumber, now: Moment) -> Message? {
+  message = try @messages.get(number)
+  if message.has_run_out(now) { none } else { message }
+}
+
+// Whether this outcome is waiting, or will be by `now` if nothing happens.
+pub spec fn Outbox.has_ended(self, outcome: Outcome, now: Moment) -> Bool {
+  @outcomes.has(outcome)
+    or (@messages.get(outcome.number) is some(message)
+      and message.has_run_out(now)
+      and outcome == message.outcome(
+        outcome.number,
+        if message.times_sent == 0 { :expired } else { :unconfirmed },
+      ))
+}
+
+// The message, if it's its sensor's oldest of those that are unfinished at `now`.
+pub spec fn Outbox.at_front(self, number: MessageNumber, now: Moment) -> Message? {
+  message = try @unfinished(number, now)
+  is_first = every other, rival in @messages {
+    rival.sensor != message.sensor or rival.has_run_out(now) or number <= other
+  }
+
+  if is_first { message } else { none }
+}
+
+// The message, if it may go in a reply to this uplink at `now`.
+pub spec fn Outbox.sendable(self, number: MessageNumber, uplink: Uplink, now: Moment) -> Message? {
+  message = try @at_front(number, now)
+  is_allowed = message.sensor == uplink.sensor
+    and now < message.deadline
+    and message.times_sent < 3
+    and (message.times_sent > 0 or uplink.report is not none)
+  if is_allowed { message } else { none }
+}
+
+// The outcome that a new report gives a message, if any.
+pub spec fn Outbox.verdict(
+  self,
+  number: MessageNumber,
+  frame: Frame,
+  is_overtaken: Bool,
+  now: Moment,
+) -> Outcome? {
+  message = try @at_front(number, now)
+  if message.sensor != frame.sensor { return none }
+  if frame.confirms and message.first_answered is some(first) and frame.counter > first {
+    return message.outcome(number, :confirmed)
+  }
+
+  is_over = message.times_sent == 3 or (message.times_sent > 0 and message.deadline <= now)
+  if is_over and not is_overtaken { message.outcome(number, :unconfirmed) } else { none }
+}
+
+// Whether it's `before` at `now`, with just the change that this new report calls for.
+pub spec fn Outbox.has_judged(
+  self,
+  before: Outbox,
+  frame: Frame,
+  is_overtaken: Bool,
+  now: Moment,
+) -> Bool {
+  (every number: Int {
+    @messages.get(number)
+      == if before.verdict(number, frame, is_overtaken, now) is none {
+        before.unfinished(number, now)
+      } else {
+        none
+      }
+  })
+    and every outcome: Outcome {
+      @outcomes.has(outcome)
+        == (before.has_ended(outcome, now)
+          or before.verdict(outcome.number, frame, is_overtaken, now) == outcome)
+    }
+}
+
+// The message, with none of its sendings left to confirm if it's this sensor's.
+pub spec fn Outbox.after_restart(self, number: MessageNumber, sensor: u32) -> Message? {
+  message = try @messages.get(number)
+  if message.sensor == sensor { Message { ..message, first_answered: none } } else { message }
+}
+
+// Whether it's `before` with some of this sensor's messages cancelled.
+pub spec fn Outbox.has_cancelled_only(self, before: Outbox, sensor: u32) -> Bool {
+  @last_number == before.last_number
+    and @owes_as_much_as(before)
+    and (every number: Int {
+      @messages.get(number) == before.messages.get(number)
+        or (not @messages.has(number) and before.messages.get(number)?.sensor == sensor)
+    })
+    and every outcome: Outcome {
+      @outcomes.has(outcome)
+        == (before.outcomes.has(outcome)
+          or (before.messages.get(outcome.number) is some(message)
+            and not @messages.has(outcome.number)
+            and outcome == message.outcome(outcome.number, :cancelled)))
+    }
+}
+
+// This is written out apart from `ends_at`, so that a slip there is noticed.
+pub spec fn Message.has_run_out(self, now: Moment) -> Bool {
+  now >= @deadline + if @times_sent == 0 { 0h } else { 24h }
+}
+
+pub spec fn Message.outcome(self, number: MessageNumber, ending: Ending) -> Outcome {
+  Outcome { number, sensor: @sensor, times_sent: @times_sent, ending }
+}
+
+// Whether it's `before` with one more sending, in reply to this counter.
+pub spec fn Message.is_sent_again(self, before: Message, counter: u32) -> Bool {
+  (@sensor, @deadline) == (before.sensor, before.deadline)
+    and @bytes == before.bytes
+    and @times_sent == before.times_sent + 1
+    and @first_answered == (before.first_answered else counter)
 }
