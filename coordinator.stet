@@ -113,6 +113,13 @@ pub type Coordinator {
     }
   }
 
+  // No call opens an old uplink's windows again.
+  claim every pub method {
+    every uplink: Uplink {
+      if (old self).has_made(uplink) and @may_answer(uplink) { (old self).may_answer(uplink) }
+    }
+  }
+
   claim every pub method except [add_gateway, reply] { identical(@gateways, old @gateways) }
 
   // No other call puts a reading in a history, or changes what's known of a sensor.
