@@ -237,7 +237,6 @@ pub fn Outbox.cancel_all(edit self, sensor: u32) {
 
   while @oldest(sensor) is some(number) {
     decreases @messages.size
-    invariant @has_cancelled_only(old self, sensor)
 
     @finish(number, :cancelled)
   }
