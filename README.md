@@ -1,5 +1,5 @@
 # coordinator
-A network server for long-range field sensors, as a Stet package. It merges the copies of a report that several gateways heard, chooses the gateway and the moment for each reply, and tells sensors when to speak faster or more softly. The radio is LoRa, with LoRaWAN's timing.
+A network server for long-range field sensors, as a Stet package. It merges the copies of a report that several gateways heard, chooses the gateway and the moment for each reply, keeps messages until their sensors confirm them, and tells sensors when to speak faster or more softly. The radio is LoRa, with LoRaWAN's timing.
 
 It does no input or output and reads no clock. You pass it frames that you've decoded and authenticated, along with the time, and you send the replies that it books.
 
@@ -47,7 +47,7 @@ It prints `7: dry`, and then `gateway 1 replies 1s later`.
 | `restart_sensor(address, ended_at)` | For a sensor whose counter has started again, which `hear` rejects with `:counter_went_back`. Pass that copy's time, and then hear it again. A replayed frame is rejected in the same way, and so is an old report's slow copy after the server restarts, so only do this if you believe that the sensor restarted. |
 | `hear(frame, reception, now)` | Takes one gateway's copy. It fails with a `Rejection`, such as `:unknown_sensor`. |
 | `next_uplink(now)`, `next_due()` | Return the next merged uplink, and when it's due. Its `report` is none if the sensor is only repeating itself. |
-| `reply(uplink, now, message)` | Books an acknowledgment, a message and a new tuning, as needed. Call it for every uplink, even with no message, or sensors are never acknowledged or tuned. It fails with a `Refusal`, such as `:no_room`. |
+| `reply(uplink, now, message)` | Books an acknowledgment, a message and a new tuning, as needed. Call it for every uplink, even with no message, or sensors are never acknowledged, tuned or sent their queued messages. It fails with a `Refusal`, such as `:no_room`. |
 | `airtime_left(gateway, now)` | What's left of a gateway's allowance. It changes nothing, so you can ask about a later time. |
 
 A sensor listens 1 s after it transmits, at its own rate, and again after 2 s, at the slowest rate. A gateway is deaf while it transmits, so a reply goes in the quick first window if any gateway that heard the sensor has room, and the strongest of those sends it.
@@ -56,12 +56,66 @@ The state is in memory. After the server restarts, give `add_sensor` the last co
 
 A gateway's clock may be up to a second ahead of yours. The coordinator allows for as much of that as it can see, but the time that a first copy takes to come in hides the rest. If clocks can run ahead, add that time to `lead_time`.
 
+## Queueing a message
+Queue a message once, and you're told how it ended. `reply` sends it, and a later report confirms it.
+
+```stet
+import farm/coordinator { Coordinator, Frame, Reception }
+
+fn main() {
+  var server = Coordinator()
+  gateway = server.add_gateway()
+  server.add_sensor(7)
+  start = Clock.now()
+  _ = server.queue_message(7, "open valve", deadline: start + 24h, now: start)
+
+  // The sensor gets it after report 0, and sets the flag in report 1.
+  for counter in 0..2 {
+    ended_at = start + counter * 1h
+    frame = Frame { sensor: 7, counter: u32(counter), payload: [], confirms: counter == 1 }
+    server.hear(frame, Reception { gateway, ended_at, snr: 5.0 }, now: ended_at)
+    while server.next_due() is some(now) and server.next_uplink(now) is some(uplink) {
+      if server.reply(uplink, now)?.contents.number is some(number) {
+        Console.print("sending message {number}")
+      }
+    }
+  }
+
+  // A real server would also wake at `next_outcome_due`.
+  for outcome in server.collect_outcomes(start + 2h) {
+    Console.print("message {outcome.number} is {outcome.ending}, sent {outcome.times_sent} time")
+  }
+}
+```
+It prints `sending message 1`, and then `message 1 is confirmed, sent 1 time`.
+
+**A sensor may get a message twice,** or three times, since a confirmation can be lost or late. So send "open the valve", and not "toggle it". **An unconfirmed message may have arrived,** and so may one that was cancelled after it was sent.
+
+| Call | What it does |
+|-|-|
+| `queue_message(address, message, deadline, now)` | Returns a number that this coordinator never uses again. It fails with `:unknown_sensor`, `:wrong_size` (it takes 1 to 222 bytes), `:past_deadline` or `:queue_full` (a sensor has at most eight unfinished messages). |
+| `cancel_message(number, now)` | Returns false if the number is unknown or has finished. |
+| `collect_outcomes(now)` | Returns each outcome once, with its `number`, `sensor`, `times_sent` and `ending`. |
+| `next_outcome_due()` | When there will next be an outcome, which is a time that has come if one is waiting. Other calls can change it, so ask just before you sleep. |
+
+| Ending | When |
+|-|-|
+| `:confirmed` | A new report had the flag, and a higher counter than the one that the message first answered. |
+| `:expired` | Its deadline came, and it was never sent. |
+| `:unconfirmed` | It was sent three times, or was sent and its deadline came, and then a new report that wasn't overtaken didn't confirm it. Or it was sent, and its deadline was 24 hours ago. |
+| `:cancelled` | You cancelled it, or removed its sensor. `remove_sensor` isn't given the time, so collect first if overdue messages should be reported as such. |
+
+Only a sensor's oldest unfinished message is sent. If there's no room for it, or it's too long for the sensor's rate, the reply goes without it and the whole queue waits. A message that you pass to `reply` goes in its place, and asks for no confirmation.
+
+When you encode a reply, ask for confirmation if `contents.wants_confirmation()`. When you decode a frame, set `confirms` if the sensor says that it has received such a message since its previous report. Queued messages are lost when the server restarts, and numbers then start again from 1.
+
 ## Programs to try
 Build each with `stet build FOLDER/main.stet -o tmp/NAME`, and run tmp/NAME.
 
 - **demo/** follows one sensor as it's sped up and then told to open a valve.
 - **simulation/** runs 100,000 sensors and 400 gateways for two days, with fading, deaf gateways, slow copies and lost replies, and audits the run. It takes about 15 s. Of 4.8 million reports, 99.96% reach a gateway, and 61% of the sensors end at the fastest rate.
 - **bench/** times the package alone. With 100,000 sensors, a report with three copies and its reply took 150 to 430 ns on a noisy machine. The sensors took about 9 MB.
+- **bench/messages/** queues eight messages of 222 bytes for each of 100,000 sensors, in about 300 MB. Queueing, cancelling or collecting one took under 1 µs, and a report with its reply and its outcome under 2 µs. Messages that run out of time together are all ended by the next call, at about that cost each.
 
 ## What's proved
 The claims are in coordinator.stet and core/, and the laws about whole runs of calls are in proved.stet.
@@ -80,11 +134,20 @@ The claims are in coordinator.stet and core/, and the laws about whole runs of c
 - No reply is booked more than 3 s and a window's length ahead, even if your clock is set back.
 - A transmission makes at most one uplink, and an uplink gets at most one reply. The first needs the gateways' clocks to agree within a second, no restart between its copies, and a sensor that's removed to be restored with its highest counter.
 - No gateway is booked for more than its allowance in any stretch as long as its period, or for two replies at once.
-- A reply acknowledges just when the sensor asked, carries your message unchanged, and fits the size limit of its rate.
-- An acknowledgment or a message is only refused if it's too long, if the sensor isn't listening, or if no gateway that heard it has the airtime and a free moment in a window that it fits. So a message of more than 51 bytes that misses the first window gets `:no_room` even from an idle gateway. After your clock is set back, a gateway has no free moment before the latest time at which `reply` tried it. A reply that only tunes is put off just for the last two reasons, or to leave a quarter of the allowance.
+- A reply acknowledges just when the sensor asked, carries the message that you passed unchanged, and fits the size limit of its rate.
+- An acknowledgment or a message that you pass is only refused if it's too long, if the sensor isn't listening, or if no gateway that heard it has the airtime and a free moment in a window that it fits. So a message of more than 51 bytes that misses the first window gets `:no_room` even from an idle gateway. After your clock is set back, a gateway has no free moment before the latest time at which `reply` tried it. A reply that only tunes is put off just for the last two reasons, or to leave a quarter of the allowance.
 - A reply takes the first window with room and the strongest gateway there, and only leaves out a tuning that's due to keep that window.
 
 The proofs take a frame's size and airtime as the code works them out. Those formulas are only tested, and the airtime is compared with published values and with the data sheet's formula at every size and rate.
+
+**Queued messages**
+- Whatever calls are made, a queued message is either unfinished, or has exactly one outcome, which is collected once. It's never sent after it has finished. Collecting at or after its deadline, or 24 hours later if it was sent, finds it finished.
+- It's confirmed only if a new report carried the flag after that very message was sent in reply to a lower counter, with no restart in between. "Later" goes by the counter, so if you remove a sensor and add it back with a lower one or none, an old report's slow copy can confirm a new message.
+- It ends just as the table above says, and its outcome gives the times that it was booked. A repeat or a further copy does nothing to it.
+- A sensor's messages go out unchanged and in the order queued, three times at most, never in a reply asked for at or after the deadline, and never first in reply to a repeat.
+- One that may go is only held back if you pass a message, the sensor isn't listening, or no gateway has room for it with the acknowledgment. It never causes a refusal or displaces an acknowledgment.
+- Queueing is refused for just the four reasons above, and a number is higher than any before it.
+- With no outcome waiting, `next_outcome_due` is the first moment at which a message runs out of time. That a waiting one is due at once is only tested.
 
 **Tuning**
 - A sensor is told to speak faster or more softly only if all 16 readings in its history leave the margin there.
@@ -92,11 +155,13 @@ The proofs take a frame's size and airtime as the code works them out. Those for
 - The advice is the fastest rate that a full history allows. If a reading has lost more than half of the margin, it's a tuning that gets the margin back, or else the one that carries the farthest. Only then is a sensor made louder or slower, in that order, and by no more than it needs.
 - A sensor is only made softer at the fastest rate, and then as soft as its history allows.
 
-**Panics.** The package panics in only two places: when it's given another coordinator's uplink that names a gateway it lacks, and after 2^56 uplinks.
+**Panics.** The package panics in only three places: when it's given another coordinator's uplink that names a gateway it lacks, after 2^56 uplinks, and after 2^56 messages.
 
 ## What's only tested
 Besides what's named above:
-- A sensor's record is at most 64 bytes and owns no other memory, 100,000 sensors take at most 100 bytes each, and traffic leaves nothing behind. The last two leave out spare capacity, such as the queue's after a burst.
+- A sensor's record is at most 64 bytes and owns no other memory, 100,000 sensors take at most 100 bytes each, and neither traffic nor a message whose outcome was collected leaves anything behind. Those totals leave out spare capacity, such as a queue's or an index's after a burst.
+- That a queued message is booked exactly as one that's passed directly, the order of outcomes, and the speed.
+- That a confirmed message really arrived, with simulated sensors that set the flag honestly, lose and delay frames, and restart.
 - The default settings, and the reason that's given for most rejections.
 
-simulation/audit.stet watches whole runs, and calls none of the package's code. It checks the rules about reports, replies and tuning, and works out the reply that's owed at each call, so it notices one that's missing or misplaced. It's run on the simulated field, and on generated traffic with varied settings, gateways that have their own allowances and clocks up to 999 ms apart, and sensors that are removed, restored and started again. In those runs your clock is never set back. Nothing has been tried on real radios.
+simulation/audit.stet watches whole runs, and calls none of the package's code. It checks the rules about reports, replies, queued messages and tuning, and works out the reply that's owed at each call, so it notices one that's missing or misplaced. It's run on the simulated field, which queues nothing, and on generated traffic with varied settings, queued messages, gateways that have their own allowances and clocks up to 999 ms apart, and sensors that are removed, restored and started again. In those runs your clock is never set back. Nothing has been tried on real radios.

@@ -2,7 +2,8 @@
 // heard, fits replies into the sensor's listening windows, and tunes each sensor's rate and power.
 //
 // It does no input or output and reads no clock. Pass each copy to `hear`, take the merged uplinks
-// from `next_uplink`, and call `reply` for each of them.
+// from `next_uplink`, and call `reply` for each of them. A message that's given to `queue_message`
+// goes out in those replies, and `collect_outcomes` says how it ended.
 
 pub module
 
