@@ -139,6 +139,17 @@ pub type Coordinator {
   // Every unfinished message is for a sensor that's there.
   claim every _, message in @outbox.messages { @sensors.has(message.sensor) }
 
+  // Only these calls touch the messages, and each claims just what it does to them.
+  claim every pub method except [
+    hear,
+    reply,
+    remove_sensor,
+    restart_sensor,
+    queue_message,
+    cancel_message,
+    collect_outcomes,
+  ] { identical(@outbox, old @outbox) }
+
   // No other call takes a number, or changes how many outcomes are still to be collected for one.
   claim every pub method except [queue_message] { @outbox.last_number == old @outbox.last_number }
   claim every pub method except [queue_message, collect_outcomes] {
@@ -598,6 +609,11 @@ pub fn Coordinator.reply(edit self, uplink: Uplink, now: Moment, message: [u8] =
 
   // `replies.book` chose among gateways that had all got back the airtime that was due to them.
   claim if sent is not none { @are_up_to_date(uplink, now) }
+  claim before replies.book(gateways, _, _, _) {
+    every reception in uplink.receptions {
+      gateways.get(reception.gateway) is some(gateway) and gateway.ledger.now >= now
+    }
+  }
 
   // The claims of `replies.book` say that it finds the best place. It's offered the tuning that's
   // due and all of the time that's left, and what it books is what's returned.
