@@ -1,10 +1,8 @@
 # Notes
 
 ## Open questions
-These came up with queued messages, and were answered without the owner.
-- **Is a removed sensor's overdue message expired or cancelled?** `remove_sensor` isn't given the time, so it's cancelled unless an earlier call had shown that its time was up. Collecting the outcomes just before the removal settles it.
-- **Can an old sensor's slow report confirm a new sensor's message?** Yes, if the sensor was removed and added back with a lower counter or none, since "later" goes by the counter alone. That's the same slow copy that's delivered again, and `restart_sensor` keeps it out. Going by the time too would lose real confirmations when clocks are set back.
-- **Should a message that doesn't fit be given up early?** It isn't. One that's too long for its sensor's rate holds up those behind it until it expires or is cancelled.
+This came up with pins, and was answered without the owner.
+- **May a pin speed a sensor up without the margin?** It doesn't. The ticket has a pinned sensor told its pin whenever it's heard at another tuning. But SPEC.md and rule 5 below only let a sensor be sped up with the margin, and the ticket doesn't lift that. A sensor that's told a tuning at which no gateway hears it can't be told to come back. So any pin is taken, but one that's faster or softer than the sensor was heard waits for the margin, even if it's slower as well as softer. Meanwhile rule 10 keeps out every other tuning, even if the signal fades. To have such a pin sent at once, SPEC.md and rule 5 need an exception for pins.
 
 ## Decided
 The owner has confirmed each of these answers.
@@ -13,14 +11,17 @@ The owner has confirmed each of these answers.
 - **What does "inside a listening window" mean?** A reply begins inside one. A sensor that catches the start stays awake for the rest.
 - **What margin is required, and how recent is the history?** 5 dB on every one of the last 16 transmissions that were heard in order, and not just on the best of them. The margin is a setting.
 - **What's the allowance?** One for each gateway, over a sliding period, shared by both windows.
-- **Does anything survive a restart?** No. The state is in memory, and that includes queued messages and their numbers.
+- **Does anything survive a restart?** No. The state is in memory, and that includes pins, queued messages and their numbers.
 - **What if a gateway's clock runs ahead?** It's taken to be ahead by as much as its copy seems to end after the first one came in. The first copy's own delay hides the rest, so the caller has to add that delay to the lead time. The default lead time stays at 100 ms.
-- **What does removing a sensor forget?** Its counters, its history and when it was restarted. Added back with the highest counter that was taken from it, it's the same sensor. With a lower one or none, it's a new sensor, and a slow copy from the old one is delivered again, after which lower counters are rejected. So `restart_sensor` is the call for a counter that starts again.
+- **What does removing a sensor forget?** Its counters, its history, its pin and when it was restarted. Added back with the highest counter that was taken from it, it's the same sensor. With a lower one or none, it's a new sensor, and a slow copy from the old one is delivered again, after which lower counters are rejected. So `restart_sensor` is the call for a counter that starts again.
 - **Should missed reports hold a sensor back?** They don't. One that's heard strongly on one report in ten is sped up after 16 of those. Emptying the history at a gap in the counters would stop that, but a gateway's deaf moments would then delay tuning too.
 - **What if two gateways' clocks are a second or more apart?** That isn't noticed. A report still comes once, but the second copy can pass for a repeat, so it's answered twice, and a sensor can be sped up after 8 transmissions. Checking each gateway's clock would need its time as an input.
 - **Should a restored sensor's overtaken reports be delivered?** They aren't, since one stored counter can't say which earlier ones are missing. The application would have to store all 64.
 - **Should a gateway answer just after the clocks are set back?** It doesn't, for as long as the step, since it can't tell how much of its allowance is really spent. A clock that never steps avoids this.
 - **Can two gateways' replies drown each other out?** That isn't modeled. Two that heard the same sensor may be booked for the same moment, channel and rate.
+- **Is a removed sensor's overdue message expired or cancelled?** `remove_sensor` isn't given the time, so it's cancelled unless an earlier call had shown that its time was up. Collecting the outcomes just before the removal settles it.
+- **Can an old sensor's slow report confirm a new sensor's message?** Yes, if the sensor was removed and added back with a lower counter or none, since "later" goes by the counter alone. That's the same slow copy that's delivered again, and `restart_sensor` keeps it out. Going by the time too would lose real confirmations when clocks are set back.
+- **Should a message that doesn't fit be given up early?** It isn't. One that's too long for its sensor's rate holds up those behind it until it expires or is cancelled.
 
 ## What must always hold
 1. Each report reaches the application once, however many gateways heard it and however often the sensor repeated it.
@@ -32,6 +33,8 @@ The owner has confirmed each of these answers.
 7. Every queued message ends in exactly one outcome, and is never sent after that.
 8. A message is called confirmed only if a new report, later than a sending of that very message, carried the flag.
 9. A sensor's messages go out in the order queued, and never cost it an acknowledgment that it would otherwise get in that reply.
+10. While a sensor is pinned, it's never told any tuning but the pinned one.
+11. With nothing pinned, every answer is what it would be if there were no such thing as a pin.
 
 ## Other rules
 - A sensor's counter alone says which report a frame is. A report that's 64 or more behind the newest is rejected, since it can't be told from a duplicate.
@@ -42,8 +45,11 @@ The owner has confirmed each of these answers.
 - Once a sensor is restarted, copies from before are rejected as too old, even if they were never delivered. They're known by their time, so if the clocks are set back to before a restart, that sensor has to be removed and restored.
 - A report that was overtaken by a later one is delivered with its first copy only. It gets no reply, and stays out of the signal history.
 - A reading is the best ratio among the copies that were merged, corrected to full power and rounded down to half a decibel. Each frame says how softly it was sent. A repeat adds a reading, and a report that nobody heard adds none.
-- A sensor is sped up first, and made softer only at the fastest rate. Once any reading has lost more than half of the margin, it's made louder and then slower, even on a short history.
-- A tuning is sent again after each report until the sensor uses it. It's left out if the acknowledgment or the message would otherwise lose its window. A reply that only tunes leaves a quarter of the gateway's allowance unspent.
+- A sensor with no pin is sped up first, and made softer only at the fastest rate. Once any reading has lost more than half of the margin, it's made louder and then slower, even on a short history.
+- A sensor can be pinned to any rate and softness, and pinning again replaces the pin. Restarting it keeps the pin. Pinning an unknown sensor, or unpinning one that has no pin, changes nothing.
+- A pinned sensor that's heard at another tuning is told its pin, if rule 5 allows. One that's heard at its pin is told no tuning, whatever its signal. The pin that counts is the one in force when `reply` is called.
+- Pinning and unpinning lose no readings, and those taken meanwhile count, so automatic tuning resumes with the first reply after unpinning.
+- A tuning, pinned or automatic, is sent again after each report until the sensor uses it. It's left out if the acknowledgment or the message would otherwise lose its window. A reply that only tunes leaves a quarter of the gateway's allowance unspent.
 - A message holds 51 bytes at the three slowest rates and in the second window, 115 at SF9, and 222 above that. One that's passed directly to `reply` isn't kept if it's refused, asks for no confirmation, and keeps the queued one out of that reply.
 - Airtime is charged when it's booked, and comes back a period after the transmission ends, in the order of booking.
 - If the caller's clock is set back, waiting reports are released at once. One that then seems to end a second or more ahead gets no reply. A gateway takes no booking before the latest time at which `reply` tried it.
