@@ -123,17 +123,22 @@ pub type Coordinator {
 
   claim every pub method except [add_gateway, reply] { identical(@gateways, old @gateways) }
 
-  // No other call puts a reading in a history, or changes what's known of a sensor.
+  // No other call puts a reading in a history, or changes what's been heard of a sensor.
   claim every pub method except [hear, restart_sensor] {
     every address: u32 {
       if @sensors.get(address) is some(after) {
         if (old @sensors).get(address) is some(before) {
-          after == Sensor { ..before, serial: after.serial }
+          after == Sensor { ..before, serial: after.serial, pin: after.pin }
         } else {
           after.history.size == 0
         }
       }
     }
+  }
+
+  // No other call changes a pin, so a restart keeps it, and a sensor is added with none.
+  claim every pub method except [pin_tuning, unpin_tuning, remove_sensor] {
+    every address: u32 { @pinned_tuning(address) == (old self).pinned_tuning(address) }
   }
 
   // Every unfinished message is for a sensor that's there.
@@ -229,15 +234,16 @@ pub fn Coordinator.add_sensor(
   true
 }
 
-// Forgets a sensor, and returns false if it wasn't there. Its waiting reports are still delivered.
-// Its messages are cancelled, even any whose time has run out since the last call that gave the
-// time.
+// Forgets a sensor and its pin, and returns false if it wasn't there. Its waiting reports are still
+// delivered. Its messages are cancelled, even any whose time has run out since the last call that
+// gave the time.
 pub fn Coordinator.remove_sensor(edit self, address: u32) -> ignorable Bool {
   claim result == (old self).knows(address)
   claim every other: u32 {
     @knows(other) == (other != address and (old self).knows(other))
   }
 
+  claim @has_set_pin(old self, address, none)
   claim @outbox.has_cancelled_only(old @outbox, address)
 
   record = @sensors.swap_remove(address) else return false
@@ -248,8 +254,8 @@ pub fn Coordinator.remove_sensor(edit self, address: u32) -> ignorable Bool {
 
 // Starts a sensor's counter and history again. Pass the `ended_at` of the copy that was rejected
 // with `:counter_went_back`, and then give that copy to `hear` again. Unlike removing the sensor
-// and adding it back, this keeps out slow copies of its old reports. Its messages are kept, but
-// have to be sent again before they can be confirmed.
+// and adding it back, this keeps out slow copies of its old reports. Its pin is kept. So are its
+// messages, but they have to be sent again before they can be confirmed.
 //
 // Returns false, and changes nothing, if the sensor isn't there or has been heard since then.
 pub fn Coordinator.restart_sensor(edit self, address: u32, ended_at: Moment) -> ignorable Bool {
@@ -292,6 +298,29 @@ pub fn Coordinator.restart_sensor(edit self, address: u32, ended_at: Moment) -> 
   @outbox.note_restart(address)
   true
 }
+
+// Chooses how a sensor speaks, in place of any earlier pin. Returns false, and changes nothing, if
+// the sensor hasn't been added.
+pub fn Coordinator.pin_tuning(edit self, address: u32, tuning: Tuning) -> ignorable Bool {
+  claim result == (old self).knows(address)
+  claim if result { @has_set_pin(old self, address, tuning) } else { identical(self, old self) }
+
+  edit record = @sensors.get(address) else return false
+  record.pin = tuning
+  true
+}
+
+// Has a sensor tuned automatically again. Returns false, and changes nothing, if it has no pin.
+pub fn Coordinator.unpin_tuning(edit self, address: u32) -> ignorable Bool {
+  claim result == ((old self).pinned_tuning(address) is not none)
+  claim if result { @has_set_pin(old self, address, none) } else { identical(self, old self) }
+
+  edit record = @sensors.get(address) else return false
+  record.pin.take() is not none
+}
+
+// A sensor's pin, or none if it has none or hasn't been added.
+pub fn Coordinator.pinned_tuning(self, address: u32) -> Tuning? { @sensors.get(address)?.pin }
 
 // Takes in one gateway's copy of a frame. A rejected copy or a duplicate changes nothing. A new
 // report may end its sensor's oldest message, as confirmed or unconfirmed.
@@ -850,6 +879,13 @@ pub spec fn Coordinator.has_made(self, uplink: Uplink) -> Bool {
 
 pub spec fn Coordinator.may_answer(self, uplink: Uplink) -> Bool {
   @sensors.get(uplink.sensor) is some(record) and record.serial == uplink.serial
+}
+
+// Whether this sensor's pin is now `pin`, and every other's is as it was.
+spec fn Coordinator.has_set_pin(self, before: Coordinator, address: u32, pin: Tuning?) -> Bool {
+  every other: u32 {
+    @pinned_tuning(other) == if other == address { pin } else { before.pinned_tuning(other) }
+  }
 }
 
 // The tuning that the sensor's history calls for, unless it's already using that.

@@ -13,7 +13,11 @@ pub data Sensor {
   counters: Counters,
   history: History = History(),
 
-  // Stands for its latest payload. Here it takes no room, since it fills the history's padding.
+  // The tuning that the application chose for it.
+  pin: Tuning? = none,
+
+  // Stands for its latest payload. Here it and the pin take no room, since they fill the history's
+  // padding.
   checksum: u32 = 0,
 
   // When its latest transmission ended.
@@ -86,6 +90,7 @@ pub fn Sensor.restart(edit self, ended_at: Moment) -> Bool {
   cutoff = max(@ended_at + clock_tolerance, ended_at - clock_tolerance)
   self = Sensor {
     counters: Counters(),
+    pin: @pin,
     ended_at: @ended_at,
     counting_since: max(@counting_since, cutoff),
   }
