@@ -3,7 +3,8 @@
 //
 // It does no input or output and reads no clock. Pass each copy to `hear`, take the merged uplinks
 // from `next_uplink`, and call `reply` for each of them. A message that's given to `queue_message`
-// goes out in those replies, and `collect_outcomes` says how it ended.
+// goes out in those replies, and `collect_outcomes` says how it ended. `pin_tuning` chooses a
+// sensor's tuning by hand.
 
 pub module
 
@@ -301,6 +302,9 @@ pub fn Coordinator.restart_sensor(edit self, address: u32, ended_at: Moment) -> 
 
 // Chooses how a sensor speaks, in place of any earlier pin. Returns false, and changes nothing, if
 // the sensor hasn't been added.
+//
+// `reply` tells the sensor its pin, and no other tuning. A pin that's faster or softer than the
+// sensor was heard waits until a full history leaves the margin there.
 pub fn Coordinator.pin_tuning(edit self, address: u32, tuning: Tuning) -> ignorable Bool {
   claim result == (old self).knows(address)
   claim if result { @has_set_pin(old self, address, tuning) } else { identical(self, old self) }
@@ -605,6 +609,11 @@ pub fn Coordinator.reply(edit self, uplink: Uplink, now: Moment, message: [u8] =
       and known.history.leaves(tuning, @settings.margin)
   }
 
+  // A pinned sensor is told no tuning but its pin, and not even that if it's using it.
+  claim if sent?.contents.tuning is some(tuning) and @pinned_tuning(uplink.sensor) is some(pin) {
+    tuning == pin and uplink.tuning != pin
+  }
+
   // A reply is only refused, or a tuning put off, if the sensor isn't listening or there's no room.
   spec is_listening = (old self).is_listening(uplink, now)
 
@@ -677,7 +686,7 @@ pub fn Coordinator.reply(edit self, uplink: Uplink, now: Moment, message: [u8] =
 
   edit record = @sensors.get(uplink.sensor) else return decline(is_needed, :not_listening)
   if record.serial != uplink.serial { return decline(is_needed, :not_listening) }
-  advised = record.history.advise(uplink.tuning, @settings.margin)
+  advised = record.advise(uplink.tuning, @settings.margin)
   if advised != uplink.tuning { contents.tuning = advised }
   queued = if message.is_empty() { @outbox.next_to_send(uplink, now) } else { none }
 
@@ -888,9 +897,16 @@ spec fn Coordinator.has_set_pin(self, before: Coordinator, address: u32, pin: Tu
   }
 }
 
-// The tuning that the sensor's history calls for, unless it's already using that.
+// The sensor's pin if that's safe, or with no pin, the tuning that its history calls for. It's none
+// if the sensor is already using that.
 spec fn Coordinator.due_tuning(self, uplink: Uplink) -> Tuning? {
   record = try @sensors.get(uplink.sensor)
+  if record.pin is some(pin) {
+    is_safe = not signal.is_faster_or_softer(pin, uplink.tuning)
+      or (record.history.size == 16 and record.history.leaves(pin, @settings.margin))
+    return if is_safe and pin != uplink.tuning { pin } else { none }
+  }
+
   advised = record.history.advise(uplink.tuning, @settings.margin)
   if advised == uplink.tuning { none } else { advised }
 }

@@ -3,7 +3,7 @@
 import crc
 import ./counters { Counters }
 import ./radio { Snr, Tuning, long_ago }
-import ./signal { History }
+import ./signal { History, Margin }
 
 // Gateways' clocks have to agree more closely than this. A sensor can't transmit twice within it,
 // since it stops to listen in between.
@@ -81,6 +81,13 @@ pub fn Sensor.note_transmission(
   @history.add(snr, tuning)
   @ended_at = ended_at
   @checksum = crc.crc32(0, payload)
+}
+
+// Returns how it should speak, which is `current` if it's to be told nothing. Even a pin has to
+// wait for the margin, since a sensor that no gateway can hear can't be told to come back.
+pub fn Sensor.advise(self, current: Tuning, margin: Margin) -> Tuning {
+  pin = @pin else return @history.advise(current, margin)
+  if @history.allows(current, pin, margin) { pin } else { current }
 }
 
 // Forgets its counters and history, given when a transmission with the new counters ended. Returns

@@ -93,6 +93,15 @@ pub fn History.advise(self, current: Tuning, margin: Margin) -> Tuning {
   if shortfall <= 0.0 and @size == history_size { economized(current, level) } else { current }
 }
 
+// Whether a sensor that's heard at `current` may be told to use `wanted`.
+pub fn History.allows(self, current: Tuning, wanted: Tuning, margin: Margin) -> Bool {
+  claim result
+    == (not is_faster_or_softer(wanted, current) or (@size == 16 and @leaves(wanted, margin)))
+
+  if Int(wanted.rate) <= Int(current.rate) and wanted.softness <= current.softness { return true }
+  @size == history_size and needed_level(wanted) <= @weakest() - margin
+}
+
 fn History.weakest(self) -> Decibels {
   var weakest = i8.max_value()
   for age in 0..history_size {
@@ -172,6 +181,10 @@ pub spec fn History.leaves(self, tuning: Tuning, margin: Margin) -> Bool {
 
 pub spec fn History.headroom(self, age: Int, tuning: Tuning) -> Int {
   @at(age) - 20 * tuning.softness - (-200 + 25 * Int(tuning.rate))
+}
+
+pub spec fn is_faster_or_softer(tuning: Tuning, than: Tuning) -> Bool {
+  Int(tuning.rate) > Int(than.rate) or tuning.softness > than.softness
 }
 
 pub spec fn at_full_power(snr: Snr, tuning: Tuning) -> Int { snr.units + 20 * tuning.softness }
