@@ -39,6 +39,8 @@ type SensorLog {
 
   // The counter that it was added with, until it's heard to transmit.
   restored: u32? = none,
+
+  pin: Tuning? = none,
 }
 
 // `ended_at` is the true time. `copies` has each gateway's first, of those that came in time.
@@ -66,6 +68,7 @@ pub fn Audit.note_removal(edit self, sensor: u32, now: Moment) {
   edit log = @sensors[sensor]
   if edit log.latest is some(latest) and latest.stage != :answered { latest.stage = :forgotten }
   log.levels.clear()
+  log.pin = none
   @last_removal = now
   @letters.note_removal(sensor)
 }
@@ -84,6 +87,11 @@ pub fn Audit.note_return(edit self, sensor: u32, last_counter: u32?) {
     if progress == :unheard { progress = :delivered }
   }
 }
+
+// A sensor is pinned, or with none, unpinned.
+pub fn Audit.note_pin(edit self, sensor: u32, pin: Tuning?) { @sensors[sensor].pin = pin }
+
+pub fn Audit.pin(self, sensor: u32) -> Tuning? { @sensors[sensor].pin }
 
 // A copy that the coordinator didn't reject, and what it made of it.
 pub fn Audit.note_copy(edit self, frame: Frame, reception: Reception, now: Moment, heard: Heard) {
@@ -183,7 +191,12 @@ fn Audit.owed_reply(self, uplink: Uplink, now: Moment, message: [u8]) -> Downlin
 
   // What it might carry, with the best first.
   bare = Contents { is_ack: uplink.wants_ack, message: copy message, tuning: none }
-  tuning = plain.advice(log.levels, latest.tuning, @settings.margin)
+  tuning = match log.pin {
+    none => plain.advice(log.levels, latest.tuning, @settings.margin)
+    some(pin) if plain.is_safe(log.levels, latest.tuning, pin, @settings.margin) => pin
+    else => latest.tuning
+  }
+
   var choices = List<Contents>()
   if tuning != latest.tuning { choices.push(Contents { ..bare, tuning }) }
   if bare.is_ack or message.size > 0 { choices.push(bare) }
@@ -258,6 +271,10 @@ fn Audit.note_downlink(edit self, downlink: Downlink, now: Moment) {
     is_safe = log.levels.size >= 16
       and log.levels.last_items(16).all(level => plain.headroom(level, tuning) >= needed)
     check(is_safe, "a sensor is sped up only with the margin")
+  }
+
+  if downlink.contents.tuning is some(tuning) and log.pin is some(pin) {
+    check(tuning == pin, "a pinned sensor is told no other tuning")
   }
 
   @sent[downlink.gateway].push((downlink.start, downlink.end))

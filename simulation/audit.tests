@@ -48,6 +48,14 @@ test "it notices each kind of bad reply" {
     == "a sensor is sped up only with the margin"
 }
 
+test "it notices a pinned sensor that's told another tuning" {
+  var audit = heard_by_gateway_0()
+  audit.note_pin(0, Tuning { rate: :sf11 })
+  expect audit.note_downlink(ack(0, 1000, Tuning {}), Moment.epoch()) fails Violation {
+    rule: "a pinned sensor is told no other tuning",
+  }
+}
+
 test "it notices a report that never came out" {
   expect heard_by_gateway_0().finish() fails Violation { rule: "every report is delivered" }
 }

@@ -12,7 +12,7 @@ pub fn headroom(level: Int, tuning: Tuning) -> Int {
 // How a sensor should speak, given the levels of its transmissions so far.
 pub fn advice(levels: [i32], current: Tuning, margin: Margin) -> Tuning {
   lowest = levels.last_items(16).min() else return current
-  weakest = 5 * Int(lowest).floor_div(5)
+  weakest = reading(lowest)
   var tuning = current
   if 2 * headroom(weakest, current) < margin.units {
     while headroom(weakest, tuning) < margin.units and farther(tuning) is some(next) {
@@ -26,6 +26,16 @@ pub fn advice(levels: [i32], current: Tuning, margin: Margin) -> Tuning {
 
   tuning
 }
+
+// Whether a sensor may be told to change from `current` to `wanted`.
+pub fn is_safe(levels: [i32], current: Tuning, wanted: Tuning, margin: Margin) -> Bool {
+  needs_margin = Int(wanted.rate) > Int(current.rate) or wanted.softness > current.softness
+  not needs_margin
+    or levels.last_items(16).count(level => headroom(reading(level), wanted) >= margin.units) == 16
+}
+
+// A level, rounded down to half a decibel.
+fn reading(level: Int) -> Int { 5 * level.floor_div(5) }
 
 fn farther(tuning: Tuning) -> Tuning? {
   if tuning.softness > 0 { return Tuning { ..tuning, softness: tuning.softness - 1 } }

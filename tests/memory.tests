@@ -1,7 +1,7 @@
 // The record's own size is tested in core/sensor.tests. These would notice a table beside it.
 
 import bytes
-import coordinator { Coordinator, Ending, Frame }
+import coordinator { Coordinator, Ending, Frame, Tuning }
 import ./helpers { at, network, transmit, via }
 
 const day = 24 * 3_600_000
@@ -19,7 +19,12 @@ test "a hundred thousand sensors that have all reported take at most 100 bytes e
     _ = transmit(edit server, frame, [via(0, 0)])
   }
 
-  expect measure(server) <= 100 * 100_000
+  size = measure(server)
+  expect size <= 100 * 100_000
+
+  // Pins take no more.
+  for address in 0..100_000 { expect server.pin_tuning(u32(address), Tuning {}) }
+  expect measure(server) == size
 }
 
 test "reports, replies and sensors that came and went leave nothing behind" {

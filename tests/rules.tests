@@ -155,14 +155,32 @@ fn Crowd.collect(edit self, now: Moment) {
   expect @server.next_outcome_due() == @audit.letters.next_due()
 }
 
+// The application pins a sensor to any tuning, or unpins it.
+fn Crowd.pin(edit self, sensor: u32) {
+  before = @audit.pin(sensor)
+  expect @server.pinned_tuning(sensor) == before
+  if @rng.chance(0.4) {
+    expect @server.unpin_tuning(sensor) == (before is not none)
+    return @audit.note_pin(sensor, none)
+  }
+
+  pin = Tuning { rate: Rate.all[@rng.below(6)], softness: Softness(@rng.below(8)) }
+  expect @server.pin_tuning(sensor, pin) == not @removed.has(sensor)
+  if not @removed.has(sensor) { @audit.note_pin(sensor, pin) }
+}
+
 test "no rule is broken in a crowd" (seed: u32) { run_crowd(seed, writing: 0.0) }
 
 test "no rule is broken in a crowd with queued messages" (seed: u32) {
   run_crowd(seed, writing: 0.2)
 }
 
-// `writing` is the chance that the application uses the queue after each event.
-fn run_crowd(seed: u32, writing: F64) {
+test "no rule is broken in a crowd with pins and queued messages" (seed: u32) {
+  run_crowd(seed, writing: 0.1, pinning: 0.2)
+}
+
+// The chances are that the application uses the queue, and changes a pin, after each event.
+fn run_crowd(seed: u32, writing: F64, pinning: F64 = 0.0) {
   var rng = random.new(seed), events = List<Event>()
   (settings, stations) = (any_settings(edit rng), any_stations(edit rng))
   for sensor in 0..sensors { events.append(traffic(edit rng, u32(sensor), stations)) }
@@ -190,6 +208,7 @@ fn run_crowd(seed: u32, writing: F64) {
     }
 
     if crowd.rng.chance(writing) { crowd.write(sensor, now) }
+    if crowd.rng.chance(pinning) { crowd.pin(sensor) }
     crowd.serve(now)
   }
 
