@@ -1,7 +1,7 @@
 // Laws about any run of calls. This file is only here for its proofs, and users can't import it.
 
 import ./coordinator {
-  Allowance, Coordinator, Frame, Heard, MessageNumber, Outcome, Reception, Uplink,
+  Allowance, Coordinator, Frame, Heard, MessageNumber, Outcome, Reception, Tuning, Uplink,
 }
 
 pub type Call =
@@ -16,13 +16,16 @@ pub type Call =
   | queue_message(u32, List<u8>, Moment, Moment)
   | cancel_message(MessageNumber, Moment)
   | collect_outcomes(Moment)
+  | pin_tuning(u32, Tuning)
+  | unpin_tuning(u32)
 
 type Effect =
   | heard(Heard)
   | delivered(Uplink)
-  | answered(MessageNumber?)
+  | answered(MessageNumber?, Tuning?)
   | added
   | restarted
+  | pinned
   | collected(List<Outcome>)
   | other
 
@@ -35,7 +38,9 @@ fn make(edit server: Coordinator, call: Call) -> Effect {
     :next_uplink(now) => if server.next_uplink(now) is some(uplink) { return :delivered(uplink) }
     :reply(uplink, now, message) => {
       reply = server.reply(uplink, now, message) catch _ { return :other }
-      if reply is some(downlink) { return :answered(downlink.contents.number) }
+      if reply is some(downlink) {
+        return :answered(downlink.contents.number, downlink.contents.tuning)
+      }
     }
     :add_sensor(address, last) => if server.add_sensor(address, last) { return :added }
     :remove_sensor(address) => server.remove_sensor(address)
@@ -47,6 +52,8 @@ fn make(edit server: Coordinator, call: Call) -> Effect {
     }
     :cancel_message(number, now) => server.cancel_message(number, now)
     :collect_outcomes(now) => return :collected(server.collect_outcomes(now))
+    :pin_tuning(address, tuning) => if server.pin_tuning(address, tuning) { return :pinned }
+    :unpin_tuning(address) => server.unpin_tuning(address)
   }
 
   :other
@@ -136,7 +143,7 @@ pub fn follow_uplink(edit server: Coordinator, uplink: Uplink, calls: [Call]) ->
     invariant server.has_made(uplink)
     invariant 0 <= replies and replies + Int(server.may_answer(uplink)) <= 1
 
-    if make(edit server, call) is :answered(_) and call is :reply(answered, _, _) {
+    if make(edit server, call) is :answered(_, _) and call is :reply(answered, _, _) {
       replies += Int(answered == uplink)
     }
   }
@@ -170,7 +177,7 @@ pub fn follow_finished(edit server: Coordinator, number: MessageNumber, calls: [
   for call in calls {
     invariant server.has_numbered(number) and server.recipient(number) is none
 
-    if make(edit server, call) is :answered(sent) and sent == number { return true }
+    if make(edit server, call) is :answered(sent, _) and sent == number { return true }
   }
 
   false
@@ -192,7 +199,7 @@ pub fn follow_sendings(edit server: Coordinator, number: MessageNumber, calls: [
       outcome.number != number or outcome.times_sent == sendings
     }
 
-    if make(edit server, call) is :answered(sent) and sent == number { sendings += 1 }
+    if make(edit server, call) is :answered(sent, _) and sent == number { sendings += 1 }
   }
 
   sendings
@@ -220,7 +227,7 @@ pub fn follow_confirmation(
     }
 
     match make(edit server, call) {
-      :answered(sent) if sent == number and call is :reply(uplink, _, _) => {
+      :answered(sent, _) if sent == number and call is :reply(uplink, _, _) => {
         lowest = min(lowest else uplink.counter, uplink.counter)
       }
       :restarted if call is :restart_sensor(restarted, _) and restarted == address => lowest = none
@@ -261,9 +268,31 @@ pub fn follow_order(
       sensor == address and not has_sent_later
     }
 
-    :answered(sent) = make(edit server, call) else continue
+    :answered(sent, _) = make(edit server, call) else continue
     if sent == earlier and has_sent_later { return true }
     if sent == later { has_sent_later = true }
+  }
+
+  false
+}
+
+// Returns whether a sensor was told any tuning but the last that it was pinned to, before it was
+// unpinned or removed. Any call may be made.
+pub fn follow_pin(edit server: Coordinator, address: u32, calls: [Call]) -> Bool {
+  claim not result
+
+  var pin = server.pinned_tuning(address)
+  for call in calls {
+    invariant server.pinned_tuning(address) == pin
+
+    if call is :unpin_tuning(sensor) | :remove_sensor(sensor) and sensor == address { pin = none }
+    match make(edit server, call) {
+      :pinned if call is :pin_tuning(sensor, tuning) and sensor == address => pin = tuning
+      :answered(_, some(told)) if call is :reply(uplink, _, _) and uplink.sensor == address => {
+        if pin is some(tuning) and told != tuning { return true }
+      }
+      else => {}
+    }
   }
 
   false
