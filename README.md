@@ -1,5 +1,5 @@
 # coordinator
-A network server for long-range field sensors, as a Stet package. It merges the copies of a report that several gateways heard, chooses the gateway and the moment for each reply, keeps messages until their sensors confirm them, and tells sensors when to speak faster or more softly. The radio is LoRa, with LoRaWAN's timing.
+A network server for long-range field sensors, as a Stet package. It merges the copies of a report that several gateways heard, chooses the gateway and the moment for each reply, keeps messages until their sensors confirm them, and tells sensors when to speak faster or more softly, unless you pin their tuning by hand. The radio is LoRa, with LoRaWAN's timing.
 
 It does no input or output and reads no clock. You pass it frames that you've decoded and authenticated, along with the time, and you send the replies that it books.
 
@@ -109,6 +109,48 @@ Only a sensor's oldest unfinished message is sent. If there's no room for it, or
 
 When you encode a reply, ask for confirmation if `contents.wants_confirmation()`. When you decode a frame, set `confirms` if the sensor says that it has received such a message since its previous report. Queued messages are lost when the server restarts, and numbers then start again from 1.
 
+## Pinning a tuning
+Automatic tuning goes by the last 16 transmissions, so a sensor that fades for part of each day is sped up in its good hours, and then loses reports. Pin it, and it stays as you chose.
+
+```stet
+import farm/coordinator { Coordinator, Frame, Reception, Tuning }
+
+fn main() {
+  var server = Coordinator()
+  gateway = server.add_gateway()
+  server.add_sensor(7)
+  server.pin_tuning(7, Tuning { rate: :sf12, softness: 0 })
+
+  // The sensor starts at SF7, and does as it's told.
+  start = Clock.now()
+  var tuning = Tuning { rate: :sf7 }
+  for counter in 0..24 {
+    ended_at = start + counter * 1h
+    frame = Frame { sensor: 7, counter: u32(counter), payload: [], tuning }
+    server.hear(frame, Reception { gateway, ended_at, snr: 5.0 }, now: ended_at)
+    while server.next_due() is some(now) and server.next_uplink(now) is some(uplink) {
+      if server.reply(uplink, now)?.contents.tuning is some(told) {
+        Console.print("report {counter} is told {told.rate}")
+        tuning = told
+      }
+    }
+  }
+}
+```
+It prints `report 0 is told sf12`, and nothing more, though the signal is strong.
+
+**A pin that's faster or softer than the sensor was heard waits for the margin.** It's only sent once the last 16 readings all leave the margin there, since a sensor that can't be heard can't be told to come back. Until then the sensor is told no tuning at all, even if it fades. A pin that's neither, such as SF12 at full power, needs no history. To see whether a sensor is using its pin, compare it with `uplink.tuning`.
+
+| Call | What it does |
+|-|-|
+| `pin_tuning(address, tuning)` | Replaces any earlier pin. Returns false if the sensor is unknown. |
+| `unpin_tuning(address)` | Automatic tuning resumes with the next reply, and the readings taken meanwhile count. Returns false if there's no pin. |
+| `pinned_tuning(address)` | Returns the pin, or none. |
+
+The pin that counts is the one in force when you call `reply`, and a reply that's already booked isn't taken back. A pin travels as any tuning does, so it gives way to an acknowledgment or a message, and on its own it leaves a quarter of the allowance. A sensor that stays at SF10 or slower can't be sent a message of more than 51 bytes.
+
+Restarting a sensor keeps its pin, and removing it forgets the pin. Pins are lost when the server restarts, so pin each sensor again as you add it.
+
 ## Programs to try
 Build each with `stet build FOLDER/main.stet -o tmp/NAME`, and run tmp/NAME.
 
@@ -150,18 +192,24 @@ The proofs take a frame's size and airtime as the code works them out. Those for
 - With no outcome waiting, `next_outcome_due` is the first moment at which a message runs out of time. That a waiting one is due at once is only tested.
 
 **Tuning**
-- A sensor is told to speak faster or more softly only if all 16 readings in its history leave the margin there.
+- A sensor is told to speak faster or more softly only if all 16 readings in its history leave the margin there. That goes for a pin too.
 - Each new latest transmission adds one reading, which only a merged copy can raise. Copies whose times are a second or more apart count as two transmissions. A silence longer than `max_silence` empties the history first. Nothing else puts a reading in it.
-- The advice is the fastest rate that a full history allows. If a reading has lost more than half of the margin, it's a tuning that gets the margin back, or else the one that carries the farthest. Only then is a sensor made louder or slower, in that order, and by no more than it needs.
-- A sensor is only made softer at the fastest rate, and then as soft as its history allows.
+- With no pin, the advice is the fastest rate that a full history allows. If a reading has lost more than half of the margin, it's a tuning that gets the margin back, or else the one that carries the farthest. Only then is a sensor made louder or slower, in that order, and by no more than it needs.
+- With no pin, a sensor is only made softer at the fastest rate, and then as soft as its history allows.
+
+**Pins**
+- Whatever calls are made, a sensor is told no tuning but the last that it was pinned to, until it's unpinned or removed. One that's heard at its pin is told none.
+- One that's heard at another tuning is due its pin, unless that's faster or softer and a full history doesn't leave the margin there. It's then only left out or put off as any tuning is, above.
+- A sensor is added with no pin, and only pinning, unpinning or removing that very sensor changes its pin. Pinning is refused just for an unknown sensor, and unpinning just for one with no pin, and a refusal changes nothing.
+- Pinning and unpinning change no reading, counter, waiting report, message or allowance. A sensor with no pin is due the automatic advice, whatever pins it had before or others have.
 
 **Panics.** The package panics in only three places: when it's given another coordinator's uplink that names a gateway it lacks, after 2^56 uplinks, and after 2^56 messages.
 
 ## What's only tested
 Besides what's named above:
-- A sensor's record is at most 64 bytes and owns no other memory, 100,000 sensors take at most 100 bytes each, and neither traffic nor a message whose outcome was collected leaves anything behind. Those totals leave out spare capacity, such as a queue's or an index's after a burst.
+- A sensor's record is at most 64 bytes and owns no other memory, 100,000 sensors take at most 100 bytes each, pinned or not, and neither traffic nor a message whose outcome was collected leaves anything behind. Those totals leave out spare capacity, such as a queue's or an index's after a burst.
 - That a queued message is booked exactly as one that's passed directly, the order of outcomes, and the speed.
 - That a confirmed message really arrived, with simulated sensors that set the flag honestly, lose and delay frames, and restart.
 - The default settings, and the reason that's given for most rejections.
 
-simulation/audit.stet watches whole runs, and calls none of the package's code. It checks the rules about reports, replies, queued messages and tuning, and works out the reply that's owed at each call, so it notices one that's missing or misplaced. It's run on the simulated field, which queues nothing, and on generated traffic with varied settings, queued messages, gateways that have their own allowances and clocks up to 999 ms apart, and sensors that are removed, restored and started again. In those runs your clock is never set back. Nothing has been tried on real radios.
+simulation/audit.stet watches whole runs, and calls none of the package's code. It checks the rules about reports, replies, queued messages, tuning and pins, and works out the reply that's owed at each call, so it notices one that's missing or misplaced. It's run on the simulated field, which queues and pins nothing, and on generated traffic with varied settings, queued messages, pins, gateways that have their own allowances and clocks up to 999 ms apart, and sensors that are removed, restored and started again. In those runs your clock is never set back. Nothing has been tried on real radios.
