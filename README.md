@@ -52,7 +52,7 @@ It prints `7: dry`, and then `gateway 1 replies 1s later`.
 
 A sensor listens 1 s after it transmits, at its own rate, and again after 2 s, at the slowest rate. A gateway is deaf while it transmits, so a reply goes in the quick first window if any gateway that heard the sensor has room, and the strongest of those sends it.
 
-The state is in memory. After the server restarts, give `add_sensor` the last counter that you stored, so that no report comes twice. Earlier ones that are still on their way are then dropped too. Allowances start full, so hold back replies for one period if they must hold across the restart. To restore a sensor that you removed, give the highest counter that `hear` took, since that report may still be waiting.
+The state is in memory. After the server restarts, give `add_sensor` the highest counter that you stored, so that no report comes twice. Earlier ones that are still on their way are then dropped too. Allowances start full, so hold back replies for one period if they must hold across the restart. To restore a sensor that you removed, give the highest counter that `hear` took, since that report may still be waiting.
 
 A gateway's clock may be up to a second ahead of yours. The coordinator allows for as much of that as it can see, but the time that a first copy takes to come in hides the rest. If clocks can run ahead, add that time to `lead_time`.
 
@@ -162,22 +162,27 @@ Build each with `stet build FOLDER/main.stet -o tmp/NAME`, and run tmp/NAME.
 ## What's proved
 The claims are in coordinator.stet and core/, and the laws about whole runs of calls are in proved.stet.
 
+They hold for one coordinator, and not across a restart of the server. They also know a report by its counter alone, and a transmission by its time. So they don't say that a sensor's restart is noticed, and two copies whose times are a second or more apart can count as two transmissions.
+
 **Reports**
-- A sensor that's added is open to every report after its last counter, and stays until you remove that sensor.
-- A report is never delivered twice, whatever calls are made, unless its sensor is restarted, or is removed and then added back with a lower counter or none. Its first valid copy is taken if it's fewer than 64 reports behind, and isn't from before a restart.
-- Once `restart_sensor` has returned true, and until the sensor is removed, a copy is rejected if it ended more than a second before the time that you gave, or less than a second after the latest transmission that had been taken. That each report then comes once across restarts is only tested.
-- It comes out with its first copy's payload, in the order first heard, and as soon as it has waited for `merge_time`, or the clock is set back to before it was heard.
-- A repeat is rejected if its payload's checksum isn't that of the transmission before it, unless the sensor hasn't been heard since it was added.
+- A sensor stays until you remove it. Each report after the counter that you added it with is taken at its first valid copy, unless it's 64 or more reports behind, or from before a restart.
+- A report is never delivered twice, unless you restart its sensor, or remove it and add it back with a lower counter or none. Reports should come once across a sensor's restart too, but that isn't proved, and **it fails if the sensor reuses a counter that was missed before** (bug 1 in REVIEWS.md).
+- Once `restart_sensor` has returned true, and until the sensor is removed, a copy is rejected if it ended more than a second before the time that you gave, or less than a second after the latest transmission that had been taken.
+- Reports come out in the order first heard, each with its first copy's payload. The oldest comes out once it has waited for `merge_time`, or if the clock is set back to before it was heard.
+- A repeat is rejected if its payload has changed, going by a checksum. If the sensor hasn't been heard since it was added, any payload passes.
 - `next_due` is never more than twice `merge_time` after the newest uplink was heard, even if the clock was set back before that.
 - While a sensor's latest transmission is waiting, each other gateway's copy is merged if it agrees with the first, and rejected if it doesn't. The strongest gateway is listed first, and of equals, the one that came first. A duplicate or a rejected copy changes nothing.
 
 **Replies**
-- A reply begins inside one of the sensor's two windows, by the clock of the gateway that sends it, at the rate and on the channel that the sensor listens to. It leaves the lead time both by your clock and by the time since the first copy came in. So a gateway whose clock is ahead loses no more of it than that copy took to arrive.
+- A reply begins inside one of the sensor's two windows, by the clock of the gateway that sends it, at the rate and on the channel that the sensor listens to. It leaves `lead_time` to reach the gateway. If that gateway's clock is ahead, it can lose as much of that time as the first copy took to come in.
 - No reply is booked more than 3 s and a window's length ahead, even if your clock is set back.
-- A transmission makes at most one uplink, and an uplink gets at most one reply. The first needs the gateways' clocks to agree within a second, no restart between its copies, and a sensor that's removed to be restored with its highest counter.
+- An uplink gets at most one reply. A transmission makes at most one uplink, unless between its copies you restart the sensor, or remove it and add it back without its highest counter.
 - No gateway is booked for more than its allowance in any stretch as long as its period, or for two replies at once.
 - A reply acknowledges just when the sensor asked, carries the message that you passed unchanged, and fits the size limit of its rate.
-- An acknowledgment or a message that you pass is only refused if it's too long, if the sensor isn't listening, or if no gateway that heard it has the airtime and a free moment in a window that it fits. So a message of more than 51 bytes that misses the first window gets `:no_room` even from an idle gateway. After your clock is set back, a gateway has no free moment before the latest time at which `reply` tried it. A reply that only tunes is put off just for the last two reasons, or to leave a quarter of the allowance.
+- An acknowledgment or a message that you pass is only refused if it's too long, if the sensor isn't listening, or if there's no room. A reply that only tunes is put off just for the last two reasons, or to leave a quarter of the allowance.
+  - A sensor counts as not listening if its windows can't be reached in time, if the uplink has been answered or overtaken, or if the sensor has since been restarted or removed. Any report with a lower counter than the newest counts as overtaken, even if it was just sent.
+  - There's no room if no gateway that heard the sensor has the airtime and a free moment in a window that the reply fits. So a message of more than 51 bytes that misses the first window gets `:no_room` even from an idle gateway.
+  - If your clock is set back, an uplink that then seems to end a second or more ahead gets no reply, and a gateway has no free moment before the latest time at which `reply` tried it.
 - A reply takes the first window with room and the strongest gateway there, and only leaves out a tuning that's due to keep that window.
 
 The proofs take a frame's size and airtime as the code works them out. Those formulas are only tested, and the airtime is compared with published values and with the data sheet's formula at every size and rate.
@@ -187,14 +192,15 @@ The proofs take a frame's size and airtime as the code works them out. Those for
 - It's confirmed only if a new report carried the flag after that very message was sent in reply to a lower counter, with no restart in between. "Later" goes by the counter, so if you remove a sensor and add it back with a lower one or none, an old report's slow copy can confirm a new message.
 - It ends just as the table above says, and its outcome gives the times that it was booked. A repeat or a further copy does nothing to it.
 - A sensor's messages go out unchanged and in the order queued, three times at most, never in a reply asked for at or after the deadline, and never first in reply to a repeat.
-- One that may go is only held back if you pass a message, the sensor isn't listening, or no gateway has room for it with the acknowledgment. It never causes a refusal or displaces an acknowledgment.
+- Apart from that, a sensor's oldest message is only held back if you pass another to `reply`, the sensor isn't listening, it's too long for the sensor's rate, or there's no room. It never gets its own reply refused, or costs that reply its acknowledgment. It does spend airtime, so later replies can be refused, to any sensor.
 - Queueing is refused for just the four reasons above, and a number is higher than any before it.
 - With no outcome waiting, `next_outcome_due` is the first moment at which a message runs out of time. That a waiting one is due at once is only tested.
 
 **Tuning**
-- A sensor is told to speak faster or more softly only if all 16 readings in its history leave the margin there. That goes for a pin too.
-- Each new latest transmission adds one reading, which only a merged copy can raise. Copies whose times are a second or more apart count as two transmissions. A silence longer than `max_silence` empties the history first. Nothing else puts a reading in it.
-- With no pin, the advice is the fastest rate that a full history allows. If a reading has lost more than half of the margin, it's a tuning that gets the margin back, or else the one that carries the farthest. Only then is a sensor made louder or slower, in that order, and by no more than it needs.
+- A sensor is told to speak faster or more softly only if all 16 readings in its history leave the margin there. That goes for a pin too. A reading is the best of the copies that were merged, and a report that nobody heard doesn't count against the sensor.
+- Each transmission adds one reading, unless it was overtaken. Only a merged copy can raise that reading, and nothing else adds one. A silence longer than `max_silence` starts the history again.
+- With no pin, the advice should be the fastest rate that a full history allows. That's only proved for the power that the sensor is using, so **one that's unpinned from a slow, soft pin can stay slow** (bug 2 in REVIEWS.md).
+- With no pin, if a reading has lost more than half of the margin, the advice is a tuning that gets the margin back, or else the one that carries the farthest. Only then is a sensor made louder or slower, in that order, and by no more than it needs.
 - With no pin, a sensor is only made softer at the fastest rate, and then as soft as its history allows.
 
 **Pins**
@@ -203,7 +209,7 @@ The proofs take a frame's size and airtime as the code works them out. Those for
 - A sensor is added with no pin, and only pinning, unpinning or removing that very sensor changes its pin. Pinning is refused just for an unknown sensor, and unpinning just for one with no pin, and a refusal changes nothing.
 - Pinning and unpinning change no reading, counter, waiting report, message or allowance. A sensor with no pin is due the automatic advice, whatever pins it had before or others have.
 
-**Panics.** The package panics in only three places: when it's given another coordinator's uplink that names a gateway it lacks, after 2^56 uplinks, and after 2^56 messages.
+**Panics.** The package panics in only three places: when it's given another coordinator's uplink that names a gateway it lacks, after 2^56 uplinks, and after 2^56 messages. Your own code panics if it makes a value outside its type's range, such as an `Snr` of 33 dB, so convert what you decode with `Snr.of` and the like.
 
 ## What's only tested
 Besides what's named above:
