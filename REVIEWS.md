@@ -46,3 +46,58 @@ NOTES.md records these as decided. They behave as it says, at these costs:
 - If a gateway's clock is 900 ms ahead and its copy takes 900 ms to come in, the reply is booked in a window that has closed.
 - A sensor that's heard on one report in ten is sped up to SF7 with softness 3.
 - Two gateways that heard the same two sensors are booked for the same moment, channel and rate.
+
+## 2027-01-08, a second review, at 774ede6
+Three more bugs were found, through callers that aren't committed. The code hasn't changed, so bugs 1 and 2 are still open, and the numbers go on from them. The cases are set up as above, but at SF7. On `:counter_went_back`, the caller calls `restart_sensor` with that copy's time and hears it again, as README.md says.
+
+### What was tried
+- Restarts that come quickly, that slow copies straddle, or that follow a change of the clocks. Also replayed frames, a gateway that passes on a backlog, one whose clock is far behind, copies that disagree, and a deadline of forever.
+- 300,000 random runs of one sensor's 40 reports, with queued messages, lost and slow copies, and clocks 998 ms apart, compared with what the sensor really sent and received. The caller worked around bug 1. In the 100,000 without restarts, no report came twice or was dropped as a duplicate, and no message was wrongly confirmed. With restarts, all three happened, though a wrong confirmation only did if the sensor spoke again within 2.1 s.
+- Adding the package to another project with `stet add`, where it gave the same answers. The demo, the simulation and both benchmarks give the results and times that README.md says. The simulation also passed its audit with no sensors, with 100,000 on four gateways, and over 5,000 hours.
+- Adding and removing 3 million sensors with a message each, which took 1 s, and 800,000 messages with one deadline, which ended in order in 0.2 s. Nothing panicked.
+
+### Bug 3: after a quick restart, an old report confirms a message that never arrived
+**Input.** Gateway 1's clock is 600 ms ahead, which is allowed, and its copies take 2 s to come in. Gateway 0 hears reports 0 to 4.
+1. At hour 3.5, queue "open" with hour 4.5 as its deadline, and "shut" with hour 24. Report 4 gets "open".
+2. Report 5 has the flag, for "open", and only gateway 1 hears it.
+3. The sensor loses power, and its new report 0 ends 1.5 s after report 5. Gateway 0 passes that on at once, and `restart_sensor` returns true. The reply carries "shut", and is lost on the air.
+4. Gateway 1's copy of report 5 comes in.
+
+**Right answer.** That copy is `:too_old`, and "shut" is sent again, as happens if gateway 1's clock is exact. NOTES.md says "Once a sensor is restarted, copies from before are rejected as too old". Its rule 8 only lets a report that's later than a sending confirm it.
+
+**What it did.** The copy was `:new_report`, and "shut" ended as `:confirmed`, by a report that ended 2.5 s before "shut" was due on the air. So the application is told that an open valve is shut. The sensor's new reports 1 to 4 then had their acknowledgments refused with `:not_listening`. With exact clocks, the same happens if the two reports end 900 ms apart. README.md's proved rule about restarts stops short of this case.
+
+It also shows in these ways, with no messages:
+- Let gateway 1 pass on the new report 0 too, at 3.5 s past hour 5. It's `:counter_went_back`, `restart_sensor` returns true again, and the report is delivered twice. No counter was missed, as one is in bug 1.
+- Or let gateway 1 pass on reports 0 to 5 at once. Gateway 0's copy of the new report 0 is then `:duplicate`, and is neither delivered nor rejected.
+
+### Bug 4: a restarted sensor's report is delivered twice, if an old report comes in between its copies
+**Input.** The clocks are exact. Reports 0, 1 and 2 end at 0, 10 and 20 s. The sensor restarts, and its new reports 0 and 1 end at 30 and 40 s. Each has its own payload. The old 1 and the new 0 are lost on the air. Gateway 0 passes on the old 0 and the new 1 at once. Gateway 1 passes on the old 2 at 50 s, and the new 1 at 51 s.
+
+**Right answer.** The new report 1 is delivered once, by SPEC.md and rule 1.
+
+**What it did.** The first three copies were `:new_report`. The last was `:counter_went_back`, `restart_sensor` returned true, and the new report 1 was delivered again.
+
+This is close to bug 1, and much rarer, but here the report's counter was the highest so far when it was first taken. With bug 1 worked around, and no quick restarts, a report still came twice in 14 of 100,000 random runs.
+
+### Bug 5 (minor): after the clock is set back, a waiting outcome isn't due
+**Input.** At hour 10, queue a message with hour 48 as its deadline. Set the clock back to hour 9, and call `next_uplink` with that time. Remove the sensor, and ask for `next_outcome_due`.
+
+**Right answer.** Hour 9 or earlier. README.md says that it's "a time that has come if one is waiting".
+
+**What it did.** It gave hour 10, though `collect_outcomes` at hour 9 returned the outcome. A quiet server that sleeps until then learns of the cancellation an hour late.
+
+### For the owner to decide
+These aren't counted as bugs, but each was seen and could hurt a user.
+- **A restart that isn't noticed loses reports without a warning,** since the counter alone says which report a frame is.
+  - Reports 0 to 9 are delivered, and the sensor restarts while its gateway's link is down. Another gateway hears the new report 10, and then the first passes on its backlog. The new reports 0 to 9 are all dropped as duplicates, though their payloads and times are new.
+  - Reports 0 to 19 are taken while the clocks are a day ahead. The clocks are corrected, and the sensor restarts before its next report. Its new reports 0 to 19 are dropped as duplicates, and `restart_sensor` returns false. A restored sensor loses them too, if any other sensor was heard while the clocks were ahead and then removed.
+- **Anyone who records a sensor's latest frame can silence a gateway.** README.md says that a replayed frame is rejected, but the latest one is taken as a repeat. One at SF12 that asks for an acknowledgment, replayed every 5 s, spent the hour's allowance in under 3 minutes, and another sensor got `:no_room`. It also used up all three sendings of a queued message, and filled the history, so that one real transmission got the sensor told SF7.
+- **One gateway with a slow clock can stop a sensor's messages.** Its clock is 1.2 s behind, and its copies come in 20 ms before a good gateway's. A queued message expired after 24 reports, never sent, with no rejection. With that clock 30 days behind, the sensor was never tuned either. NOTES.md's decision on such clocks names neither cost.
+- **Restoring "the highest counter that you stored" is wrong for a sensor that has restarted.** One reached 500, restarted, and is now at 10. Restored with 500, its repeat of report 10 is `:counter_went_back`, and is delivered again. It has to be the highest since the sensor's latest restart.
+- **A gateway whose copies come 250 ms after another's is never used.** Of 50 sensors at SF12 that asked for an acknowledgment, 14 got none, while the slower gateway, 25 dB stronger, had its whole allowance.
+- **Weak reports that are overtaken don't hold a sensor back.** Every other report was heard at -19 dB and delivered late, and the rest at 5 dB. The sensor was told SF7 with softness 3, where the weak half can't be heard.
+- **A weak first copy that names the wrong channel decides the reply.** Two copies on the right channel, 17 dB stronger, were rejected. The acknowledgment was booked on the wrong one.
+- **A backlog loses all but its last 64 counters** if another gateway has heard a newer report. Of 101 reports, 37 were lost, as `:too_old`.
+- **A sensor that restarts while the clocks are a day ahead is shut out** once they're corrected. Its next 23 hourly reports were lost, as `:too_old`.
+- **`airtime_left` slows as a period's replies add up.** Asking before each of a day's 2.4 million reports took 0.6 s with the default allowance, 19 s with 864 s a day, and 54 s with 8,640 s a day. Without asking, each run took under 0.2 s.
