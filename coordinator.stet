@@ -336,6 +336,7 @@ pub fn Coordinator.hear(
 ) -> ignorable Heard fails Rejection {
   spec is_new = succeeds and result == :new_report
   spec is_outdated = (old self).predates_restart(frame.sensor, reception.ended_at)
+  spec is_later = reception.ended_at - (old self).heard_until(frame.sensor) >= 1s
 
   claim if fails or result == :duplicate { identical(self, old self) }
 
@@ -347,6 +348,14 @@ pub fn Coordinator.hear(
       and 0 <= reception.gateway < @gateways.size
       and not is_outdated
       and reception.ended_at - now < 1s)
+
+  // A transmission that's later than any other never passes for an old one. Unless it's rejected,
+  // it makes an uplink that can be answered.
+  claim if succeeds and is_later {
+    result is :new_report | :repeat
+      and @inbox.items().last() is some(uplink)
+      and @may_answer(uplink)
+  }
 
   // It's queued once, and is no longer awaited. Nothing else is queued or awaited again.
   claim if is_new { not @awaits(frame.sensor, frame.counter) }
