@@ -39,6 +39,7 @@ The owner has confirmed each of these answers.
 ## Other rules
 - A sensor's counter alone says which report a frame is. A report that's 64 or more behind the newest is rejected, since it can't be told from a duplicate.
 - Gateways' clocks have to agree with the caller's, and with each other's, to within a second. A copy that's a second or more ahead is rejected. The same counter, a second or more later, is a repeat.
+- A copy with a counter below the newest, that ended a second or more after the sensor's latest transmission, is rejected as a counter that went back, whether or not that counter was ever heard.
 - A repeat has to carry the same payload, going by a 32-bit checksum, or it's rejected as a counter that went back. The first one from a sensor that was added with a last counter is taken on trust.
 - If copies disagree, the first one stands. A later one is rejected while the first is still waiting, and is a duplicate once that has left or been overtaken.
 - A sensor that's added with a last counter isn't taken to repeat that report until a second after the latest transmission of any removed sensor. Until then, a copy of it is a duplicate.

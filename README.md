@@ -165,8 +165,9 @@ The claims are in coordinator.stet and core/, and the laws about whole runs of c
 They hold for one coordinator, and not across a restart of the server. They also know a report by its counter alone, and a transmission by its time. So they don't say that a sensor's restart is noticed, and two copies whose times are a second or more apart can count as two transmissions.
 
 **Reports**
-- A sensor stays until you remove it. Each report after the counter that you added it with is taken at its first valid copy, unless it's 64 or more reports behind, or from before a restart.
-- A report is never delivered twice, unless you restart its sensor, or remove it and add it back with a lower counter or none. Reports should come once across a sensor's restart too, but that isn't proved, and **it fails if the sensor reuses a counter that was missed before** (bug 1 in REVIEWS.md).
+- A sensor stays until you remove it. Each report after the counter that you added it with is taken at its first valid copy, unless it's 64 or more reports behind, is from before a restart, or its counter went back.
+- A valid copy with a counter below the newest is rejected with `:counter_went_back` if it ended a second or more after the sensor's latest transmission, whether or not that counter was heard.
+- A report is never delivered twice, unless you restart its sensor, or remove it and add it back with a lower counter or none. Reports should come once across a sensor's restart too, but that isn't proved, and **it can fail if an old report's slow copy comes in** (bugs 3 and 4 in REVIEWS.md).
 - Once `restart_sensor` has returned true, and until the sensor is removed, a copy is rejected if it ended more than a second before the time that you gave, or less than a second after the latest transmission that had been taken.
 - Reports come out in the order first heard, each with its first copy's payload. The oldest comes out once it has waited for `merge_time`, or if the clock is set back to before it was heard.
 - A repeat is rejected if its payload has changed, going by a checksum. If the sensor hasn't been heard since it was added, any payload passes.

@@ -337,17 +337,20 @@ pub fn Coordinator.hear(
   spec is_new = succeeds and result == :new_report
   spec is_outdated = (old self).predates_restart(frame.sensor, reception.ended_at)
   spec is_later = reception.ended_at - (old self).heard_until(frame.sensor) >= 1s
+  spec has_gone_back =
+    is_later and (old self).newest(frame.sensor) is some(newest) and frame.counter < newest
+  spec is_valid = 0 <= reception.gateway < old @gateways.size
+    and not is_outdated
+    and reception.ended_at - now < 1s
 
   claim if fails or result == :duplicate { identical(self, old self) }
 
-  // The first copy of a report is taken, unless its gateway is unknown or has a wrong clock, or
-  // it's from before a restart. Those are never taken in any way.
+  // The first copy of a report is taken, unless its gateway is unknown or has a wrong clock, it's
+  // from before a restart, or its counter went back. Those are never taken in any way.
   claim if is_outdated { fails }
+  claim if is_valid and has_gone_back { fails :counter_went_back }
   claim is_new
-    == ((old self).awaits(frame.sensor, frame.counter)
-      and 0 <= reception.gateway < @gateways.size
-      and not is_outdated
-      and reception.ended_at - now < 1s)
+    == ((old self).awaits(frame.sensor, frame.counter) and is_valid and not has_gone_back)
 
   // A transmission that's later than any other never passes for an old one. Unless it's rejected,
   // it makes an uplink that can be answered.
@@ -390,9 +393,7 @@ pub fn Coordinator.hear(
   }
 
   // Another copy of the newest report is a repeat if it says the same, or is merged if it can be.
-  claim if 0 <= reception.gateway < @gateways.size
-      and not is_outdated
-      and reception.ended_at - now < 1s
+  claim if is_valid
       and (old @sensors).get(frame.sensor) is some(record)
       and frame.counter == record.counters.newest
       and not (old self).awaits(frame.sensor, frame.counter) {
@@ -841,7 +842,7 @@ pub fn uplink_airtime(rate: Rate, size: FrameSize) -> Duration { radio.uplink_ai
 
 // The claims' terms, which are never compiled.
 
-// Whether a copy of this report would be taken as new, unless it predates a restart.
+// Whether a copy of this report would be taken as new, unless it predates a restart or shows one.
 pub spec fn Coordinator.awaits(self, address: u32, counter: u32) -> Bool {
   @sensors.get(address) is some(record) and record.counters.status(counter) == :unseen
 }

@@ -46,19 +46,22 @@ pub table Arrival   | is_new_report: Bool {
   counter_went_back | false
 }
 
-// The counter alone decides whether a report is new, so a wrong clock can't deliver one twice. The
-// time only tells a sensor that's speaking again from a gateway that's slow.
+// Only a counter that hasn't been seen makes a new report, so a wrong clock can't deliver one
+// twice. The time tells a sensor that's speaking again from a gateway that's slow.
 pub fn Sensor.classify(self, counter: u32, ended_at: Moment) -> Arrival {
-  claim result.is_new_report == (@counters.status(counter) == :unseen)
+  claim result.is_new_report
+    == (@counters.status(counter) == :unseen
+      and (counter >= @counters.newest or ended_at - @ended_at < 1s))
 
   is_newest = counter >= @counters.newest
   is_later = ended_at - @ended_at >= clock_tolerance
   is_earlier = @ended_at - ended_at >= clock_tolerance
+  if is_later and not is_newest { return :counter_went_back }
   match @counters.status(counter) {
     :unseen => if is_newest { :newest_report } else { :overtaken_report }
-    :seen if is_later => if is_newest { :repeat } else { :counter_went_back }
+    :seen if is_later => :repeat
     :seen => if is_newest and not is_earlier { :latest_again } else { :earlier_again }
-    :forgotten => if is_later { :counter_went_back } else { :too_old }
+    :forgotten => :too_old
   }
 }
 

@@ -12,6 +12,8 @@ test arrival {
   101, 20_000 => :newest_report
   101, 0      => :newest_report
   99, 5_000   => :overtaken_report
+  99, 10_999  => :overtaken_report
+  99, 11_000  => :counter_went_back
   37, 5_000   => :overtaken_report
   100, 11_000 => :repeat
   100, 10_999 => :latest_again
