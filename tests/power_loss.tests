@@ -1,6 +1,6 @@
 // Sensors that lose power, and a caller that restarts one whenever its counter goes back.
 
-import coordinator { Coordinator, Downlink, Frame, Heard, Reception }
+import coordinator { Coordinator, Downlink, Frame, Heard, Outcome, Reception, Tuning }
 import ./helpers { drain, hour, network, said }
 
 type Caller {
@@ -80,4 +80,72 @@ test "a missed counter is an overtaken report until it ends a second after the l
   expect caller.server.hear(frame, heard(0, hour(3) + 1s), now) fails :counter_went_back
   expect caller.pass_on(frame, heard(0, each(hour(2), hour(3) + 999ms)), now) == :new_report
   expect caller.restarts == 0 and caller.reply is none and caller.delivered == ["old 3", "old 2"]
+}
+
+fn at_sf7(frame: Frame) -> Frame { Frame { ..frame, tuning: Tuning { rate: :sf7 } } }
+
+test "after a quick restart, an old report confirms nothing, and the new one comes once" {
+  var caller = Caller {}
+  for n in 0..4 {
+    caller.pass_on(at_sf7(report(u32(n), "old {n}")), heard(0, hour(n)))
+  }
+
+  open = caller.server.queue_message(7, "open", hour(4) + 30m, hour(3) + 30m)
+  shut = caller.server.queue_message(7, "shut", hour(24), hour(3) + 30m)
+  caller.pass_on(at_sf7(report(4, "old 4")), heard(0, hour(4)))
+  expect said(caller.reply) == "open #{open}"
+
+  first = at_sf7(report(0, "new 0"))
+  caller.pass_on(first, heard(0, hour(5) + 1500ms))
+  expect caller.restarts == 1 and said(caller.reply) == "shut #{shut}"
+  expect caller.server.collect_outcomes(hour(5) + 2s)
+    == [Outcome { number: open, sensor: 7, times_sent: 1, ending: :unconfirmed }]
+
+  flagged = Frame { ..at_sf7(report(5, "old 5")), confirms: true }
+  expect caller.server.hear(flagged, heard(1, hour(5) + 600ms), hour(5) + 2s) fails :too_old
+  expect caller.pass_on(first, heard(1, hour(5) + 2100ms), hour(5) + 3500ms) == :duplicate
+  caller.pass_on(at_sf7(report(1, "new 1")), heard(0, hour(6)))
+  expect said(caller.reply) == "shut #{shut}" and caller.server.collect_outcomes(hour(7)) == []
+  expect caller.delivered[5..] == ["new 0", "new 1"]
+}
+
+// Reports 0 to 3 were heard, and then a new report 0 got the sensor restarted.
+fn restarted_at(ended_at: Moment) -> Caller {
+  var caller = Caller {}
+  caller.pass_on_hourly([0, 1, 2, 3])
+  caller.pass_on(report(0, "new 0"), heard(0, ended_at))
+  expect caller.restarts == 1
+  caller
+}
+
+test "another report is too old for a second after the one that showed a restart, and not for two" {
+  ended_at = each(hour(4), hour(3) + 1s, hour(3) + 1500ms)
+  var caller = restarted_at(ended_at)
+  (frame, now) = (report(1, "new 1"), ended_at + 2s)
+  too_soon = heard(0, ended_at + each(0s, 999ms, 1s - 1us))
+  expect caller.server.hear(frame, too_soon, now) fails :too_old
+  expect caller.pass_on(frame, heard(0, now)) == :new_report
+  expect caller.delivered[4..] == ["new 0", "new 1"]
+}
+
+test "just around a restart, a counter that's been used again is too old, unless it's the first" {
+  var caller = restarted_at(hour(4))
+  expect caller.pass_on(report(0, "new 0"), heard(0, hour(4) + 1s)) == :repeat
+  caller.pass_on(report(1, "new 1"), heard(0, hour(5)))
+  slow = heard(1, hour(4) + each(-999ms, 999ms))
+  expect caller.server.hear(report(0, "new 0"), slow, hour(6)) == :duplicate
+  expect caller.server.hear(report(1, "old 1"), slow, hour(6)) fails :too_old
+}
+
+test "if a sensor is restarted too early, its old reports are kept out from its first new one" {
+  var caller = Caller {}
+  caller.pass_on_hourly([3])
+  shut = caller.server.queue_message(7, "shut", hour(24), hour(3) + 30m)
+  expect caller.server.restart_sensor(7, hour(3) + 30m)
+  caller.pass_on(report(0, "new 0"), heard(0, hour(5)))
+  expect said(caller.reply) == "shut #{shut}"
+
+  flagged = Frame { ..report(4, "old 4"), confirms: true }
+  expect caller.server.hear(flagged, heard(1, hour(4)), hour(6)) fails :too_old
+  expect caller.server.collect_outcomes(hour(6)) == []
 }
