@@ -133,6 +133,29 @@ pub fn follow_transmission(
   uplinks
 }
 
+// Returns whether, once a restarted sensor's first report had been taken, another was taken that
+// may have ended before it, on a clock that's up to a second ahead. Only a report that's taken can
+// confirm a message. Any call may be made, apart from removing the sensor.
+pub fn follow_restart(edit server: Coordinator, address: u32, calls: [Call]) -> Bool {
+  claim not result
+
+  var is_starting = false, first_ended: Moment? = none
+  for call in calls {
+    if call is :remove_sensor(removed) and removed == address { continue }
+    match make(edit server, call) {
+      :restarted if call is :restart_sensor(sensor, _) and sensor == address => is_starting = true
+      :heard(:new_report) if call is :hear(frame, reception, _) and frame.sensor == address => {
+        if first_ended is some(first) and reception.ended_at - first < 1s { return true }
+        if is_starting { first_ended = reception.ended_at }
+        is_starting = false
+      }
+      else => {}
+    }
+  }
+
+  false
+}
+
 // Returns how often an uplink that the coordinator has made was answered. Any call may be made.
 pub fn follow_uplink(edit server: Coordinator, uplink: Uplink, calls: [Call]) -> Int {
   proved require server.has_made(uplink)
