@@ -35,6 +35,7 @@ The owner has confirmed each of these answers.
 9. A sensor's messages go out in the order queued, and never cost it an acknowledgment that it would otherwise get in that reply.
 10. While a sensor is pinned, it's never told any tuning but the pinned one.
 11. With nothing pinned, every answer is what it would be if there were no such thing as a pin.
+12. Once a restarted sensor's first report is taken, no report that ended before that one confirms a message.
 
 ## Other rules
 - A sensor's counter alone says which report a frame is. A report that's 64 or more behind the newest is rejected, since it can't be told from a duplicate.
@@ -44,6 +45,7 @@ The owner has confirmed each of these answers.
 - If copies disagree, the first one stands. A later one is rejected while the first is still waiting, and is a duplicate once that has left or been overtaken.
 - A sensor that's added with a last counter isn't taken to repeat that report until a second after the latest transmission of any removed sensor. Until then, a copy of it is a duplicate.
 - Once a sensor is restarted, copies from before are rejected as too old, even if they were never delivered. They're known by their time, so if the clocks are set back to before a restart, that sensor has to be removed and restored.
+- The first report that's taken after a restart counts as the one that showed it, whatever time `restart_sensor` was given. From then on, a copy of any other report is too old if it ended less than a second after that one. If the sensor spoke again within two seconds of its last old transmission, that stretches to at most two.
 - A report that was overtaken by a later one is delivered with its first copy only. It gets no reply, and stays out of the signal history.
 - A reading is the best ratio among the copies that were merged, corrected to full power and rounded down to half a decibel. Each frame says how softly it was sent. A repeat adds a reading, and a report that nobody heard adds none.
 - A sensor with no pin is sped up first, and made softer only at the fastest rate. Once any reading has lost more than half of the margin, it's made louder and then slower, even on a short history.

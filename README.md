@@ -167,8 +167,9 @@ They hold for one coordinator, and not across a restart of the server. They also
 **Reports**
 - A sensor stays until you remove it. Each report after the counter that you added it with is taken at its first valid copy, unless it's 64 or more reports behind, is from before a restart, or its counter went back.
 - A valid copy with a counter below the newest is rejected with `:counter_went_back` if it ended a second or more after the sensor's latest transmission, whether or not that counter was heard.
-- A report is never delivered twice, unless you restart its sensor, or remove it and add it back with a lower counter or none. Reports should come once across a sensor's restart too, but that isn't proved, and **it can fail if an old report's slow copy comes in** (bugs 3 and 4 in REVIEWS.md).
+- A report is never delivered twice, unless you restart its sensor, or remove it and add it back with a lower counter or none. Reports should come once across a sensor's restart too, but that isn't proved, and **it can fail if an old report's slow copy comes in** (bug 4 in REVIEWS.md).
 - Once `restart_sensor` has returned true, and until the sensor is removed, a copy is rejected if it ended more than a second before the time that you gave, or less than a second after the latest transmission that had been taken.
+- Once a restarted sensor's first report is taken, and until the sensor is removed, no other is taken from a copy that ended before it or less than a second after it. So no such report confirms a message. That restart keeps out no copy that ended two seconds or more after it.
 - Reports come out in the order first heard, each with its first copy's payload. The oldest comes out once it has waited for `merge_time`, or if the clock is set back to before it was heard.
 - A repeat is rejected if its payload has changed, going by a checksum. If the sensor hasn't been heard since it was added, any payload passes.
 - `next_due` is never more than twice `merge_time` after the newest uplink was heard, even if the clock was set back before that.

@@ -266,7 +266,7 @@ pub fn Coordinator.restart_sensor(edit self, address: u32, ended_at: Moment) -> 
   }
 
   claim if result {
-    @sensors.get(address) is some(record) and record.history.size == 0
+    @has_just_restarted(address) and @sensors.get(address)?.history.size == 0
   }
 
   claim if result {
@@ -336,6 +336,8 @@ pub fn Coordinator.hear(
 ) -> ignorable Heard fails Rejection {
   spec is_new = succeeds and result == :new_report
   spec is_outdated = (old self).predates_restart(frame.sensor, reception.ended_at)
+    or ((old self).borders_restart(frame.sensor, reception.ended_at)
+      and (old @sensors).get(frame.sensor)?.counters.is_lowest(frame.counter) == false)
   spec is_later = reception.ended_at - (old self).heard_until(frame.sensor) >= 1s
   spec has_gone_back =
     is_later and (old self).newest(frame.sensor) is some(newest) and frame.counter < newest
@@ -450,10 +452,24 @@ pub fn Coordinator.hear(
     .map(newest => if is_new { max(newest, frame.counter) } else { newest })
 
   claim @sensors.has(frame.sensor) == (old @sensors).has(frame.sensor)
-  claim @sensors.get(frame.sensor)?.counting_since
-    == (old @sensors).get(frame.sensor)?.counting_since
   claim every other: u32 {
     other == frame.sensor or @sensors.get(other) == (old @sensors).get(other)
+  }
+
+  // The first report after a restart keeps others out for at least a second after it, and less than
+  // two. No other copy changes what a restart keeps out.
+  claim not (is_new and @has_just_restarted(frame.sensor))
+  claim is_new or @has_just_restarted(frame.sensor) == (old self).has_just_restarted(frame.sensor)
+  claim every at: Moment {
+    if is_new and (old self).has_just_restarted(frame.sensor) {
+      gap = at - reception.ended_at
+      @predates_restart(frame.sensor, at)
+          == ((old self).predates_restart(frame.sensor, at) or gap < -1s)
+        and if @borders_restart(frame.sensor, at) { gap < 2s } else { gap >= 1s }
+    } else {
+      @predates_restart(frame.sensor, at) == (old self).predates_restart(frame.sensor, at)
+        and @borders_restart(frame.sensor, at) == (old self).borders_restart(frame.sensor, at)
+    }
   }
 
   // Only a new report does anything to a message.
@@ -466,7 +482,7 @@ pub fn Coordinator.hear(
   if not 0 <= reception.gateway < @gateways.size { fail :unknown_gateway }
   if is_from_the_future(reception, now) { fail :from_the_future }
   edit record = @sensors.get(frame.sensor) else fail :unknown_sensor
-  if reception.ended_at < record.counting_since { fail :too_old }
+  if record.keeps_out(frame.counter, reception.ended_at) { fail :too_old }
   arrival = record.classify(frame.counter, reception.ended_at)
   if arrival.is_new_report {
     @outbox.note_report(frame, is_overtaken: arrival == :overtaken_report, now: now)
@@ -475,9 +491,9 @@ pub fn Coordinator.hear(
   match arrival {
     :repeat if not record.may_repeat(frame.payload) => fail :counter_went_back
     :newest_report | :repeat => {
-      record.counters.mark(frame.counter)
       record.note_transmission(
-        frame.payload, reception.ended_at, reception.snr, frame.tuning, @settings.max_silence,
+        frame.counter, frame.payload, reception.ended_at, reception.snr, frame.tuning,
+        @settings.max_silence,
       )
       record.serial = @inbox.open(frame, reception, arrival.is_new_report, now)
       if arrival.is_new_report { :new_report } else { :repeat }
@@ -849,6 +865,21 @@ pub spec fn Coordinator.awaits(self, address: u32, counter: u32) -> Bool {
 
 pub spec fn Coordinator.predates_restart(self, address: u32, ended_at: Moment) -> Bool {
   @sensors.get(address) is some(record) and ended_at < record.counting_since
+}
+
+// Whether this is too early for any report but the first that was taken since the restart.
+pub spec fn Coordinator.borders_restart(self, address: u32, ended_at: Moment) -> Bool {
+  @sensors.get(address) is some(record)
+    and record.counters.were_restarted
+    and not record.counters.is_empty()
+    and ended_at - record.counting_since < 2s
+}
+
+// Whether no report has been taken since the sensor was restarted.
+pub spec fn Coordinator.has_just_restarted(self, address: u32) -> Bool {
+  @sensors.get(address) is some(record)
+    and record.counters.were_restarted
+    and record.counters.is_empty()
 }
 
 // How many times this report is waiting for `next_uplink`.

@@ -141,6 +141,15 @@ pub fn follow_restart(edit server: Coordinator, address: u32, calls: [Call]) -> 
 
   var is_starting = false, first_ended: Moment? = none
   for call in calls {
+    invariant if is_starting { server.has_just_restarted(address) }
+    invariant if first_ended is some(first) {
+      server.heard_until(address) >= first and every at: Moment {
+        at - first >= 1s
+          or server.predates_restart(address, at)
+          or server.borders_restart(address, at)
+      }
+    }
+
     if call is :remove_sensor(removed) and removed == address { continue }
     match make(edit server, call) {
       :restarted if call is :restart_sensor(sensor, _) and sensor == address => is_starting = true

@@ -4,7 +4,8 @@
 pub const remembered = 64
 
 // Bit n of `seen` stands for the counter `newest - n`.
-pub type Counters { pub readonly newest: u32, seen: u64 }
+pub type Counters { pub readonly newest: u32, pub readonly were_restarted: Bool = false, seen: u64 }
+  claim if @seen == 0 { @newest == 0 }
 
 pub type Status = unseen | seen | forgotten
 
@@ -18,16 +19,26 @@ pub fn Counters.new(last: u32? = none) -> Counters {
   Counters { newest, seen: u64.max_value() }
 }
 
+// The counters of a sensor that has started again.
+pub fn Counters.restarted() -> Counters { Counters { newest: 0, were_restarted: true, seen: 0 } }
+
+pub fn Counters.is_empty(self) -> Bool { @seen == 0 }
+
 pub fn Counters.status(self, counter: u32) -> Status {
   if counter > @newest { return :unseen }
   age = @newest - counter
   if age >= remembered { :forgotten } else if (@seen >> age) & 1 == 1 { :seen } else { :unseen }
 }
 
+// Whether this is the lowest of the counters that are remembered as seen.
+pub fn Counters.is_lowest(self, counter: u32) -> Bool {
+  @status(counter) == :seen and @seen >> (@newest - counter) == 1
+}
+
 pub fn Counters.mark(edit self, counter: u32) {
   require @status(counter) != :forgotten
   claim @newest == max(old @newest, counter)
-  claim @status(counter) == :seen
+  claim @status(counter) == :seen and not @is_empty()
 
   // Every other counter stays as it was, until it's too far behind to remember.
   claim every other: u32 {

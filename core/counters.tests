@@ -29,5 +29,7 @@ test "it agrees with a set of all the counters so far" (marks: List<u8>) {
     counters.mark(counter)
     seen.add(counter)
     newest = max(newest, counter)
+    lowest = seen.keys().filter(other => other > newest - 64).min()
+    expect marks.all(other => counters.is_lowest(other) == (lowest == Int(other)))
   }
 }

@@ -26,7 +26,8 @@ pub data Sensor {
   // The uplink for that transmission, or `no_serial` if there's none left to answer.
   serial: Serial = no_serial,
 
-  // A copy that ended before this was numbered before the counter last started again.
+  // A copy that ended before this was numbered before the counter last started again. The first
+  // report since then ended at most a second later.
   counting_since: Moment = long_ago,
 }
 
@@ -44,6 +45,15 @@ pub table Arrival   | is_new_report: Bool {
   earlier_again     | false
   too_old           | false
   counter_went_back | false
+}
+
+// Whether a copy may have been numbered before the latest restart. On a clock that's ahead, an old
+// report can seem to end up to a second after the first new one, so until then only that one's
+// copies are let in.
+pub fn Sensor.keeps_out(self, counter: u32, ended_at: Moment) -> Bool {
+  if ended_at < @counting_since { return true }
+  if not @counters.were_restarted or @counters.is_empty() { return false }
+  ended_at - @counting_since < 2 * clock_tolerance and not @counters.is_lowest(counter)
 }
 
 // Only a counter that hasn't been seen makes a new report, so a wrong clock can't deliver one
@@ -70,16 +80,24 @@ pub fn Sensor.may_repeat(self, payload: [u8]) -> Bool {
   @history.size == 0 or @checksum == crc.crc32(0, payload)
 }
 
-// Notes a transmission that's later than any other. After a long silence the history starts again,
-// since the crop may have grown or the sensor may have been moved.
+// Notes a transmission of its newest report. After a long silence the history starts again, since
+// the crop may have grown or the sensor may have been moved.
 pub fn Sensor.note_transmission(
   edit self,
+  counter: u32,
   payload: [u8],
   ended_at: Moment,
   snr: Snr,
   tuning: Tuning,
   max_silence: Duration,
 ) {
+  require counter >= @counters.newest
+
+  if @counters.were_restarted and @counters.is_empty() {
+    @counting_since = max(@counting_since, ended_at - clock_tolerance)
+  }
+
+  @counters.mark(counter)
   if ended_at - @ended_at > max_silence { @history = History() }
   @history.add(snr, tuning)
   @ended_at = ended_at
@@ -99,7 +117,7 @@ pub fn Sensor.restart(edit self, ended_at: Moment) -> Bool {
   if ended_at - @ended_at < clock_tolerance { return false }
   cutoff = max(@ended_at + clock_tolerance, ended_at - clock_tolerance)
   self = Sensor {
-    counters: Counters(),
+    counters: Counters.restarted(),
     pin: @pin,
     ended_at: @ended_at,
     counting_since: max(@counting_since, cutoff),
