@@ -1,7 +1,7 @@
 // Sensors that lose power, and a caller that restarts one whenever its counter goes back.
 
 import coordinator { Coordinator, Downlink, Frame, Heard, Outcome, Reception, Tuning }
-import ./helpers { drain, hour, network, said }
+import ./helpers { at, drain, hour, network, said, via }
 
 type Caller {
   server: Coordinator = network(),
@@ -148,4 +148,25 @@ test "if a sensor is restarted too early, its old reports are kept out from its 
   flagged = Frame { ..report(4, "old 4"), confirms: true }
   expect caller.server.hear(flagged, heard(1, hour(4)), hour(6)) fails :too_old
   expect caller.server.collect_outcomes(hour(6)) == []
+}
+
+test "an old report with a higher counter doesn't make a further copy restart its sensor" {
+  var caller = Caller {}
+  caller.pass_on(report(0, "old 0"), via(0, 0))
+  caller.pass_on(report(1, "new 1"), via(0, 40_000))
+  if each(false, true) {
+    expect caller.server.remove_sensor(7) and caller.server.add_sensor(7, last_counter: 1)
+  }
+
+  caller.pass_on(report(2, "old 2"), via(1, 20_000), at(50_000))
+  expect caller.pass_on(report(1, "new 1"), via(1, 40_000), at(51_000)) == :duplicate
+  expect caller.restarts == 0 and caller.delivered == ["old 0", "new 1", "old 2"]
+}
+
+test "a further copy of an overtaken report doesn't restart its sensor" {
+  var caller = Caller {}
+  caller.pass_on_hourly([3])
+  caller.pass_on(report(0, "new 0"), heard(0, hour(3) + 900ms))
+  expect caller.pass_on(report(0, "new 0"), heard(1, hour(3) + 1500ms)) == :duplicate
+  expect caller.restarts == 0 and caller.delivered == ["old 3", "new 0"]
 }
