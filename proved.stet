@@ -1,8 +1,9 @@
 // Laws about any run of calls. This file is only here for its proofs, and users can't import it.
 
 import ./coordinator {
-  Allowance, Coordinator, Frame, Heard, MessageNumber, Outcome, Reception, Tuning, Uplink,
+  Allowance, Coordinator, Frame, Heard, MessageNumber, Outcome, Reception, Settings, Tuning, Uplink,
 }
+import ./core/radio { long_ago }
 
 pub type Call =
   | hear(Frame, Reception, Moment)
@@ -21,6 +22,7 @@ pub type Call =
 
 type Effect =
   | heard(Heard)
+  | went_back
   | delivered(Uplink)
   | answered(MessageNumber?, Tuning?)
   | added
@@ -32,7 +34,10 @@ type Effect =
 fn make(edit server: Coordinator, call: Call) -> Effect {
   match call {
     :hear(frame, reception, now) => {
-      heard = server.hear(frame, reception, now) catch _ { return :other }
+      heard = server.hear(frame, reception, now) catch e {
+        return if e == :counter_went_back { :went_back } else { :other }
+      }
+
       return :heard(heard)
     }
     :next_uplink(now) => if server.next_uplink(now) is some(uplink) { return :delivered(uplink) }
@@ -131,6 +136,39 @@ pub fn follow_transmission(
   }
 
   uplinks
+}
+
+// Returns whether a further copy of a transmission that had been taken was taken as a new report,
+// or rejected as a counter that went back. Its copies all say that it ended in the second that
+// begins at `from`. Any call may be made, with any restart, apart from setting the clock back, or
+// removing the sensor once the transmission has been taken.
+pub fn follow_copies(
+  settings: Settings,
+  address: u32,
+  counter: u32,
+  from: Moment,
+  calls: [Call],
+) -> Bool {
+  claim not result
+
+  var server = Coordinator(settings), clock = long_ago, is_taken = false
+  for call in calls {
+    if call is :hear(_, _, now) {
+      if now < clock { continue }
+      clock = now
+    }
+
+    if is_taken and call is :remove_sensor(removed) and removed == address { continue }
+    is_copy = call is :hear(frame, reception, _)
+      and (frame.sensor, frame.counter) == (address, counter)
+      and 0s <= reception.ended_at - from < 1s
+    effect = make(edit server, call)
+    if not is_copy { continue }
+    if is_taken and effect is :heard(:new_report) | :went_back { return true }
+    if effect is :heard(:new_report | :repeat) { is_taken = true }
+  }
+
+  false
 }
 
 // Returns whether, once a restarted sensor's first report had been taken, another was taken that

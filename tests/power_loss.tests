@@ -1,6 +1,7 @@
 // Sensors that lose power, and a caller that restarts one whenever its counter goes back.
 
 import coordinator { Coordinator, Downlink, Frame, Heard, Outcome, Reception, Tuning }
+import random
 import ./helpers { at, drain, hour, network, said, via }
 
 type Caller {
@@ -169,4 +170,68 @@ test "a further copy of an overtaken report doesn't restart its sensor" {
   caller.pass_on(report(0, "new 0"), heard(0, hour(3) + 900ms))
   expect caller.pass_on(report(0, "new 0"), heard(1, hour(3) + 1500ms)) == :duplicate
   expect caller.restarts == 0 and caller.delivered == ["old 3", "new 0"]
+}
+
+// `transmission` and `report` count them all, across restarts.
+data Copy { now_ms: Int, transmission: Int, report: u8, counter: u32, reception: Reception }
+
+// Sixty transmissions from a sensor that often loses power or repeats itself, and may speak again
+// at once. The gateways' clocks are 999 ms apart, and any copy may be lost or take half a minute.
+fn lossy_brownouts(edit rng: random.Rng) -> List<Copy> {
+  var copies = List<Copy>(), ended_ms = 0, number: u8 = 0, counter: u32 = 0
+  for transmission in 0..60 {
+    ended_ms += rng.between(100, 5000)
+    for _ in 0..rng.below(5) {
+      gateway = rng.below(3)
+      reception = via(gateway, ended_ms + [-500, 0, 499][gateway])
+      now_ms = ended_ms + rng.below(if rng.chance(0.5) { 300 } else { 30_000 })
+      copies.push(Copy { now_ms, transmission, report: number, counter, reception })
+    }
+
+    if rng.chance(0.2) { continue }
+    number += 1
+    counter = if rng.chance(0.25) { 0 } else { counter + 1 }
+  }
+
+  copies.sorted_by(item => item.now_ms)
+}
+
+test "whatever is lost or slow, a transmission is taken once, and none from before a restart" (
+  seed: u32,
+) {
+  var caller = Caller {}, rng = random.new(seed), taken = Set<Int>()
+  var showed_restart: Copy? = none, highest = -1, reports = 0
+  for item in lossy_brownouts(edit rng) {
+    restarts = caller.restarts
+    frame = Frame { sensor: 7, counter: item.counter, payload: [item.report] }
+    outcome: Heard? = caller.hear(frame, item.reception, at(item.now_ms)) catch e {
+      expect e is :too_old | :conflicting_copy
+      none
+    }
+
+    is_new = outcome == :new_report
+    if taken.has(item.transmission) { expect not is_new and caller.restarts == restarts }
+    if showed_restart is some(first) and item.transmission < first.transmission {
+      expect not is_new
+    }
+
+    // Only a restart keeps a higher counter out.
+    may_be_old =
+      showed_restart is some(first) and item.reception.ended_at - first.reception.ended_at < 2s
+    if item.counter > highest and not may_be_old { expect is_new }
+
+    if caller.restarts > restarts {
+      expect is_new
+      showed_restart = item
+      highest = -1
+    }
+
+    if outcome is some(:new_report | :repeat) { taken.add(item.transmission) }
+    if is_new {
+      highest = max(highest, item.counter)
+      reports += 1
+    }
+  }
+
+  expect drain(edit caller.server, hour(1)).count(uplink => uplink.report is not none) == reports
 }
