@@ -36,14 +36,16 @@ The owner has confirmed each of these answers.
 10. While a sensor is pinned, it's never told any tuning but the pinned one.
 11. With nothing pinned, every answer is what it would be if there were no such thing as a pin.
 12. Once a restarted sensor's first report is taken, no report that ended before that one confirms a message.
+13. While the clocks agree to within a second and aren't set back, one transmission never delivers its report twice, even if the sensor is restarted whenever its counter goes back.
 
 ## Other rules
 - A sensor's counter alone says which report a frame is. A report that's 64 or more behind the newest is rejected, since it can't be told from a duplicate.
 - Gateways' clocks have to agree with the caller's, and with each other's, to within a second. A copy that's a second or more ahead is rejected. The same counter, a second or more later, is a repeat.
+- A sensor's latest transmission is the one that ended last of those that were taken, overtaken or not. A higher counter that ended earlier is still delivered and merged, but its repeats are duplicates until a second after that latest one. If the clock has been set back to a second or more before it, the next higher counter takes its place.
 - A copy with a counter below the newest, that ended a second or more after the sensor's latest transmission, is rejected as a counter that went back, whether or not that counter was ever heard.
 - A repeat has to carry the same payload, going by a 32-bit checksum, or it's rejected as a counter that went back. The first one from a sensor that was added with a last counter is taken on trust.
 - If copies disagree, the first one stands. A later one is rejected while the first is still waiting, and is a duplicate once that has left or been overtaken.
-- A sensor that's added with a last counter isn't taken to repeat that report until a second after the latest transmission of any removed sensor. Until then, a copy of it is a duplicate.
+- A sensor that's added with a last counter isn't taken to repeat that report until a second after the latest transmission of any removed sensor. Until then, a copy of it is a duplicate, and a lower counter doesn't count as going back, even once the sensor has been heard again.
 - Once a sensor is restarted, copies from before are rejected as too old, even if they were never delivered. They're known by their time, so if the clocks are set back to before a restart, that sensor has to be removed and restored.
 - The first report that's taken after a restart counts as the one that showed it, whatever time `restart_sensor` was given. From then on, a copy of any other report is too old if it ended less than a second after that one. If the sensor spoke again within two seconds of its last old transmission, that stretches to at most two.
 - A report that was overtaken by a later one is delivered with its first copy only. It gets no reply, and stays out of the signal history.

@@ -167,13 +167,14 @@ They hold for one coordinator, and not across a restart of the server. They also
 **Reports**
 - A sensor stays until you remove it. Each report after the counter that you added it with is taken at its first valid copy, unless it's 64 or more reports behind, is from before a restart, or its counter went back.
 - A valid copy with a counter below the newest is rejected with `:counter_went_back` if it ended a second or more after the sensor's latest transmission, whether or not that counter was heard.
-- A report is never delivered twice, unless you restart its sensor, or remove it and add it back with a lower counter or none. Reports should come once across a sensor's restart too, but that isn't proved, and **it can fail if an old report's slow copy comes in** (bug 4 in REVIEWS.md).
+- A report is never delivered twice, unless you restart its sensor, or remove it and add it back with a lower counter or none.
+- Once a transmission has been taken, no further copy of it is taken as a new report or rejected with `:counter_went_back`, whatever restarts you make. That needs its copies' times to be within a second of each other, your clock not to be set back, and the sensor not to be removed.
 - Once `restart_sensor` has returned true, and until the sensor is removed, a copy is rejected if it ended more than a second before the time that you gave, or less than a second after the latest transmission that had been taken.
 - Once a restarted sensor's first report is taken, and until the sensor is removed, no other is taken from a copy that ended before it or less than a second after it. So no such report confirms a message. That restart keeps out no copy that ended two seconds or more after it.
 - Reports come out in the order first heard, each with its first copy's payload. The oldest comes out once it has waited for `merge_time`, or if the clock is set back to before it was heard.
 - A repeat is rejected if its payload has changed, going by a checksum. If the sensor hasn't been heard since it was added, any payload passes.
 - `next_due` is never more than twice `merge_time` after the newest uplink was heard, even if the clock was set back before that.
-- While a sensor's latest transmission is waiting, each other gateway's copy is merged if it agrees with the first, and rejected if it doesn't. The strongest gateway is listed first, and of equals, the one that came first. A duplicate or a rejected copy changes nothing.
+- While the latest uplink of a sensor's newest report is waiting, each other gateway's copy is merged if it agrees with the first, and rejected if it doesn't. The strongest gateway is listed first, and of equals, the one that came first. A duplicate or a rejected copy changes nothing.
 
 **Replies**
 - A reply begins inside one of the sensor's two windows, by the clock of the gateway that sends it, at the rate and on the channel that the sensor listens to. It leaves `lead_time` to reach the gateway. If that gateway's clock is ahead, it can lose as much of that time as the first copy took to come in.

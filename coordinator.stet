@@ -18,7 +18,7 @@ import ./core/ledger
 import ./core/outbox { Message, Outbox }
 import ./core/radio
 import ./core/replies { Timing }
-import ./core/sensor { Sensor, no_serial }
+import ./core/sensor { Sensor, clock_tolerance, no_serial }
 import ./core/signal
 
 pub type Airtime = ledger.Airtime
@@ -99,6 +99,13 @@ pub type Coordinator {
   // Only `hear` can move back the time that a sensor's repeats are measured from.
   claim every pub method except [hear] {
     every address: u32 { @heard_until(address) >= (old self).heard_until(address) }
+  }
+
+  // No other call brings in a time that could make the clock seem to be set back.
+  claim every pub method except [hear] {
+    every now: Moment {
+      if @is_set_back_at(now) { (old self).is_set_back_at(now) }
+    }
   }
 
   // Only these two change which sensors are heard.
@@ -231,7 +238,16 @@ pub fn Coordinator.add_sensor(
   }
 
   if @sensors.has(address) { return false }
-  @sensors[address] = Sensor { counters: Counters(last_counter), ended_at: @removed_until }
+  @sensors[address] = Sensor {
+    counters: Counters(last_counter),
+    ended_at: @removed_until,
+    counting_since: if last_counter is none {
+      radio.long_ago
+    } else {
+      @removed_until + clock_tolerance
+    },
+  }
+
   true
 }
 
@@ -278,7 +294,7 @@ pub fn Coordinator.restart_sensor(edit self, address: u32, ended_at: Moment) -> 
   claim if result {
     every at: Moment {
       @predates_restart(address, at)
-        == ((old self).predates_restart(address, at)
+        == (at < (old self).counting_since(address)
           or at - (old self).heard_until(address) < 1s
           or ended_at - at > 1s)
     }
@@ -339,6 +355,7 @@ pub fn Coordinator.hear(
     or ((old self).borders_restart(frame.sensor, reception.ended_at)
       and (old @sensors).get(frame.sensor)?.counters.is_lowest(frame.counter) == false)
   spec is_later = reception.ended_at - (old self).heard_until(frame.sensor) >= 1s
+    and reception.ended_at >= (old self).counting_since(frame.sensor)
   spec has_gone_back =
     is_later and (old self).newest(frame.sensor) is some(newest) and frame.counter < newest
   spec is_valid = 0 <= reception.gateway < old @gateways.size
@@ -406,7 +423,8 @@ pub fn Coordinator.hear(
       } else {
         succeeds and result == :repeat
       }
-    } else if gap > -1s and (old @inbox).find(record.serial) is some(uplink) {
+    } else if (old @inbox).find(record.serial) is some(uplink)
+        and uplink.coincides_with(reception) {
       if uplink.agrees_with(frame) {
         succeeds
           and result == if uplink.was_heard_by(reception.gateway) { :duplicate } else { :merged }
@@ -428,7 +446,6 @@ pub fn Coordinator.hear(
     if result == :repeat or (result == :new_report and is_newest) {
       is_newest
         and (result == :new_report or gap >= 1s)
-        and after.ended_at == reception.ended_at
         and after.checksum == crc.crc32_of(0, frame.payload)
         and after.serial == @inbox.last_serial()
         and if gap > @settings.max_silence {
@@ -437,15 +454,38 @@ pub fn Coordinator.hear(
           after.history.extends(before.history, level)
         }
     } else {
-      after.ended_at == before.ended_at
-        and after.checksum == before.checksum
+      after.checksum == before.checksum
         and after.serial == before.serial
         and if result == :merged {
-          is_newest and -1s < gap < 1s and after.history.improves(before.history, level)
+          is_newest and gap < 1s and after.history.improves(before.history, level)
         } else {
           after.history == before.history
         }
     }
+  }
+
+  // The sensor's time is that of the latest transmission that was taken. A later one is only
+  // forgotten if it's from before these counters, or the clock has been set back.
+  claim if succeeds
+      and (old @sensors).get(frame.sensor) is some(before)
+      and @sensors.get(frame.sensor) is some(after) {
+    is_taken = result is :new_report | :repeat
+    is_newest = is_taken and frame.counter >= before.counters.newest
+    is_set_back = before.ended_at - now >= 1s
+    is_stale = before.counters.is_empty() or before.counting_since - before.ended_at >= 1s
+    moves = (is_taken and reception.ended_at > before.ended_at)
+      or (is_newest and (is_set_back or is_stale))
+    after.ended_at == (if moves { reception.ended_at } else { before.ended_at })
+      and if before.counters.were_restarted {
+        after.counting_since >= before.counting_since
+      } else {
+        after.counting_since == before.counting_since
+          or (is_set_back and after.counting_since == radio.long_ago)
+      }
+  }
+
+  claim every later: Moment {
+    if later >= now and @is_set_back_at(later) { (old self).is_set_back_at(later) }
   }
 
   claim @newest(frame.sensor) == (old self).newest(frame.sensor)
@@ -493,22 +533,22 @@ pub fn Coordinator.hear(
     :newest_report | :repeat => {
       record.note_transmission(
         frame.counter, frame.payload, reception.ended_at, reception.snr, frame.tuning,
-        @settings.max_silence,
+        @settings.max_silence, now,
       )
       record.serial = @inbox.open(frame, reception, arrival.is_new_report, now)
       if arrival.is_new_report { :new_report } else { :repeat }
     }
     :overtaken_report => {
-      record.counters.mark(frame.counter)
+      record.note_overtaken(frame.counter, reception.ended_at)
       _ = @inbox.open(frame, reception, is_new_report: true, now: now)
       :new_report
     }
-    :latest_again => match @inbox.merge(record.serial, frame, reception) {
+    :newest_again => match @inbox.merge(record.serial, frame, reception) {
       :merged => {
         record.history.improve(reception.snr, frame.tuning)
         :merged
       }
-      :too_late | :same_gateway => :duplicate
+      :too_late | :different_time | :same_gateway => :duplicate
       :different_frame => fail :conflicting_copy
     }
     :earlier_again => :duplicate
@@ -864,7 +904,14 @@ pub spec fn Coordinator.awaits(self, address: u32, counter: u32) -> Bool {
 }
 
 pub spec fn Coordinator.predates_restart(self, address: u32, ended_at: Moment) -> Bool {
-  @sensors.get(address) is some(record) and ended_at < record.counting_since
+  @sensors.get(address) is some(record)
+    and record.counters.were_restarted
+    and ended_at < record.counting_since
+}
+
+// A copy that ended before this is from before the sensor was last restarted or restored.
+pub spec fn Coordinator.counting_since(self, address: u32) -> Moment {
+  @sensors.get(address)?.counting_since else radio.long_ago
 }
 
 // Whether this is too early for any report but the first that was taken since the restart.
@@ -920,6 +967,11 @@ pub spec fn Coordinator.newest(self, address: u32) -> u32? {
 // The time from which this sensor's next repeat would be measured.
 pub spec fn Coordinator.heard_until(self, address: u32) -> Moment {
   @sensors.get(address)?.ended_at else @removed_until
+}
+
+// Whether a transmission that was taken would now be from the future.
+pub spec fn Coordinator.is_set_back_at(self, now: Moment) -> Bool {
+  @removed_until - now >= 1s or any _, record in @sensors { record.ended_at - now >= 1s }
 }
 
 // Whether the uplink's serial has been given out.

@@ -153,6 +153,15 @@ pub fn follow_copies(
 
   var server = Coordinator(settings), clock = long_ago, is_taken = false
   for call in calls {
+    invariant not server.is_set_back_at(clock)
+    invariant if is_taken {
+      is_behind = server.counting_since(address) - from >= 1s
+      is_remembered = server.heard_until(address) >= from
+        or (is_behind and server.newest(address) is some(newest) and newest > counter)
+      (is_behind and server.predates_restart(address, from))
+        or (server.knows(address) and not server.awaits(address, counter) and is_remembered)
+    }
+
     if call is :hear(_, _, now) {
       if now < clock { continue }
       clock = now

@@ -45,7 +45,8 @@ pub type Uplink {
   pub readonly serial: Serial,
   first_heard: Moment,
 
-  // The frame's flag and a repeat's payload, which are only kept to compare its copies with.
+  // The first copy's time and flag, and a repeat's payload, which are kept to compare others with.
+  ended_at: Moment,
   confirms: Bool,
   repeated: List<u8>,
 }
@@ -61,7 +62,7 @@ pub type Uplink {
 pub type Inbox { waiting: Deque<Uplink> = Deque(), taken: Size = 0 }
   claim every place, uplink in @items() { uplink.serial == @taken + place + 1 }
 
-pub type Merge = merged | too_late | same_gateway | different_frame
+pub type Merge = merged | too_late | different_time | same_gateway | different_frame
 
 pub fn Inbox.new() -> Inbox { Inbox {} }
 
@@ -92,6 +93,7 @@ pub fn Inbox.open(
     receptions: [reception],
     serial,
     first_heard: now,
+    ended_at: reception.ended_at,
     confirms: frame.confirms,
     repeated: if is_new_report { [] } else { copy frame.payload },
   })
@@ -111,12 +113,15 @@ pub fn Inbox.merge(edit self, serial: Serial, frame: Frame, reception: Reception
   // A copy is only turned away for the reason that's given.
   claim match (old self).find(serial) {
     none => result == :too_late
+    some(uplink) if not uplink.coincides_with(reception) => result == :different_time
     some(uplink) if not uplink.agrees_with(frame) => result == :different_frame
     some(uplink) if uplink.was_heard_by(reception.gateway) => result == :same_gateway
     else => result == :merged
   }
 
   edit uplink = @waiting.get(serial - @taken - 1) else return :too_late
+  gap = reception.ended_at - uplink.ended_at
+  if not -clock_tolerance < gap < clock_tolerance { return :different_time }
   if not uplink.matches(frame) { return :different_frame }
   if uplink.receptions.any(other => other.gateway == reception.gateway) { return :same_gateway }
   rank = uplink.receptions.count(other => other.snr >= reception.snr)
@@ -196,6 +201,7 @@ pub spec fn Inbox.extends(
     and uplink.agrees_with(frame)
     and uplink.receptions == [reception]
     and uplink.first_heard == now
+    and uplink.ended_at == reception.ended_at
 }
 
 // Whether it's `before` with this copy added to one uplink, behind those that were as strong.
@@ -210,6 +216,7 @@ pub spec fn Inbox.has_merged(
   later = @find(serial) else return false
   @taken == before.taken
     and @items() == before.items().with_item_at(serial - @taken - 1, later)
+    and earlier.coincides_with(reception)
     and earlier.agrees_with(frame)
     and later.differs_only_in_receptions(earlier)
     and any rank in 0..later.receptions.size {
@@ -223,6 +230,11 @@ pub spec fn Inbox.has_merged(
 
 spec fn Uplink.differs_only_in_receptions(self, other: Uplink) -> Bool {
   self == Uplink { ..other, receptions: @receptions }
+}
+
+// Whether this ended within a second of the first copy.
+pub spec fn Uplink.coincides_with(self, reception: Reception) -> Bool {
+  -1s < reception.ended_at - @ended_at < 1s
 }
 
 pub spec fn Uplink.agrees_with(self, frame: Frame) -> Bool {

@@ -20,14 +20,14 @@ pub data Sensor {
   // padding.
   checksum: u32 = 0,
 
-  // When its latest transmission ended.
+  // When the latest of the transmissions that were taken ended, whatever its counter.
   ended_at: Moment = long_ago,
 
-  // The uplink for that transmission, or `no_serial` if there's none left to answer.
+  // The latest uplink for its newest report, or `no_serial` if there's none left to answer.
   serial: Serial = no_serial,
 
-  // A copy that ended before this was numbered before the counter last started again. The first
-  // report since then ended at most a second later.
+  // A copy that ended before this is from before its counters were last restarted or restored. The
+  // first report after a restart ended at most a second later.
   counting_since: Moment = long_ago,
 }
 
@@ -41,7 +41,7 @@ pub table Arrival   | is_new_report: Bool {
   newest_report     | true
   overtaken_report  | true
   repeat            | false
-  latest_again      | false
+  newest_again      | false
   earlier_again     | false
   too_old           | false
   counter_went_back | false
@@ -51,9 +51,9 @@ pub table Arrival   | is_new_report: Bool {
 // report can seem to end up to a second after the first new one, so until then only that one's
 // copies are let in.
 pub fn Sensor.keeps_out(self, counter: u32, ended_at: Moment) -> Bool {
-  if ended_at < @counting_since { return true }
-  if not @counters.were_restarted or @counters.is_empty() { return false }
-  ended_at - @counting_since < 2 * clock_tolerance and not @counters.is_lowest(counter)
+  if not @counters.were_restarted { return false }
+  is_first = @counters.is_empty() or @counters.is_lowest(counter)
+  ended_at - @counting_since < if is_first { 0s } else { 2 * clock_tolerance }
 }
 
 // Only a counter that hasn't been seen makes a new report, so a wrong clock can't deliver one
@@ -61,16 +61,15 @@ pub fn Sensor.keeps_out(self, counter: u32, ended_at: Moment) -> Bool {
 pub fn Sensor.classify(self, counter: u32, ended_at: Moment) -> Arrival {
   claim result.is_new_report
     == (@counters.status(counter) == :unseen
-      and (counter >= @counters.newest or ended_at - @ended_at < 1s))
+      and (counter >= @counters.newest or ended_at - @ended_at < 1s or ended_at < @counting_since))
 
   is_newest = counter >= @counters.newest
   is_later = ended_at - @ended_at >= clock_tolerance
-  is_earlier = @ended_at - ended_at >= clock_tolerance
-  if is_later and not is_newest { return :counter_went_back }
+  if is_later and not is_newest and ended_at >= @counting_since { return :counter_went_back }
   match @counters.status(counter) {
     :unseen => if is_newest { :newest_report } else { :overtaken_report }
-    :seen if is_later => :repeat
-    :seen => if is_newest and not is_earlier { :latest_again } else { :earlier_again }
+    :seen if is_newest => if is_later { :repeat } else { :newest_again }
+    :seen => :earlier_again
     :forgotten => :too_old
   }
 }
@@ -90,18 +89,43 @@ pub fn Sensor.note_transmission(
   snr: Snr,
   tuning: Tuning,
   max_silence: Duration,
+  now: Moment,
 ) {
   require counter >= @counters.newest
 
-  if @counters.were_restarted and @counters.is_empty() {
-    @counting_since = max(@counting_since, ended_at - clock_tolerance)
-  }
-
-  @counters.mark(counter)
   if ended_at - @ended_at > max_silence { @history = History() }
   @history.add(snr, tuning)
-  @ended_at = ended_at
+  @note_time(ended_at, now)
+  @counters.mark(counter)
   @checksum = crc.crc32(0, payload)
+}
+
+// A higher counter needn't be a later transmission, since it may be from before a restart that
+// wasn't noticed. The later one's time has to be kept, or its next copy would pass for a restart.
+fn Sensor.note_time(edit self, ended_at: Moment, now: Moment) {
+  if @counters.is_empty() {
+    @ended_at = ended_at
+    if @counters.were_restarted {
+      @counting_since = max(@counting_since, ended_at - clock_tolerance)
+    }
+  } else if @ended_at - now >= clock_tolerance {
+    // The clocks have been set back, and the old times would hide its repeats and restarts.
+    @ended_at = ended_at
+    if not @counters.were_restarted { @counting_since = long_ago }
+  } else if @counting_since - @ended_at >= clock_tolerance {
+    // It was restored with what may be another sensor's time, which `counting_since` still covers.
+    @ended_at = ended_at
+  } else {
+    @ended_at = max(@ended_at, ended_at)
+  }
+}
+
+// Notes a report that came in after one with a higher counter.
+pub fn Sensor.note_overtaken(edit self, counter: u32, ended_at: Moment) {
+  require @counters.status(counter) == :unseen
+
+  @counters.mark(counter)
+  @ended_at = max(@ended_at, ended_at)
 }
 
 // Returns how it should speak, which is `current` if it's to be told nothing. Even a pin has to

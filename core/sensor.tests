@@ -16,9 +16,9 @@ test arrival {
   99, 11_000  => :counter_went_back
   37, 5_000   => :overtaken_report
   100, 11_000 => :repeat
-  100, 10_999 => :latest_again
-  100, 9_001  => :latest_again
-  100, 9_000  => :earlier_again
+  100, 10_999 => :newest_again
+  100, 9_001  => :newest_again
+  100, 9_000  => :newest_again
   98, 5_000   => :earlier_again
   98, 10_000  => :earlier_again
   36, 5_000   => :too_old

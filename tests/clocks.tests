@@ -38,3 +38,19 @@ test "asking how much airtime a gateway will have doesn't silence it until then"
   expect server.airtime_left(0, at(7_200_000)) == 36s
   expect server.airtime_left(0, at(300)) == 36s - 991_232us
 }
+
+test "after the clocks are set back, a sensor's copies, repeats and restart are told apart" {
+  var server = network()
+  server.hear(asking, via(0, 3_600_000), at(3_600_000))
+  if each(false, true) {
+    expect server.remove_sensor(1) and server.add_sensor(1, last_counter: 0)
+  }
+
+  next = Frame { ..asking, counter: 1 }
+  expect server.hear(next, via(0, 0), at(0)) == :new_report
+  expect server.hear(next, via(1, 0), at(10)) == :merged
+  expect server.hear(next, via(0, 5000), at(5000)) == :repeat
+  expect server.hear(asking, via(0, 9000), at(9000)) fails :counter_went_back
+  expect server.restart_sensor(1, at(9000))
+  expect server.hear(asking, via(0, 9000), at(9000)) == :new_report
+}

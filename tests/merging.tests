@@ -53,6 +53,23 @@ test "a report that was overtaken is still delivered, once" {
   expect drain(edit server, at(61_000)).map(uplink => uplink.counter) == [8, 7]
 }
 
+test "copies merge within a second of the first, even if a lower counter ended later" {
+  var server = network()
+  server.hear(report(6), via(0, each(0, 10_500, 40_000)), at(40_000))
+  expect server.hear(report(7), via(0, 10_000), at(50_000)) == :new_report
+  expect server.hear(report(7), via(1, 9000), at(50_010)) == :duplicate
+  expect server.hear(report(7), via(1, 9001, 9.0), at(50_020)) == :merged
+  expect server.hear(report(7), via(2, 10_999), at(50_030)) == :merged
+}
+
+test "a repeat from before the sensor's latest transmission is a duplicate, and isn't merged" {
+  var server = network()
+  server.hear(report(6), via(0, 40_000), at(40_000))
+  server.hear(report(7), via(0, 10_000), at(50_000))
+  expect server.hear(report(7), via(1, each(11_000, 40_000, 40_999)), at(50_010)) == :duplicate
+  expect server.hear(report(7), via(1, 41_000), at(50_020)) == :repeat
+}
+
 test "a repeat comes out without its payload" {
   var server = network()
   server.hear(report(7), via(0, 0), at(10))

@@ -34,6 +34,14 @@ test "restarting again for each copy that was rejected changes nothing" {
   expect server.hear(report(0), via(1, 10_000), at(10_100)) == :merged
 }
 
+test "a new sensor's restart is noticed in a backlog from before another sensor was removed" {
+  var server = network()
+  server.hear(Frame { ..report(0), sensor: 2 }, via(0, 60_000), at(60_000))
+  expect server.remove_sensor(2) and server.remove_sensor(1) and server.add_sensor(1)
+  server.hear(report(3), via(0, 10_000), at(61_000))
+  expect server.hear(report(0), via(0, 20_000), at(61_000)) fails :counter_went_back
+}
+
 data Copy { now_ms: Int, counter: u32, number: u8, reception: Reception }
 
 // Forty reports from a sensor that often loses power, through gateways whose clocks are 999 ms
