@@ -24,7 +24,7 @@ The owner has confirmed each of these answers.
 - **Should a message that doesn't fit be given up early?** It isn't. One that's too long for its sensor's rate holds up those behind it until it expires or is cancelled.
 
 ## What must always hold
-1. Each report reaches the application once, however many gateways heard it and however often the sensor repeated it.
+1. Each report reaches the application once, however many gateways heard it and however often the sensor repeated it. README.md gives the limits around a sensor's restart.
 2. A reply begins while its sensor is listening, and a transmission gets at most one reply.
 3. No gateway transmits for longer than its allowance, in any stretch of time as long as its period.
 4. No gateway is asked to send two replies at once.

@@ -44,7 +44,7 @@ It prints `7: dry`, and then `gateway 1 replies 1s later`.
 | `Coordinator(settings)` | `Settings` has the time to wait for copies (200 ms), the time to reach a gateway (100 ms), a window's length (20 ms), the margin (5 dB) and the silence that ends a history (7 days). |
 | `add_gateway(allowance)` | Returns the gateway's number. The default allowance is 36 s in any hour. |
 | `add_sensor(address, last_counter)`, `remove_sensor(address)` | Only sensors that were added are heard. |
-| `restart_sensor(address, ended_at)` | For a sensor whose counter has started again, which `hear` rejects with `:counter_went_back`. Pass that copy's time, and then hear it again. A replayed frame is rejected in the same way, and so is an old report's slow copy after the server restarts, so only do this if you believe that the sensor restarted. |
+| `restart_sensor(address, ended_at)` | For a sensor whose counter has started again, which `hear` rejects with `:counter_went_back`. Pass that copy's time, and then hear it again. A replay of any report but the newest is rejected in the same way, and so is an old report's slow copy after the server restarts, so only do this if you believe that the sensor restarted. |
 | `hear(frame, reception, now)` | Takes one gateway's copy. It fails with a `Rejection`, such as `:unknown_sensor`. |
 | `next_uplink(now)`, `next_due()` | Return the next merged uplink, and when it's due. Its `report` is none if the sensor is only repeating itself. |
 | `reply(uplink, now, message)` | Books an acknowledgment, a message and a new tuning, as needed. Call it for every uplink, even with no message, or sensors are never acknowledged, tuned or sent their queued messages. It fails with a `Refusal`, such as `:no_room`. |
@@ -52,9 +52,20 @@ It prints `7: dry`, and then `gateway 1 replies 1s later`.
 
 A sensor listens 1 s after it transmits, at its own rate, and again after 2 s, at the slowest rate. A gateway is deaf while it transmits, so a reply goes in the quick first window if any gateway that heard the sensor has room, and the strongest of those sends it.
 
-The state is in memory. After the server restarts, give `add_sensor` the highest counter that you stored, so that no report comes twice. Earlier ones that are still on their way are then dropped too. Allowances start full, so hold back replies for one period if they must hold across the restart. To restore a sensor that you removed, give the highest counter that `hear` took, since that report may still be waiting.
+The state is in memory. After the server restarts, give `add_sensor` the highest counter that you stored since that sensor last restarted, so that no report comes twice. Earlier ones that are still on their way are then dropped too. Allowances start full, so hold back replies for one period if they must hold across the restart. To restore a sensor that you removed, give the highest counter that `hear` took, since that report may still be waiting.
 
 A gateway's clock may be up to a second ahead of yours. The coordinator allows for as much of that as it can see, but the time that a first copy takes to come in hides the rest. If clocks can run ahead, add that time to `lead_time`.
+
+## When a sensor restarts
+`hear` rejects a copy with `:counter_went_back` if it ended a second or more after the sensor's latest transmission, and has a counter below the newest, or the newest with another payload. Call `restart_sensor` with that copy's time, and pass it again before any other. While the clocks agree to within a second and aren't set back, no transmission then delivers its report twice, and no report from before that copy confirms a message.
+
+Counters and times can't reveal every restart, so these limits remain:
+- **A restart goes unnoticed** if the first new report that's heard has a higher counter than the old ones, or the newest one's counter and payload. Nor is it shown by a copy that ended before the sensor's latest transmission, or less than a second after, as in a backlog or once the clocks are set back. For a restored sensor, that includes the latest transmission of any sensor that had been removed. A later report still shows the restart, if its counter is below the newest.
+- **A report can be lost.** Until the restart is noticed, a new report whose counter was heard before passes for a duplicate or a repeat, with no rejection. Afterward, any other report is `:too_old` if it ended before the one that showed the restart, or less than a second after, whether it's old or new. After a quick restart, that's up to two seconds.
+- **A report can come again by a repeat.** If it was delivered before the restart was noticed, and an old report has a higher counter, the sensor's repeat of it shows the restart, and is delivered too.
+- **A message can be wrongly confirmed** while the restart is unnoticed. If it was sent in reply to a new report, an old report's slow copy with the flag and a higher counter confirms it, though it may never have arrived.
+
+Removing a sensor forgets its restarts, so an old report's slow copy can be taken again once it's added back.
 
 ## Queueing a message
 Queue a message once, and you're told how it ended. `reply` sends it, and a later report confirms it.

@@ -172,6 +172,35 @@ test "a further copy of an overtaken report doesn't restart its sensor" {
   expect caller.restarts == 0 and caller.delivered == ["old 3", "new 0"]
 }
 
+// The next three are the limits that README.md gives.
+
+test "a restart that's only in a backlog goes unnoticed, and its reports pass for duplicates" {
+  var caller = Caller {}
+  caller.pass_on_hourly([0, 1])
+  caller.pass_on(report(2, "new 2"), heard(0, hour(4)))
+  expect caller.pass_on(report(0, "new 0"), heard(1, hour(2)), hour(5)) == :duplicate
+  expect caller.restarts == 0
+}
+
+test "a report that was delivered before its restart was noticed comes again by a repeat" {
+  var caller = Caller {}
+  caller.pass_on_hourly([3])
+  for after in [900ms, 5s] {
+    caller.pass_on(report(0, "new 0"), heard(0, hour(3) + after))
+  }
+
+  expect caller.restarts == 1 and caller.delivered == ["old 3", "new 0", "new 0"]
+}
+
+test "while a restart is unnoticed, an old report can confirm a message" {
+  var caller = Caller {}
+  caller.pass_on_hourly([0])
+  _ = caller.server.queue_message(7, "shut", hour(24), hour(3))
+  caller.pass_on(report(1, "new 1"), heard(0, hour(4)))
+  caller.pass_on(Frame { ..report(2, "old 2"), confirms: true }, heard(1, hour(2)), hour(5))
+  expect caller.server.collect_outcomes(hour(6)).map(outcome => outcome.ending) == [:confirmed]
+}
+
 // `transmission` and `report` count them all, across restarts.
 data Copy { now_ms: Int, transmission: Int, report: u8, counter: u32, reception: Reception }
 
