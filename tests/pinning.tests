@@ -148,6 +148,20 @@ test "only the latest pin is told, and only to its own sensor" {
   expect exchange(edit server, Frame { ..from_7(1), sensor: 8 }, hour(2)) is none
 }
 
+test "a softer pin is told at once if it's no faster and carries as far" {
+  var server = network()
+  pin = each(Tuning { ..sf12, softness: 1 }, Tuning { ..sf11, softness: 5 })
+  server.pin_tuning(7, pin)
+  expect report(edit server, 0, sf7, each(Snr(0.0), Snr(-7.5)))?.contents.tuning == pin
+}
+
+test "a pin isn't told at once if it carries less far, or is faster though it carries farther" {
+  var server = network()
+  (heard, pin) = each((sf7, Tuning { ..sf11, softness: 6 }), (Tuning { ..sf12, softness: 7 }, sf11))
+  server.pin_tuning(7, pin)
+  expect report(edit server, 0, heard, 0.0) is none
+}
+
 test "a pin that's faster or softer waits for a full history, and again after a restart" {
   var server = network()
   pin = each(sf7, Tuning { ..sf10, softness: 1 }, Tuning { ..sf12, softness: 1 })
