@@ -995,7 +995,7 @@ spec fn Coordinator.has_set_pin(self, before: Coordinator, address: u32, pin: Tu
 spec fn Coordinator.due_tuning(self, uplink: Uplink) -> Tuning? {
   record = try @sensors.get(uplink.sensor)
   if record.pin is some(pin) {
-    is_safe = not signal.is_faster_or_softer(pin, uplink.tuning)
+    is_safe = not signal.needs_margin(pin, uplink.tuning)
       or (record.history.size == 16 and record.history.leaves(pin, @settings.margin))
     return if is_safe and pin != uplink.tuning { pin } else { none }
   }

@@ -95,8 +95,7 @@ pub fn History.advise(self, current: Tuning, margin: Margin) -> Tuning {
 
 // Whether a sensor that's heard at `current` may be told to use `wanted`.
 pub fn History.allows(self, current: Tuning, wanted: Tuning, margin: Margin) -> Bool {
-  claim result
-    == (not is_faster_or_softer(wanted, current) or (@size == 16 and @leaves(wanted, margin)))
+  claim result == (not needs_margin(wanted, current) or (@size == 16 and @leaves(wanted, margin)))
 
   if Int(wanted.rate) <= Int(current.rate) and wanted.softness <= current.softness { return true }
   @size == history_size and needed_level(wanted) <= @weakest() - margin
@@ -183,8 +182,10 @@ pub spec fn History.headroom(self, age: Int, tuning: Tuning) -> Int {
   @at(age) - 20 * tuning.softness - (-200 + 25 * Int(tuning.rate))
 }
 
-pub spec fn is_faster_or_softer(tuning: Tuning, than: Tuning) -> Bool {
-  Int(tuning.rate) > Int(than.rate) or tuning.softness > than.softness
+// Whether a tuning is faster than the one that was heard, or doesn't carry as far.
+pub spec fn needs_margin(tuning: Tuning, heard: Tuning) -> Bool {
+  steps_slower = Int(heard.rate) - Int(tuning.rate)
+  steps_slower < 0 or 25 * steps_slower < 20 * (tuning.softness - heard.softness)
 }
 
 pub spec fn at_full_power(snr: Snr, tuning: Tuning) -> Int { snr.units + 20 * tuning.softness }

@@ -27,9 +27,9 @@ pub fn advice(levels: [i32], current: Tuning, margin: Margin) -> Tuning {
   tuning
 }
 
-// Whether a sensor may be told to change from `current` to `wanted`.
+// Whether a sensor may be told to change from `current` to the pin `wanted`.
 pub fn is_safe(levels: [i32], current: Tuning, wanted: Tuning, margin: Margin) -> Bool {
-  needs_margin = Int(wanted.rate) > Int(current.rate) or wanted.softness > current.softness
+  needs_margin = Int(wanted.rate) > Int(current.rate) or headroom(0, wanted) < headroom(0, current)
   not needs_margin
     or levels.last_items(16).count(level => headroom(reading(level), wanted) >= margin.units) == 16
 }
