@@ -1,8 +1,7 @@
 # Notes
 
 ## Open questions
-This came up with pins, and was answered without the owner.
-- **May a pin speed a sensor up without the margin?** It doesn't. The ticket has a pinned sensor told its pin whenever it's heard at another tuning. But SPEC.md and rule 5 below only let a sensor be sped up with the margin, and the ticket doesn't lift that. A sensor that's told a tuning at which no gateway hears it can't be told to come back. So any pin is taken, but one that's faster or softer than the sensor was heard waits for the margin, even if it's slower as well as softer. Meanwhile rule 10 keeps out every other tuning, even if the signal fades. To have such a pin sent at once, SPEC.md and rule 5 need an exception for pins.
+None.
 
 ## Decided
 The owner has confirmed each of these answers.
@@ -22,13 +21,14 @@ The owner has confirmed each of these answers.
 - **Is a removed sensor's overdue message expired or cancelled?** `remove_sensor` isn't given the time, so it's cancelled unless an earlier call had shown that its time was up. Collecting the outcomes just before the removal settles it.
 - **Can an old sensor's slow report confirm a new sensor's message?** Yes, if the sensor was removed and added back with a lower counter or none, since "later" goes by the counter alone. That's the same slow copy that's delivered again, and `restart_sensor` keeps it out. Going by the time too would lose real confirmations when clocks are set back.
 - **Should a message that doesn't fit be given up early?** It isn't. One that's too long for its sensor's rate holds up those behind it until it expires or is cancelled.
+- **May a pin be told without the margin?** Only if it's no faster than the sensor was heard, and carries at least as far. Any other waits, since a sensor that no gateway hears can't be told to come back. Meanwhile rule 10 keeps out every other tuning, even if the signal fades.
 
 ## What must always hold
 1. Each report reaches the application once, however many gateways heard it and however often the sensor repeated it. README.md gives the limits around a sensor's restart.
 2. A reply begins while its sensor is listening, and a transmission gets at most one reply.
 3. No gateway transmits for longer than its allowance, in any stretch of time as long as its period.
 4. No gateway is asked to send two replies at once.
-5. A sensor is told to speak faster or more softly only if its recent signal history leaves the required margin there.
+5. A sensor is told to speak faster or more softly only if its recent signal history leaves the required margin there. The one exception is a pin that's no faster than the sensor was heard and carries at least as far, where each step slower gains 2.5 dB, and each step softer costs 2 dB.
 6. A sensor takes one small record, however much it reports.
 7. Every queued message ends in exactly one outcome, and is never sent after that.
 8. A message is called confirmed only if a new report, later than a sending of that very message, carried the flag.

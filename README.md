@@ -150,7 +150,7 @@ fn main() {
 ```
 It prints `report 0 is told sf12`, and nothing more, though the signal is strong.
 
-**A pin that's faster or softer than the sensor was heard waits for the margin.** It's only sent once the last 16 readings all leave the margin there, since a sensor that can't be heard can't be told to come back. Until then the sensor is told no tuning at all, even if it fades. A pin that's neither, such as SF12 at full power, needs no history. To see whether a sensor is using its pin, compare it with `uplink.tuning`.
+**A pin that's faster than the sensor was heard, or doesn't carry as far, waits for the margin.** It's only sent once the last 16 readings all leave the margin there, since a sensor that can't be heard can't be told to come back. Until then the sensor is told no tuning at all, even if it fades. Any other pin is told at once. Each step slower gains 2.5 dB, and each step softer costs 2 dB, so from SF7 at full power, SF11 needs no history up to softness 5. To see whether a sensor is using its pin, compare it with `uplink.tuning`.
 
 | Call | What it does |
 |-|-|
@@ -211,7 +211,7 @@ The proofs take a frame's size and airtime as the code works them out. Those for
 - With no outcome waiting, `next_outcome_due` is the first moment at which a message runs out of time. That a waiting one is due at once is only tested.
 
 **Tuning**
-- A sensor is told to speak faster or more softly only if all 16 readings in its history leave the margin there. That goes for a pin too. A reading is the best of the copies that were merged, and a report that nobody heard doesn't count against the sensor.
+- A sensor is told to speak faster or more softly only if all 16 readings in its history leave the margin there. That goes for a pin too, unless it's no faster and carries at least as far. A reading is the best of the copies that were merged, and a report that nobody heard doesn't count against the sensor.
 - Each transmission adds one reading, unless it was overtaken. Only a merged copy can raise that reading, and nothing else adds one. A silence longer than `max_silence` starts the history again.
 - With no pin, the advice should be the fastest rate that a full history allows. That's only proved for the power that the sensor is using, so **one that's unpinned from a slow, soft pin can stay slow** (bug 2 in REVIEWS.md).
 - With no pin, if a reading has lost more than half of the margin, the advice is a tuning that gets the margin back, or else the one that carries the farthest. Only then is a sensor made louder or slower, in that order, and by no more than it needs.
@@ -219,7 +219,7 @@ The proofs take a frame's size and airtime as the code works them out. Those for
 
 **Pins**
 - Whatever calls are made, a sensor is told no tuning but the last that it was pinned to, until it's unpinned or removed. One that's heard at its pin is told none.
-- One that's heard at another tuning is due its pin, unless that's faster or softer and a full history doesn't leave the margin there. It's then only left out or put off as any tuning is, above.
+- One that's heard at another tuning is due its pin, unless that's faster or carries less far, and a full history doesn't leave the margin there. It's then only left out or put off as any tuning is, above.
 - A sensor is added with no pin, and only pinning, unpinning or removing that very sensor changes its pin. Pinning is refused just for an unknown sensor, and unpinning just for one with no pin, and a refusal changes nothing.
 - Pinning and unpinning change no reading, counter, waiting report, message or allowance. A sensor with no pin is due the automatic advice, whatever pins it had before or others have.
 

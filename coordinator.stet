@@ -319,8 +319,8 @@ pub fn Coordinator.restart_sensor(edit self, address: u32, ended_at: Moment) -> 
 // Chooses how a sensor speaks, in place of any earlier pin. Returns false, and changes nothing, if
 // the sensor hasn't been added.
 //
-// `reply` tells the sensor its pin, and no other tuning. A pin that's faster or softer than the
-// sensor was heard waits until a full history leaves the margin there.
+// `reply` tells the sensor its pin, and no other tuning. A pin that's faster than the sensor was
+// heard, or doesn't carry as far, waits until a full history leaves the margin there.
 pub fn Coordinator.pin_tuning(edit self, address: u32, tuning: Tuning) -> ignorable Bool {
   claim result == (old self).knows(address)
   claim if result { @has_set_pin(old self, address, tuning) } else { identical(self, old self) }
@@ -666,10 +666,12 @@ pub fn Coordinator.reply(edit self, uplink: Uplink, now: Moment, message: [u8] =
   // A transmission is answered once.
   claim if sent is not none { (old self).may_answer(uplink) and not @may_answer(uplink) }
 
-  // A sensor is sped up, or made softer, only if a full history leaves the margin there.
+  // A sensor is sped up, or made softer, only if a full history leaves the margin there. The one
+  // exception is a pin that's no faster and carries at least as far.
   claim if sent is some(downlink)
       and downlink.contents.tuning is some(tuning)
-      and (Int(tuning.rate) > Int(uplink.tuning.rate) or tuning.softness > uplink.tuning.softness) {
+      and (Int(tuning.rate) > Int(uplink.tuning.rate) or tuning.softness > uplink.tuning.softness)
+      and (@pinned_tuning(uplink.sensor) is none or signal.needs_margin(tuning, uplink.tuning)) {
     @sensors.get(uplink.sensor) is some(known)
       and known.history.size == 16
       and known.history.leaves(tuning, @settings.margin)

@@ -128,8 +128,8 @@ pub fn Sensor.note_overtaken(edit self, counter: u32, ended_at: Moment) {
   @ended_at = max(@ended_at, ended_at)
 }
 
-// Returns how it should speak, which is `current` if it's to be told nothing. Even a pin has to
-// wait for the margin, since a sensor that no gateway can hear can't be told to come back.
+// Returns how it should speak, which is `current` if it's to be told nothing. Even a pin may have
+// to wait for the margin, since a sensor that no gateway can hear can't be told to come back.
 pub fn Sensor.advise(self, current: Tuning, margin: Margin) -> Tuning {
   pin = @pin else return @history.advise(current, margin)
   if @history.allows(current, pin, margin) { pin } else { current }

@@ -97,7 +97,13 @@ pub fn History.advise(self, current: Tuning, margin: Margin) -> Tuning {
 pub fn History.allows(self, current: Tuning, wanted: Tuning, margin: Margin) -> Bool {
   claim result == (not needs_margin(wanted, current) or (@size == 16 and @leaves(wanted, margin)))
 
-  if Int(wanted.rate) <= Int(current.rate) and wanted.softness <= current.softness { return true }
+  // A sensor that has the margin keeps it.
+  claim if result and @leaves(current, margin) { @leaves(wanted, margin) }
+
+  if Int(wanted.rate) <= Int(current.rate) and needed_level(wanted) <= needed_level(current) {
+    return true
+  }
+
   @size == history_size and needed_level(wanted) <= @weakest() - margin
 }
 

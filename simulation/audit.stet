@@ -266,7 +266,8 @@ fn Audit.note_downlink(edit self, downlink: Downlink, now: Moment) {
   )
 
   if downlink.contents.tuning is some(tuning)
-      and (Int(tuning.rate) > Int(latest.tuning.rate) or tuning.softness > latest.tuning.softness) {
+      and (plain.needs_margin(latest.tuning, tuning)
+        or (log.pin is none and tuning.softness > latest.tuning.softness)) {
     needed = @settings.margin.units
     is_safe = log.levels.size >= 16
       and log.levels.last_items(16).all(level => plain.headroom(level, tuning) >= needed)

@@ -29,9 +29,13 @@ pub fn advice(levels: [i32], current: Tuning, margin: Margin) -> Tuning {
 
 // Whether a sensor may be told to change from `current` to the pin `wanted`.
 pub fn is_safe(levels: [i32], current: Tuning, wanted: Tuning, margin: Margin) -> Bool {
-  needs_margin = Int(wanted.rate) > Int(current.rate) or headroom(0, wanted) < headroom(0, current)
-  not needs_margin
+  not needs_margin(current, wanted)
     or levels.last_items(16).count(level => headroom(reading(level), wanted) >= margin.units) == 16
+}
+
+// Whether `wanted` is faster than `current`, or doesn't carry as far.
+pub fn needs_margin(current: Tuning, wanted: Tuning) -> Bool {
+  Int(wanted.rate) > Int(current.rate) or headroom(0, wanted) < headroom(0, current)
 }
 
 // A level, rounded down to half a decibel.

@@ -162,9 +162,9 @@ test "a pin isn't told at once if it carries less far, or is faster though it ca
   expect report(edit server, 0, heard, 0.0) is none
 }
 
-test "a pin that's faster or softer waits for a full history, and again after a restart" {
+test "a pin that carries less far waits for a full history, and again after a restart" {
   var server = network()
-  pin = each(sf7, Tuning { ..sf10, softness: 1 }, Tuning { ..sf12, softness: 1 })
+  pin = each(sf7, Tuning { ..sf10, softness: 1 }, Tuning { ..sf12, softness: 3 })
   server.pin_tuning(7, pin)
   for n in 0..15 { expect report(edit server, n, sf10) is none }
   expect report(edit server, 15, sf10)?.contents.tuning == pin
