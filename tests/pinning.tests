@@ -207,3 +207,21 @@ test "a sensor that fades for six hours a day loses no reports once it's pinned 
 
   expect lost == if is_pinned { 0 } else { 180 }
 }
+
+test "a sensor that's unpinned from a slow, soft pin is sped up, though that makes it louder" {
+  (snr, told) =
+    each((Snr(-14.0), Tuning { ..sf7, softness: 1 }), (Snr(-19.0), Tuning { rate: :sf8 }))
+  var server = network()
+  pin = Tuning { ..sf12, softness: 7 }
+  server.pin_tuning(7, pin)
+  for n in 0..20 { expect report(edit server, n, pin, snr) is none }
+  server.unpin_tuning(7)
+  expect report(edit server, 20, pin, snr)?.contents.tuning == told
+}
+
+test "a slow, soft sensor that was never pinned is sped up once its history is full" {
+  var server = network()
+  soft = Tuning { ..sf12, softness: 7 }
+  for n in 0..15 { expect report(edit server, n, soft, -14.0) is none }
+  expect report(edit server, 15, soft, -14.0)?.contents.tuning == Tuning { ..sf7, softness: 1 }
+}
