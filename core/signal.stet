@@ -45,12 +45,13 @@ pub fn History.advise(self, current: Tuning, margin: Margin) -> Tuning {
     @size == history_size and @leaves(result, margin)
   }
 
-  // And it is faster whenever they do.
-  claim every rate: Rate {
-    if @size == history_size and @leaves(Tuning { ..current, rate }, margin) {
-      Int(result.rate) >= Int(rate)
-    }
+  // And it is faster whenever they do, at any power.
+  claim every other: Tuning {
+    if @size == history_size and @leaves(other, margin) { Int(result.rate) >= Int(other.rate) }
   }
+
+  // Short of the fastest rate, it's sped up at full power.
+  claim if Int(result.rate) > Int(current.rate) { result.rate == :sf7 or result.softness == 0 }
 
   // A sensor that has the margin keeps it.
   claim if @leaves(current, margin) { @leaves(result, margin) }

@@ -14,7 +14,15 @@ pub fn advice(levels: [i32], current: Tuning, margin: Margin) -> Tuning {
   lowest = levels.last_items(16).min() else return current
   weakest = reading(lowest)
   var tuning = current
-  if 2 * headroom(weakest, current) < margin.units {
+
+  // If it can go any faster at full power, it goes on from there.
+  if levels.size >= 16
+      and Rate.all.get(Int(current.rate) + 1) is some(rate)
+      and headroom(weakest, Tuning { rate }) >= margin.units {
+    tuning = Tuning { rate }
+  }
+
+  if 2 * headroom(weakest, tuning) < margin.units {
     while headroom(weakest, tuning) < margin.units and farther(tuning) is some(next) {
       tuning = next
     }
