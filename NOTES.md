@@ -50,7 +50,8 @@ The owner has confirmed each of these answers.
 - The first report that's taken after a restart counts as the one that showed it, whatever time `restart_sensor` was given. From then on, a copy of any other report is too old if it ended less than a second after that one. If the sensor spoke again within two seconds of its last old transmission, that stretches to at most two.
 - A report that was overtaken by a later one is delivered with its first copy only. It gets no reply, and stays out of the signal history.
 - A reading is the best ratio among the copies that were merged, corrected to full power and rounded down to half a decibel. Each frame says how softly it was sent. A repeat adds a reading, and a report that nobody heard adds none.
-- A sensor with no pin is sped up first, and made softer only at the fastest rate. Once any reading has lost more than half of the margin, it's made louder and then slower, even on a short history.
+- If a sensor has no pin, and its full history leaves the margin at full power at a faster rate than it was heard, it's told the fastest such rate, even if that makes it louder. It's told full power, except at SF7, where it's made as soft as the history allows.
+- Otherwise, a sensor with no pin is made softer only at SF7. Once any reading has lost more than half of the margin, it's made louder and then slower, even on a short history.
 - A sensor can be pinned to any rate and softness, and pinning again replaces the pin. Restarting it keeps the pin. Pinning an unknown sensor, or unpinning one that has no pin, changes nothing.
 - A pinned sensor that's heard at another tuning is told its pin, if rule 5 allows. One that's heard at its pin is told no tuning, whatever its signal. The pin that counts is the one in force when `reply` is called.
 - Pinning and unpinning lose no readings, and those taken meanwhile count, so automatic tuning resumes with the first reply after unpinning.

@@ -177,7 +177,7 @@ They hold for one coordinator, and not across a restart of the server. They also
 
 **Reports**
 - A sensor stays until you remove it. Each report after the counter that you added it with is taken at its first valid copy, unless it's 64 or more reports behind, is from before a restart, or its counter went back.
-- A valid copy with a counter below the newest is rejected with `:counter_went_back` if it ended a second or more after the sensor's latest transmission, whether or not that counter was heard.
+- A valid copy with a counter below the newest is rejected with `:counter_went_back` if it ended a second or more after the sensor's latest transmission, whether or not that counter was heard. For a restored sensor, it also has to be that long after the latest transmission of any sensor that had been removed.
 - A report is never delivered twice, unless you restart its sensor, or remove it and add it back with a lower counter or none.
 - Once a transmission has been taken, no further copy of it is taken as a new report or rejected with `:counter_went_back`, whatever restarts you make. That needs its copies' times to be within a second of each other, your clock not to be set back, and the sensor not to be removed.
 - Once `restart_sensor` has returned true, and until the sensor is removed, a copy is rejected if it ended more than a second before the time that you gave, or less than a second after the latest transmission that had been taken.
@@ -208,13 +208,13 @@ The proofs take a frame's size and airtime as the code works them out. Those for
 - A sensor's messages go out unchanged and in the order queued, three times at most, never in a reply asked for at or after the deadline, and never first in reply to a repeat.
 - Apart from that, a sensor's oldest message is only held back if you pass another to `reply`, the sensor isn't listening, it's too long for the sensor's rate, or there's no room. It never gets its own reply refused, or costs that reply its acknowledgment. It does spend airtime, so later replies can be refused, to any sensor.
 - Queueing is refused for just the four reasons above, and a number is higher than any before it.
-- With no outcome waiting, `next_outcome_due` is the first moment at which a message runs out of time. That a waiting one is due at once is only tested.
+- With no outcome waiting, `next_outcome_due` is the first moment at which a message runs out of time. That a waiting one is due at once is only tested, and it can be late if the clock was set back (bug 5 in REVIEWS.md).
 
 **Tuning**
 - A sensor is told to speak faster or more softly only if all 16 readings in its history leave the margin there. That goes for a pin too, unless it's no faster and carries at least as far. A reading is the best of the copies that were merged, and a report that nobody heard doesn't count against the sensor.
 - Each transmission adds one reading, unless it was overtaken. Only a merged copy can raise that reading, and nothing else adds one. A silence longer than `max_silence` starts the history again.
-- With no pin, the advice should be the fastest rate that a full history allows. That's only proved for the power that the sensor is using, so **one that's unpinned from a slow, soft pin can stay slow** (bug 2 in REVIEWS.md).
-- With no pin, if a reading has lost more than half of the margin, the advice is a tuning that gets the margin back, or else the one that carries the farthest. Only then is a sensor made louder or slower, in that order, and by no more than it needs.
+- With no pin, the advice is the fastest rate that a full history allows at any power, if that's faster than the sensor was heard. Short of SF7, it's then at full power.
+- With no pin, if a reading has lost more than half of the margin, the advice is a tuning that gets the margin back, or else the one that carries the farthest. Apart from being sped up, only then is a sensor made louder or slower, in that order, and by no more than it needs.
 - With no pin, a sensor is only made softer at the fastest rate, and then as soft as its history allows.
 
 **Pins**
@@ -229,7 +229,8 @@ The proofs take a frame's size and airtime as the code works them out. Those for
 Besides what's named above:
 - A sensor's record is at most 64 bytes and owns no other memory, 100,000 sensors take at most 100 bytes each, pinned or not, and neither traffic nor a message whose outcome was collected leaves anything behind. Those totals leave out spare capacity, such as a queue's or an index's after a burst.
 - That a queued message is booked exactly as one that's passed directly, the order of outcomes, and the speed.
-- That a confirmed message really arrived, with simulated sensors that set the flag honestly, lose and delay frames, and restart.
+- That a further copy doesn't restart a sensor that was removed and restored, and that copies of the report that showed a restart aren't kept out with the others.
+- That a confirmed message really arrived, with simulated sensors that set the flag honestly, lose and delay frames, and restart. In those runs, the coordinator is told of every restart.
 - The default settings, and the reason that's given for most rejections.
 
 simulation/audit.stet watches whole runs, and calls none of the package's code. It checks the rules about reports, replies, queued messages, tuning and pins, and works out the reply that's owed at each call, so it notices one that's missing or misplaced. It's run on the simulated field, which queues and pins nothing, and on generated traffic with varied settings, queued messages, pins, gateways that have their own allowances and clocks up to 999 ms apart, and sensors that are removed, restored and started again. In those runs your clock is never set back. Nothing has been tried on real radios.

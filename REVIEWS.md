@@ -1,4 +1,5 @@
 # Reviews
+Bugs 1 to 4 have since been fixed, and a pin that's no faster and carries as far no longer waits. Bug 5 is open.
 
 ## 2027-01-08, at 9903a7e
 Two bugs were found, through callers that aren't committed. Unless a case says otherwise, it has the default settings and allowance, sensor 7 is added with no last counter, and its report N ends at hour N, at SF12 and full power. Copies are heard as they end, at 0 dB, and the reply is asked for 200 ms later.

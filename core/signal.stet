@@ -61,11 +61,11 @@ pub fn History.advise(self, current: Tuning, margin: Margin) -> Tuning {
     @leaves(result, margin) or result == Tuning { rate: :sf12, softness: 0 }
   }
 
-  // It spends no more battery than it has to. With the margin, at the fastest rate, it's made as
-  // soft as a full history allows. One that's made louder couldn't have been a step softer.
+  // It spends no more battery than it has to. At the fastest rate, it's made as soft as a full
+  // history allows. One that's made louder couldn't have been a step softer.
   spec has_spare_power = every age in 0..@size { @headroom(age, result) - 20 >= margin.units }
 
-  claim if @size == history_size and @leaves(current, margin) and result.rate == :sf7 {
+  claim if @size == history_size and result.rate == :sf7 {
     result.softness == 7 or not has_spare_power
   }
 
@@ -80,18 +80,20 @@ pub fn History.advise(self, current: Tuning, margin: Margin) -> Tuning {
     result.softness == 0 and any age in 0..@size { @headroom(age, result) - 25 < margin.units }
   }
 
-  // It's neither slowed nor made louder while every reading keeps half of the margin.
-  claim if Int(result.rate) < Int(current.rate) or result.softness < current.softness {
+  // While every reading keeps half of the margin, it isn't slowed, or made louder at the same rate.
+  claim if Int(result.rate) < Int(current.rate)
+      or (result.rate == current.rate and result.softness < current.softness) {
     any age in 0..@size { 2 * @headroom(age, current) < margin.units }
   }
 
   if @size == 0 { return current }
   level = @weakest() - margin
-  shortfall = needed_level(current) - level
+  tuning = if @size == history_size { sped_up(current, level) } else { current }
+  shortfall = needed_level(tuning) - level
 
   // Waiting until half the margin is gone keeps a fading signal from costing a command each way.
-  if shortfall * 2 > margin { return recovered(current, level) }
-  if shortfall <= 0.0 and @size == history_size { economized(current, level) } else { current }
+  if shortfall * 2 > margin { return recovered(tuning, level) }
+  if shortfall <= 0.0 and @size == history_size { softened(tuning, level) } else { tuning }
 }
 
 // Whether a sensor that's heard at `current` may be told to use `wanted`.
@@ -117,14 +119,20 @@ fn History.weakest(self) -> Decibels {
   Decibels.units(5 * Int(weakest))
 }
 
-// Speed comes first, since it saves everyone's airtime as well as the sensor's battery.
-fn economized(current: Tuning, level: Decibels) -> Tuning {
+// Speed comes first, even if it takes full power, since it saves everyone's airtime as well as the
+// sensor's battery.
+fn sped_up(current: Tuning, level: Decibels) -> Tuning {
   var best = current
   for rate in Rate.all {
-    faster = Tuning { ..current, rate }
+    faster = Tuning { rate, softness: 0 }
     if Int(rate) > Int(best.rate) and needed_level(faster) <= level { best = faster }
   }
 
+  best
+}
+
+fn softened(current: Tuning, level: Decibels) -> Tuning {
+  var best = current
   while best.rate == :sf7 and best.softness < max_softness {
     decreases max_softness - best.softness
 
@@ -136,7 +144,7 @@ fn economized(current: Tuning, level: Decibels) -> Tuning {
   best
 }
 
-// Undoes `economized`, so power comes first. If nothing is enough, it ends at the farthest tuning.
+// Undoes those two, so power comes first. If nothing is enough, it ends at the farthest tuning.
 fn recovered(current: Tuning, level: Decibels) -> Tuning {
   var best = current
   while needed_level(best) > level and best.softness > 0 {

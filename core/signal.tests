@@ -20,6 +20,10 @@ test advice {
   -0.5, :sf12, 0  => (:sf7, 1)
   32.0, :sf12, 0  => (:sf7, 7)
   32.0, :sf7, 7   => (:sf7, 7)
+  -26.6, :sf12, 7 => (:sf12, 1)
+  -26.5, :sf12, 7 => (:sf11, 0)
+  -12.5, :sf12, 1 => (:sf11, 0)
+  -12.5, :sf11, 1 => (:sf11, 1)
   -5.0, :sf7, 3   => (:sf7, 3)
   -5.1, :sf7, 3   => (:sf7, 1)
   -7.5, :sf7, 1   => (:sf9, 0)
