@@ -176,7 +176,7 @@ The claims are in coordinator.stet and core/, and the laws about whole runs of c
 They hold for one coordinator, and not across a restart of the server. They also know a report by its counter alone, and a transmission by its time. So they don't say that a sensor's restart is noticed, and two copies whose times are a second or more apart can count as two transmissions.
 
 **Reports**
-- A sensor stays until you remove it. Each report after the counter that you added it with is taken at its first valid copy, unless it's 64 or more reports behind, is from before a restart, or its counter went back.
+- A sensor stays until you remove it. Each report after the counter that you added it with is taken at its first valid copy, unless it's 64 or more reports behind, a restart keeps it out, or its counter went back.
 - A valid copy with a counter below the newest is rejected with `:counter_went_back` if it ended a second or more after the sensor's latest transmission, whether or not that counter was heard. For a restored sensor, it also has to be that long after the latest transmission of any sensor that had been removed.
 - A report is never delivered twice, unless you restart its sensor, or remove it and add it back with a lower counter or none.
 - Once a transmission has been taken, no further copy of it is taken as a new report or rejected with `:counter_went_back`, whatever restarts you make. That needs its copies' times to be within a second of each other, your clock not to be set back, and the sensor not to be removed.
@@ -185,7 +185,7 @@ They hold for one coordinator, and not across a restart of the server. They also
 - Reports come out in the order first heard, each with its first copy's payload. The oldest comes out once it has waited for `merge_time`, or if the clock is set back to before it was heard.
 - A repeat is rejected if its payload has changed, going by a checksum. If the sensor hasn't been heard since it was added, any payload passes.
 - `next_due` is never more than twice `merge_time` after the newest uplink was heard, even if the clock was set back before that.
-- While the latest uplink of a sensor's newest report is waiting, each other gateway's copy is merged if it agrees with the first, and rejected if it doesn't. The strongest gateway is listed first, and of equals, the one that came first. A duplicate or a rejected copy changes nothing.
+- While the latest uplink of a sensor's newest report is waiting, each other gateway's copy that ended within a second of the first is merged if it agrees with the first, and rejected if it doesn't. The strongest gateway is listed first, and of equals, the one that came first. A duplicate or a rejected copy changes nothing.
 
 **Replies**
 - A reply begins inside one of the sensor's two windows, by the clock of the gateway that sends it, at the rate and on the channel that the sensor listens to. It leaves `lead_time` to reach the gateway. If that gateway's clock is ahead, it can lose as much of that time as the first copy took to come in.

@@ -237,17 +237,16 @@ pub fn Coordinator.add_sensor(
     }
   }
 
-  if @sensors.has(address) { return false }
-  @sensors[address] = Sensor {
-    counters: Counters(last_counter),
-    ended_at: @removed_until,
-    counting_since: if last_counter is none {
-      radio.long_ago
-    } else {
-      @removed_until + clock_tolerance
-    },
+  // Only a restored sensor may have transmissions that were taken before it was added.
+  claim if result {
+    @counting_since(address)
+      == if last_counter is none { radio.long_ago } else { @removed_until + 1s }
   }
 
+  if @sensors.has(address) { return false }
+  var record = Sensor { counters: Counters(last_counter), ended_at: @removed_until }
+  if last_counter is not none { record.counting_since = @removed_until + clock_tolerance }
+  @sensors[address] = record
   true
 }
 
@@ -364,8 +363,8 @@ pub fn Coordinator.hear(
 
   claim if fails or result == :duplicate { identical(self, old self) }
 
-  // The first copy of a report is taken, unless its gateway is unknown or has a wrong clock, it's
-  // from before a restart, or its counter went back. Those are never taken in any way.
+  // The first copy of a report is taken, unless its gateway is unknown or has a wrong clock, it
+  // may be from before a restart, or its counter went back. Those are never taken in any way.
   claim if is_outdated { fails }
   claim if is_valid and has_gone_back { fails :counter_went_back }
   claim is_new
