@@ -1,7 +1,8 @@
 # Notes
 
 ## Open questions
-None.
+This came up with restarts, and was answered without the owner.
+- **Do rules 12 and 13 outlast removing a sensor?** Not if it had been restarted, since it's decided below that removal forgets when. Once it's added back, a slow copy from before that restart is taken if its counter is higher, so it can come twice or confirm a message. To keep it out, `add_sensor` would have to be given the restart's time.
 
 ## Decided
 The owner has confirmed each of these answers.
