@@ -1,9 +1,5 @@
 # Notes
 
-## Open questions
-This came up with restarts, and was answered without the owner.
-- **Do rules 12 and 13 outlast removing a sensor?** Not if it had been restarted, since it's decided below that removal forgets when. Once it's added back, a slow copy from before that restart is taken if its counter is higher, so it can come twice or confirm a message. To keep it out, `add_sensor` would have to be given the restart's time.
-
 ## Decided
 The owner has confirmed each of these answers.
 - **Which radio?** It's taken to be LoRa, with LoRaWAN's class A timing and frame sizes for the 868 MHz band.
@@ -36,8 +32,8 @@ The owner has confirmed each of these answers.
 9. A sensor's messages go out in the order queued, and never cost it an acknowledgment that it would otherwise get in that reply.
 10. While a sensor is pinned, it's never told any tuning but the pinned one.
 11. With nothing pinned, every answer is what it would be if there were no such thing as a pin.
-12. Once a restarted sensor's first report is taken, no report that ended before that one confirms a message.
-13. While the clocks agree to within a second and aren't set back, one transmission never delivers its report twice, even if the sensor is restarted whenever its counter goes back.
+12. Once a restarted sensor's first report is taken, no report that ended before that one confirms a message, until the sensor is removed.
+13. While the clocks agree to within a second and aren't set back, one transmission never delivers its report twice, even if the sensor is restarted whenever its counter goes back. That ends when the sensor is removed, which forgets its restarts.
 
 ## Other rules
 - A sensor's counter alone says which report a frame is. A report that's 64 or more behind the newest is rejected, since it can't be told from a duplicate.
