@@ -1,5 +1,5 @@
-import coordinator { Coordinator, Ending, Frame, MessageNumber, Outcome, Reception, Sendings }
-import ./helpers { drain, exchange, from_7, hour, network, said, transmit }
+import coordinator { Coordinator, Ending, Frame, MessageNumber, Outcome, Sendings }
+import ./helpers { drain, exchange, from_7, hour, network, said, transmit, via }
 
 fn ended(number: MessageNumber, ending: Ending, times_sent: Sendings) -> Outcome {
   Outcome { number, sensor: 7, times_sent, ending }
@@ -9,7 +9,7 @@ fn flagged(counter: u32) -> Frame { from_7(counter, confirms: true) }
 
 // Passes on the first copy of a report that ended earlier, and expects it to be delivered.
 fn hear_late(edit server: Coordinator, frame: Frame, ended_at: Moment, now: Moment) {
-  expect server.hear(frame, Reception { gateway: 0, ended_at, snr: 5.0 }, now) == :new_report
+  expect server.hear(frame, via(0, ended_at, 5.0), now) == :new_report
   expect drain(edit server, now + 200ms).count(uplink => uplink.carries(7, frame.counter)) == 1
 }
 
@@ -20,7 +20,7 @@ fn after_report_1() -> (Coordinator, MessageNumber) {
   shut = server.queue_message(7, "shut", hour(24), hour(0))
   expect said(exchange(edit server, from_7(0), hour(1))) == "open #{open}"
 
-  copies = [0, 1].map(gateway => Reception { gateway, ended_at: hour(2), snr: 5.0 })
+  copies = [0, 1].map(gateway => via(gateway, hour(2), 5.0))
   uplink = transmit(edit server, flagged(1), copies)
   expect server.next_outcome_due() == hour(2)
   expect server.collect_outcomes(hour(2) + 200ms) == [ended(open, :confirmed, 1)]

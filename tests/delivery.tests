@@ -4,7 +4,7 @@
 import coordinator { Coordinator, Ending, Frame, MessageNumber, Reception, Tuning }
 import random
 import ../simulation/letters { Letter, Letters }
-import ./helpers { drain, hour, network }
+import ./helpers { drain, hour, network, via }
 
 // `has_news` is whether it has received a message since its latest report.
 data Probe { counter: u32 = 0, confirms: Bool = false, has_news: Bool = false, last_sent: Int = 0 }
@@ -47,7 +47,7 @@ fn Farm.speak(edit self, sensor: u32, is_repeat: Bool) {
 
   Probe { counter, confirms, .. } = @probes[sensor]
   frame = Frame { sensor, counter, payload: [], tuning: Tuning { rate: :sf7 }, confirms }
-  reception = Reception { gateway: 0, ended_at: @now, snr: 0.0 }
+  reception = via(0, @now)
   if @rng.chance(0.3) {
     @delayed.push((frame, reception))
   } else if @rng.chance(0.9) {

@@ -16,8 +16,8 @@ pub fn network(
   server
 }
 
-pub fn via(gateway: Int, ended_ms: Int, snr: Snr = 0.0) -> Reception {
-  Reception { gateway, ended_at: at(ended_ms), snr }
+pub fn via(gateway: Int, ended_at: Moment, snr: Snr = 0.0) -> Reception {
+  Reception { gateway, ended_at, snr }
 }
 
 pub fn drain(edit server: Coordinator, now: Moment) -> List<Uplink> {
@@ -50,7 +50,7 @@ pub fn exchange(
   ended_at: Moment,
   message: [u8] = [],
 ) -> Downlink? {
-  uplink = transmit(edit server, frame, [Reception { gateway: 0, ended_at, snr: 5.0 }])
+  uplink = transmit(edit server, frame, [via(0, ended_at, 5.0)])
   server.reply(uplink, ended_at + 200ms, message)
 }
 

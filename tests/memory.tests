@@ -2,9 +2,9 @@
 
 import bytes
 import coordinator { Coordinator, Ending, Frame, Tuning }
-import ./helpers { at, network, transmit, via }
+import ./helpers { at, hour, network, transmit, via }
 
-const day = 24 * 3_600_000
+fn day(n: Int) -> Moment { hour(24 * n) }
 
 fn measure(server: Coordinator) -> Int {
   bytes.memory_size(server) else panic("a coordinator holds only data")
@@ -16,7 +16,7 @@ test "a hundred thousand sensors that have all reported take at most 100 bytes e
   for address in 0..100_000 {
     server.add_sensor(u32(address))
     frame = Frame { sensor: u32(address), counter: 0, payload: "wet".bytes }
-    _ = transmit(edit server, frame, [via(0, 0)])
+    _ = transmit(edit server, frame, [via(0, at(0))])
   }
 
   size = measure(server)
@@ -33,13 +33,13 @@ test "reports, replies and sensors that came and went leave nothing behind" {
     sensor = u32(if n % 2 == 0 { 1 } else { 100 + n })
     is_visitor = server.add_sensor(sensor)
     frame = Frame { sensor, counter: u32(n), payload: "wet".bytes, wants_ack: true }
-    uplink = transmit(edit server, frame, [via(0, n * day), via(1, n * day)])
-    expect server.reply(uplink, at(n * day + 200), "open") is not none
+    uplink = transmit(edit server, frame, [via(0, day(n)), via(1, day(n))])
+    expect server.reply(uplink, day(n) + 200ms, "open") is not none
     if is_visitor { server.remove_sensor(sensor) }
     sizes.add(measure(server))
   }
 
-  expect server.airtime_left(0, at(1000 * day)) == 36s
+  expect server.airtime_left(0, day(1000)) == 36s
 
   // Each day ends with just that day's reply on the books.
   expect sizes.size == 1
@@ -48,21 +48,19 @@ test "reports, replies and sensors that came and went leave nothing behind" {
 test "a message leaves nothing behind once its outcome is collected, however it ended" {
   var server = network(), sizes = Set<Int>(), endings = Set<Ending>()
   for n in 0..200 {
-    (sensor, ms) = (u32(100 + n), 3 * n * day)
+    (sensor, start) = (u32(100 + n), day(3 * n))
     server.add_sensor(sensor)
-    for _ in 0..4 {
-      _ = server.queue_message(sensor, "open", at(ms + day), at(ms))
-    }
+    for _ in 0..4 { _ = server.queue_message(sensor, "open", start + 24h, start) }
 
-    server.cancel_message(server.queue_message(sensor, "shut", at(ms + day), at(ms)), at(ms))
+    server.cancel_message(server.queue_message(sensor, "shut", start + 24h, start), start)
     for counter in 0..2 {
       frame = Frame { sensor, counter: u32(counter), payload: [], confirms: true }
-      ended_ms = ms + 10_000 * counter
-      uplink = transmit(edit server, frame, [via(0, ended_ms)])
-      expect server.reply(uplink, at(ended_ms + 200)) is not none
+      ended_at = start + counter * 10s
+      uplink = transmit(edit server, frame, [via(0, ended_at)])
+      expect server.reply(uplink, ended_at + 200ms) is not none
     }
 
-    for outcome in server.collect_outcomes(at(ms + 2 * day)) { endings.add(outcome.ending) }
+    for outcome in server.collect_outcomes(start + 48h) { endings.add(outcome.ending) }
     server.remove_sensor(sensor)
     sizes.add(measure(server))
   }

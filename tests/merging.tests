@@ -7,10 +7,10 @@ fn report(counter: u32, payload: Str = "wet") -> Frame {
 
 test "three copies make one report, with the strongest gateway first" {
   var server = network()
-  expect server.hear(report(7), via(0, 0, -9.0), at(10)) == :new_report
-  expect server.hear(report(7), via(1, 1, 3.5), at(30)) == :merged
-  expect server.hear(report(7), via(1, 1, 3.5), at(31)) == :duplicate
-  expect server.hear(report(7), via(2, 0, -2.0), at(90)) == :merged
+  expect server.hear(report(7), via(0, at(0), -9.0), at(10)) == :new_report
+  expect server.hear(report(7), via(1, at(1), 3.5), at(30)) == :merged
+  expect server.hear(report(7), via(1, at(1), 3.5), at(31)) == :duplicate
+  expect server.hear(report(7), via(2, at(0), -2.0), at(90)) == :merged
   expect server.next_due() == at(210) and server.next_uplink(at(210) - 1us) is none
 
   [uplink] = drain(edit server, at(210)) else panic("one uplink")
@@ -21,7 +21,7 @@ test "three copies make one report, with the strongest gateway first" {
 
 test "of gateways with equal ratios, the one that passed its copy on first stays first" {
   var server = network()
-  for gateway in [2, 0, 1] { server.hear(report(7), via(gateway, 0, 4.0), at(10)) }
+  for gateway in [2, 0, 1] { server.hear(report(7), via(gateway, at(0), 4.0), at(10)) }
   uplink = server.next_uplink(at(210)) else panic("the uplink is due")
   expect uplink.receptions.map(reception => reception.gateway) == [2, 0, 1]
 }
@@ -29,110 +29,118 @@ test "of gateways with equal ratios, the one that passed its copy on first stays
 test "the time to wait for copies is a setting" {
   merge_time = each(1us, 50ms, 700ms)
   var server = network(Settings { merge_time })
-  server.hear(report(7), via(0, 0), at(10))
+  server.hear(report(7), via(0, at(0)), at(10))
   due = at(10) + merge_time
   expect server.next_due() == due and server.next_uplink(due - 1us) is none
-  expect server.hear(report(7), via(1, 0), due - 1us) == :merged
+  expect server.hear(report(7), via(1, at(0)), due - 1us) == :merged
   expect server.next_uplink(due) is not none
 }
 
 test "a copy that comes an hour late isn't delivered again" {
   var server = network()
-  server.hear(report(7), via(0, 0), at(10))
+  server.hear(report(7), via(0, at(0)), at(10))
   expect drain(edit server, at(500)).size == 1
-  expect server.hear(report(7), via(1, 0), at(3_600_000)) == :duplicate
+  expect server.hear(report(7), via(1, at(0)), at(3_600_000)) == :duplicate
   expect server.next_due() is none
 }
 
 test "a report that was overtaken is still delivered, once" {
   var server = network()
-  server.hear(report(8), via(0, 60_000), at(60_010))
-  expect server.hear(report(7), via(1, 0), at(60_020)) == :new_report
-  expect server.hear(report(7), via(2, 0), at(60_030)) == :duplicate
-  expect server.hear(report(8), via(2, 60_000), at(60_040)) == :merged
+  server.hear(report(8), via(0, at(60_000)), at(60_010))
+  expect server.hear(report(7), via(1, at(0)), at(60_020)) == :new_report
+  expect server.hear(report(7), via(2, at(0)), at(60_030)) == :duplicate
+  expect server.hear(report(8), via(2, at(60_000)), at(60_040)) == :merged
   expect drain(edit server, at(61_000)).map(uplink => uplink.counter) == [8, 7]
 }
 
 test "copies merge within a second of the first, even if a lower counter ended later" {
   var server = network()
-  server.hear(report(6), via(0, each(0, 10_500, 40_000)), at(40_000))
-  expect server.hear(report(7), via(0, 10_000), at(50_000)) == :new_report
-  expect server.hear(report(7), via(1, 9000), at(50_010)) == :duplicate
-  expect server.hear(report(7), via(1, 9001, 9.0), at(50_020)) == :merged
-  expect server.hear(report(7), via(2, 10_999), at(50_030)) == :merged
+  server.hear(report(6), via(0, at(each(0, 10_500, 40_000))), at(40_000))
+  expect server.hear(report(7), via(0, at(10_000)), at(50_000)) == :new_report
+  expect server.hear(report(7), via(1, at(9000)), at(50_010)) == :duplicate
+  expect server.hear(report(7), via(1, at(9001), 9.0), at(50_020)) == :merged
+  expect server.hear(report(7), via(2, at(10_999)), at(50_030)) == :merged
 }
 
 test "a repeat from before the sensor's latest transmission is a duplicate, and isn't merged" {
   var server = network()
-  server.hear(report(6), via(0, 40_000), at(40_000))
-  server.hear(report(7), via(0, 10_000), at(50_000))
-  expect server.hear(report(7), via(1, each(11_000, 40_000, 40_999)), at(50_010)) == :duplicate
-  expect server.hear(report(7), via(1, 41_000), at(50_020)) == :repeat
+  server.hear(report(6), via(0, at(40_000)), at(40_000))
+  server.hear(report(7), via(0, at(10_000)), at(50_000))
+  expect server.hear(report(7), via(1, at(each(11_000, 40_000, 40_999))), at(50_010)) == :duplicate
+  expect server.hear(report(7), via(1, at(41_000)), at(50_020)) == :repeat
 }
 
 test "a repeat comes out without its payload" {
   var server = network()
-  server.hear(report(7), via(0, 0), at(10))
-  expect server.hear(report(7), via(0, 5000), at(5010)) == :repeat
-  expect server.hear(report(7), via(1, 5000), at(5020)) == :merged
+  server.hear(report(7), via(0, at(0)), at(10))
+  expect server.hear(report(7), via(0, at(5000)), at(5010)) == :repeat
+  expect server.hear(report(7), via(1, at(5000)), at(5020)) == :merged
   expect drain(edit server, at(6000)).map(uplink => uplink.report is none) == [false, true]
 }
 
 test "a bad copy is rejected, and leaves no trace" {
   var server = network()
-  server.hear(report(100), via(0, 9000), at(9000))
+  server.hear(report(100), via(0, at(9000)), at(9000))
   now = at(9100)
-  expect server.hear(Frame { ..report(101), sensor: 10 }, via(0, 9000), now) fails :unknown_sensor
-  expect server.hear(report(101), via(each(-1, 3), 9000), now) fails :unknown_gateway
-  expect server.hear(report(101), via(0, 10_100), now) fails :from_the_future
-  expect server.hear(report(36), via(0, 0), now) fails :too_old
-  expect server.hear(report(0), via(0, 10_000), now) fails :counter_went_back
-  expect server.hear(report(100, "dry"), via(1, 9000), now) fails :conflicting_copy
-  expect server.hear(Frame { ..report(100), channel: 2 }, via(1, 9000), now) fails :conflicting_copy
+  expect server.hear(
+    Frame { ..report(101), sensor: 10 },
+    via(0, at(9000)),
+    now,
+  ) fails :unknown_sensor
+  expect server.hear(report(101), via(each(-1, 3), at(9000)), now) fails :unknown_gateway
+  expect server.hear(report(101), via(0, at(10_100)), now) fails :from_the_future
+  expect server.hear(report(36), via(0, at(0)), now) fails :too_old
+  expect server.hear(report(0), via(0, at(10_000)), now) fails :counter_went_back
+  expect server.hear(report(100, "dry"), via(1, at(9000)), now) fails :conflicting_copy
+  expect server.hear(
+    Frame { ..report(100), channel: 2 },
+    via(1, at(9000)),
+    now,
+  ) fails :conflicting_copy
   asking = Frame { ..report(100), wants_ack: true }
-  expect server.hear(asking, via(1, 9000), now) fails :conflicting_copy
+  expect server.hear(asking, via(1, at(9000)), now) fails :conflicting_copy
   faster = Frame { ..report(100), tuning: Tuning { rate: :sf7 } }
-  expect server.hear(faster, via(1, 9000), now) fails :conflicting_copy
+  expect server.hear(faster, via(1, at(9000)), now) fails :conflicting_copy
 
   expect drain(edit server, at(20_000)).map(uplink => uplink.receptions.size) == [1]
-  expect server.hear(report(101), via(0, 20_000), at(20_000)) == :new_report
+  expect server.hear(report(101), via(0, at(20_000)), at(20_000)) == :new_report
 }
 
 test "copies that differ in the flag conflict, but a repeat may differ from its report" {
   confirms = each(false, true)
   (first, other) = (Frame { ..report(7), confirms }, Frame { ..report(7), confirms: not confirms })
   var server = network()
-  server.hear(first, via(0, 0), at(0))
-  expect server.hear(other, via(1, 0), at(10)) fails :conflicting_copy
-  expect server.hear(first, via(1, 0), at(10)) == :merged
-  expect server.hear(other, via(0, 5000), at(5000)) == :repeat
-  expect server.hear(first, via(1, 5000), at(5010)) fails :conflicting_copy
+  server.hear(first, via(0, at(0)), at(0))
+  expect server.hear(other, via(1, at(0)), at(10)) fails :conflicting_copy
+  expect server.hear(first, via(1, at(0)), at(10)) == :merged
+  expect server.hear(other, via(0, at(5000)), at(5000)) == :repeat
+  expect server.hear(first, via(1, at(5000)), at(5010)) fails :conflicting_copy
 }
 
 test "copies of a repeat have to agree too" {
   var server = network()
-  server.hear(report(7), via(0, 0), at(0))
-  expect server.hear(report(7), via(0, 5000), at(5000)) == :repeat
-  expect server.hear(report(7, "dry"), via(1, 5000), at(5010)) fails :conflicting_copy
+  server.hear(report(7), via(0, at(0)), at(0))
+  expect server.hear(report(7), via(0, at(5000)), at(5000)) == :repeat
+  expect server.hear(report(7, "dry"), via(1, at(5000)), at(5010)) fails :conflicting_copy
 }
 
 test "a different report under the newest counter isn't taken for a repeat" {
   var server = network()
-  server.hear(report(0), via(0, 0), at(0))
-  expect server.hear(report(0, "dry"), via(0, 60_000), at(60_000)) fails :counter_went_back
+  server.hear(report(0), via(0, at(0)), at(0))
+  expect server.hear(report(0, "dry"), via(0, at(60_000)), at(60_000)) fails :counter_went_back
 
   // A true repeat may be on another channel, and at another rate.
   again = Frame { ..report(0), channel: 2, tuning: Tuning { rate: :sf9 } }
-  expect server.hear(again, via(0, 70_000), at(70_000)) == :repeat
+  expect server.hear(again, via(0, at(70_000)), at(70_000)) == :repeat
 }
 
 test "a sensor only starts again once it has been removed" {
   var server = network()
-  server.hear(report(0), via(0, 0), at(0))
+  server.hear(report(0), via(0, at(0)), at(0))
   expect not server.add_sensor(1)
-  expect server.hear(report(0), via(0, 0), at(1)) == :duplicate
+  expect server.hear(report(0), via(0, at(0)), at(1)) == :duplicate
   expect server.remove_sensor(1) and not server.remove_sensor(1) and server.add_sensor(1)
-  expect server.hear(report(0), via(0, 9000), at(9000)) == :new_report
+  expect server.hear(report(0), via(0, at(9000)), at(9000)) == :new_report
   expect drain(edit server, at(10_000)).size == 2
 }
 
@@ -140,14 +148,14 @@ test "after a restart, reports that the application has aren't delivered again" 
   var server = network()
   server.remove_sensor(1)
   server.add_sensor(1, last_counter: 7)
-  expect server.hear(report(7), via(0, 0), at(0)) == :repeat
-  expect server.hear(report(8), via(0, 9000), at(9000)) == :new_report
+  expect server.hear(report(7), via(0, at(0)), at(0)) == :repeat
+  expect server.hear(report(8), via(0, at(9000)), at(9000)) == :new_report
 }
 
 test "a clock that's set back holds up no report" {
   var server = network()
-  server.hear(report(0), via(0, 3_600_000), at(3_600_000))
-  server.hear(report(1), via(0, 0), at(0))
+  server.hear(report(0), via(0, at(3_600_000)), at(3_600_000))
+  server.hear(report(1), via(0, at(0)), at(0))
   expect drain(edit server, at(200)).size == 2
 }
 
@@ -162,7 +170,7 @@ test "copies in any order give each report once, in the order first heard" (copi
     now += item.wait_ms
     payload: List<u8> = [item.sensor, item.counter]
     frame = Frame { sensor: item.sensor, counter: item.counter, payload }
-    server.hear(frame, via(item.gateway, 5000 * Int(item.counter)), at(now))
+    server.hear(frame, via(item.gateway, at(5000 * Int(item.counter))), at(now))
     sent.push_unique(payload)
     if item.is_polled {
       delivered.append(drain(edit server, at(now)).filter_map(u => u.report))
@@ -177,7 +185,7 @@ test "whatever a sensor says is either delivered or rejected" (said: List<(Few, 
   var server = network(), delivered = List<(u32, List<u8>)>()
   for n, (counter, word) in said {
     frame = report(counter, ["", "wet", "dry"][word])
-    server.hear(frame, via(0, 5000 * n), at(5000 * n)) catch :counter_went_back { continue }
+    server.hear(frame, via(0, at(5000 * n)), at(5000 * n)) catch :counter_went_back { continue }
     for uplink in drain(edit server, at(5000 * n + 200)) {
       if uplink.report is some(payload) { delivered.push((uplink.counter, payload)) }
     }
@@ -192,7 +200,7 @@ test "a hundred thousand sensors can all report in the same moment" {
   for address in 0..100_000 { server.add_sensor(u32(address)) }
   for gateway in 0..3 {
     for address in 0..100_000 {
-      server.hear(Frame { ..report(0), sensor: u32(address) }, via(gateway, 0), at(0))
+      server.hear(Frame { ..report(0), sensor: u32(address) }, via(gateway, at(0)), at(0))
     }
   }
 

@@ -1,8 +1,7 @@
 import coordinator {
-  Airtime, Allowance, Coordinator, Downlink, Frame, Outcome, Reception, Settings, Snr, Tuning,
-  Uplink,
+  Airtime, Allowance, Coordinator, Downlink, Frame, Outcome, Settings, Snr, Tuning, Uplink,
 }
-import ./helpers { exchange, from_7, hour, network, said, transmit }
+import ./helpers { exchange, from_7, hour, network, said, transmit, via }
 
 const sf7 = Tuning { rate: :sf7 }
 const sf10 = Tuning { rate: :sf10 }
@@ -12,7 +11,7 @@ const sf12 = Tuning { rate: :sf12 }
 // Sensor 7's report `n` ends at hour `n + 1`.
 fn deliver(edit server: Coordinator, n: Int, tuning: Tuning, snr: Snr = 5.0) -> Uplink {
   frame = Frame { ..from_7(u32(n)), tuning }
-  transmit(edit server, frame, [Reception { gateway: 0, ended_at: hour(n + 1), snr }])
+  transmit(edit server, frame, [via(0, hour(n + 1), snr)])
 }
 
 fn report(edit server: Coordinator, n: Int, tuning: Tuning, snr: Snr = 5.0) -> Downlink? {

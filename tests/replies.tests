@@ -12,89 +12,89 @@ fn slot(downlink: Downlink?) -> (Int, Window, Int)? {
 }
 
 // Gateway 1 hears the sensor well, and gateway 0 hears it faintly.
-fn acknowledge(edit server: Coordinator, sensor: u32, ended_ms: Int) -> (Int, Window, Int)? {
-  uplink = transmit(edit server, asking(sensor), [via(0, ended_ms, -1.0), via(1, ended_ms, 5.0)])
-  slot(server.reply(uplink, at(ended_ms + 200)))
+fn acknowledge(edit server: Coordinator, sensor: u32, ended_at: Moment) -> (Int, Window, Int)? {
+  uplink = transmit(edit server, asking(sensor), [via(0, ended_at, -1.0), via(1, ended_at, 5.0)])
+  slot(server.reply(uplink, ended_at + 200ms))
 }
 
 test "a report that needs no reply costs no airtime" {
   var server = network()
-  uplink = transmit(edit server, Frame { ..asking(1), wants_ack: false }, [via(0, 0)])
+  uplink = transmit(edit server, Frame { ..asking(1), wants_ack: false }, [via(0, at(0))])
   expect server.reply(uplink, at(200)) is none
   expect server.airtime_left(0, at(200)) == 36s and server.airtime_left(3, at(200)) is none
 }
 
 test "a crowd fills the first window on every gateway, then the second, and then is refused" {
   var server = network()
-  expect acknowledge(edit server, 0, 0) == (1, :first, 1_000_000)
-  expect acknowledge(edit server, 1, 0) == (0, :first, 1_000_000)
-  expect acknowledge(edit server, 2, 0) == (1, :second, 2_000_000)
-  expect acknowledge(edit server, 3, 0) == (0, :second, 2_000_000)
-  expect acknowledge(edit server, 4, 0) fails :no_room
+  expect acknowledge(edit server, 0, at(0)) == (1, :first, 1_000_000)
+  expect acknowledge(edit server, 1, at(0)) == (0, :first, 1_000_000)
+  expect acknowledge(edit server, 2, at(0)) == (1, :second, 2_000_000)
+  expect acknowledge(edit server, 3, at(0)) == (0, :second, 2_000_000)
+  expect acknowledge(edit server, 4, at(0)) fails :no_room
 
   // This one's window is still open when the first reply ends.
-  expect acknowledge(edit server, 5, 30) == (1, :first, 1_041_216)
+  expect acknowledge(edit server, 5, at(30)) == (1, :first, 1_041_216)
   expect server.airtime_left(1, at(300)) == 36s - 2 * 41_216us - 991_232us
 }
 
 test "a gateway that's out of airtime gives way to a weaker one, until its period has passed" {
   var server = network(allowance: Allowance { airtime: 41_216us, period: 100s })
-  expect acknowledge(edit server, 0, 0) == (1, :first, 1_000_000)
-  expect acknowledge(edit server, 1, 10_000) == (0, :first, 11_000_000)
-  expect acknowledge(edit server, 2, 100_000) fails :no_room
-  expect acknowledge(edit server, 3, 101_000) == (1, :first, 102_000_000)
+  expect acknowledge(edit server, 0, at(0)) == (1, :first, 1_000_000)
+  expect acknowledge(edit server, 1, at(10_000)) == (0, :first, 11_000_000)
+  expect acknowledge(edit server, 2, at(100_000)) fails :no_room
+  expect acknowledge(edit server, 3, at(101_000)) == (1, :first, 102_000_000)
 }
 
 test "a weaker gateway gets its airtime back too" {
   var server = network(allowance: Allowance { airtime: 41_216us, period: 100s })
-  uplink = transmit(edit server, asking(0), [via(0, 0)])
+  uplink = transmit(edit server, asking(0), [via(0, at(0))])
   expect slot(server.reply(uplink, at(200))) == (0, :first, 1_000_000)
-  expect acknowledge(edit server, 1, 50_000) == (1, :first, 51_000_000)
-  expect acknowledge(edit server, 2, 101_000) == (0, :first, 102_000_000)
+  expect acknowledge(edit server, 1, at(50_000)) == (1, :first, 51_000_000)
+  expect acknowledge(edit server, 2, at(101_000)) == (0, :first, 102_000_000)
 }
 
-fn reply_at(now_ms: Int) -> (Int, Window, Int)? {
+fn reply_at(now: Moment) -> (Int, Window, Int)? {
   var server = network()
-  uplink = transmit(edit server, asking(1), [via(0, 0)])
-  slot(server.reply(uplink, at(now_ms)))
+  uplink = transmit(edit server, asking(1), [via(0, at(0))])
+  slot(server.reply(uplink, now))
 }
 
 test "a slow application gets what's left of the windows, less the lead time" {
-  expect reply_at(900) == (0, :first, 1_000_000)
-  expect reply_at(919) == (0, :first, 1_019_000)
-  expect reply_at(920) == (0, :second, 2_000_000)
-  expect reply_at(1919) == (0, :second, 2_019_000)
-  expect reply_at(each(1920, 3_600_000)) fails :not_listening
+  expect reply_at(at(900)) == (0, :first, 1_000_000)
+  expect reply_at(at(919)) == (0, :first, 1_019_000)
+  expect reply_at(at(920)) == (0, :second, 2_000_000)
+  expect reply_at(at(1919)) == (0, :second, 2_019_000)
+  expect reply_at(at(each(1920, 3_600_000))) fails :not_listening
 }
 
 test "a window is timed by the clock of the gateway that sends in it" {
   var server = network()
-  uplink = transmit(edit server, asking(1), [via(0, 0, -3.0), via(1, 70, 3.0)])
+  uplink = transmit(edit server, asking(1), [via(0, at(0), -3.0), via(1, at(70), 3.0)])
   expect slot(server.reply(uplink, at(200))) == (1, :first, 1_070_000)
 }
 
 test "a reply goes out while any gateway's second window is open" {
   var server = network()
-  uplink = transmit(edit server, asking(1), [via(1, 500), via(0, 0, each(-3.0, 3.0))])
+  uplink = transmit(edit server, asking(1), [via(1, at(500)), via(0, at(0), each(-3.0, 3.0))])
   expect server.reply(uplink, at(2420)) fails :not_listening
   expect slot(server.reply(uplink, at(2419))) == (1, :second, 2_519_000)
 }
 
 test "a transmission is answered once, and a repeat of it is answered again" {
   var server = network()
-  uplink = transmit(edit server, asking(1), [via(0, 0), via(1, 0)])
+  uplink = transmit(edit server, asking(1), [via(0, at(0)), via(1, at(0))])
   expect server.reply(uplink, at(200))?.contents.is_ack == true
   expect server.reply(uplink, at(201)) fails :not_listening
-  expect server.hear(asking(1), via(2, 0), at(300)) == :duplicate
+  expect server.hear(asking(1), via(2, at(0)), at(300)) == :duplicate
 
-  repeat = transmit(edit server, asking(1), [via(0, 5000)])
+  repeat = transmit(edit server, asking(1), [via(0, at(5000))])
   expect repeat.report is none and slot(server.reply(repeat, at(5200))) == (0, :first, 6_000_000)
 }
 
 test "a sensor that has spoken again, or has been removed, isn't listening" {
   var server = network()
-  earlier = transmit(edit server, asking(1), [via(0, 0)])
-  later = transmit(edit server, asking(1, 1), [via(0, 500)])
+  earlier = transmit(edit server, asking(1), [via(0, at(0))])
+  later = transmit(edit server, asking(1, 1), [via(0, at(500))])
   expect server.reply(earlier, at(700)) fails :not_listening
   server.remove_sensor(1)
   expect server.reply(later, at(700)) fails :not_listening
@@ -104,20 +104,20 @@ test "a sensor that has spoken again, or has been removed, isn't listening" {
 
 test "a slow copy doesn't earn a second reply for a sensor that was removed and restored" {
   var server = network()
-  uplink = transmit(edit server, asking(1, 7), [via(0, 0)])
+  uplink = transmit(edit server, asking(1, 7), [via(0, at(0))])
   expect server.reply(uplink, at(200)) is not none
   server.remove_sensor(1)
   server.add_sensor(1, last_counter: 7)
-  expect server.hear(asking(1, 7), via(1, each(-999, 0, 999)), at(300)) == :duplicate
-  expect server.hear(asking(1, 6), via(1, -60_000), at(400)) == :duplicate
+  expect server.hear(asking(1, 7), via(1, at(each(-999, 0, 999))), at(300)) == :duplicate
+  expect server.hear(asking(1, 6), via(1, at(-60_000)), at(400)) == :duplicate
 
-  repeat = transmit(edit server, asking(1, 7), [via(0, 3000)])
+  repeat = transmit(edit server, asking(1, 7), [via(0, at(3000))])
   expect repeat.report is none and slot(server.reply(repeat, at(3200))) == (0, :first, 4_000_000)
 }
 
 test "a message has to fit the rate of the window that carries it" {
   var server = network()
-  uplink = transmit(edit server, asking(1, rate: :sf9), [via(0, 0)])
+  uplink = transmit(edit server, asking(1, rate: :sf9), [via(0, at(0))])
   expect server.reply(uplink, at(200), List.filled(116, u8(0))) fails :too_long
   expect server.reply(uplink, at(1500), List.filled(52, u8(0))) fails :no_room
 
@@ -129,7 +129,7 @@ test "a message has to fit the rate of the window that carries it" {
 
 test "only the first window is on the uplink's channel" {
   var server = network()
-  uplink = transmit(edit server, Frame { ..asking(1), channel: 2 }, [via(0, 0)])
+  uplink = transmit(edit server, Frame { ..asking(1), channel: 2 }, [via(0, at(0))])
   now_ms = each(200, 1500)
   expect server.reply(uplink, at(now_ms))?.channel == if now_ms == 200 { 2 } else { none }
 }
@@ -137,7 +137,7 @@ test "only the first window is on the uplink's channel" {
 test "a message only comes with an acknowledgment if the sensor asked for one" {
   var server = network()
   wants_ack = each(false, true)
-  uplink = transmit(edit server, Frame { ..asking(1), wants_ack }, [via(0, 0)])
+  uplink = transmit(edit server, Frame { ..asking(1), wants_ack }, [via(0, at(0))])
   expect server.reply(uplink, at(200), "open")?.contents.is_ack == wants_ack
 }
 
@@ -145,7 +145,7 @@ test "each rate takes its longest message, and not a byte more" {
   var server = network()
   rate = each(Rate.all)
   longest = [51, 51, 51, 115, 222, 222][Int(rate)]
-  uplink = transmit(edit server, asking(1, rate: rate), [via(0, 0)])
+  uplink = transmit(edit server, asking(1, rate: rate), [via(0, at(0))])
   expect server.reply(uplink, at(200), List.filled(longest + 1, u8(0))) fails :too_long
   expect server.reply(uplink, at(200), List.filled(longest, u8(0)))?.rate == rate
 }

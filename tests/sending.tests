@@ -66,7 +66,7 @@ test "a message that's too long doesn't stop the tuning that would make it fit" 
 test "a direct message that's refused isn't replaced by the queued one" {
   var server = network()
   number = server.queue_message(7, "open", hour(24), hour(0))
-  uplink = transmit(edit server, from_7(0), [via(0, 0)])
+  uplink = transmit(edit server, from_7(0), [via(0, at(0))])
   expect server.reply(uplink, at(200), "x".repeat(223)) fails :too_long
   expect said(server.reply(uplink, at(200))) == "open #{number}"
   expect server.reply(uplink, at(200)) is none
@@ -75,7 +75,7 @@ test "a direct message that's refused isn't replaced by the queued one" {
 test "a reply that's too late leaves the message waiting, with no refusal" {
   var server = network()
   number = server.queue_message(7, "open", hour(24), hour(0))
-  uplink = transmit(edit server, from_7(0), [via(0, 0)])
+  uplink = transmit(edit server, from_7(0), [via(0, at(0))])
   expect server.reply(uplink, at(5000)) is none
   expect server.collect_outcomes(hour(24))
     == [Outcome { number, sensor: 7, times_sent: 0, ending: :expired }]

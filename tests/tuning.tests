@@ -1,8 +1,9 @@
 import coordinator { Allowance, Coordinator, Downlink, Frame, Settings, Snr, Tuning }
 import ./helpers { at, network, transmit, via }
 
-const minute = 60_000
-const week = 7 * 24 * 60 * minute
+const week = 7 * 24h
+
+fn minute(n: Int) -> Moment { at(0) + n * 1m }
 
 fn report(counter: Int, tuning: Tuning = Tuning {}) -> Frame {
   Frame { sensor: 1, counter: u32(counter), payload: [], tuning }
@@ -11,18 +12,18 @@ fn report(counter: Int, tuning: Tuning = Tuning {}) -> Frame {
 fn exchange(
   edit server: Coordinator,
   frame: Frame,
-  ended_ms: Int,
+  ended_at: Moment,
   snr: Snr,
   message: [u8] = [],
 ) -> Downlink? {
-  uplink = transmit(edit server, frame, [via(0, ended_ms, snr)])
-  server.reply(uplink, at(ended_ms + 200), message)
+  uplink = transmit(edit server, frame, [via(0, ended_at, snr)])
+  server.reply(uplink, ended_at + 200ms, message)
 }
 
 // Leaves sensor 1 one report short of a full history.
 fn warm_up(edit server: Coordinator, snr: Snr, tuning: Tuning = Tuning {}) {
   for n in 0..15 {
-    expect exchange(edit server, report(n, tuning), n * minute, snr) is none
+    expect exchange(edit server, report(n, tuning), minute(n), snr) is none
   }
 }
 
@@ -30,34 +31,34 @@ test "a strong sensor is tuned on its sixteenth report, and again until it obeys
   var server = network()
   warm_up(edit server, 2.0)
   tuned = Tuning { rate: :sf7, softness: 2 }
-  expect exchange(edit server, report(15), 15 * minute, 2.0)?.contents.tuning == tuned
-  expect exchange(edit server, report(16), 16 * minute, 2.0)?.contents.tuning == tuned
+  expect exchange(edit server, report(15), minute(15), 2.0)?.contents.tuning == tuned
+  expect exchange(edit server, report(16), minute(16), 2.0)?.contents.tuning == tuned
 
   // It now sounds 4 dB weaker, which is no reason to change anything.
   for n in 17..50 {
-    expect exchange(edit server, report(n, tuned), n * minute, -2.0) is none
+    expect exchange(edit server, report(n, tuned), minute(n), -2.0) is none
   }
 
   // Then the rains come.
-  louder = exchange(edit server, report(50, tuned), 50 * minute, -7.5)
+  louder = exchange(edit server, report(50, tuned), minute(50), -7.5)
   expect louder?.contents.tuning == Tuning { rate: :sf8 }
 }
 
 test "the margin is a setting" {
   var server = network(Settings { margin: 15.0 })
   warm_up(edit server, 2.0)
-  downlink = exchange(edit server, report(15), 15 * minute, 2.0)
+  downlink = exchange(edit server, report(15), minute(15), 2.0)
   expect downlink?.contents.tuning == Tuning { rate: :sf10 }
 }
 
 test "copies don't fill the history, but the best of them sets its reading" {
   var server = network()
   for n in 0..16 {
-    ended = n * minute
+    ended = minute(n)
     copies = [via(0, ended, -19.0), via(1, ended, -5.0), via(2, ended, -18.0)]
     uplink = transmit(edit server, report(n), copies)
-    server.hear(report(n), via(0, ended, 30.0), at(ended + 200))
-    rate = server.reply(uplink, at(ended + 200))?.contents.tuning?.rate
+    server.hear(report(n), via(0, ended, 30.0), ended + 200ms)
+    rate = server.reply(uplink, ended + 200ms)?.contents.tuning?.rate
     expect rate == if n == 15 { :sf8 } else { none }
   }
 }
@@ -65,47 +66,47 @@ test "copies don't fill the history, but the best of them sets its reading" {
 test "a duplicate or a rejected copy doesn't raise the reading of an uplink that's waiting" {
   var server = network()
   warm_up(edit server, 2.0)
-  ended = 15 * minute
-  server.hear(report(15), via(0, ended, -14.0), at(ended))
-  expect server.hear(report(15), via(0, ended, 30.0), at(ended + 10)) == :duplicate
+  ended = minute(15)
+  server.hear(report(15), via(0, ended, -14.0), ended)
+  expect server.hear(report(15), via(0, ended, 30.0), ended + 10ms) == :duplicate
   other = Frame { ..report(15), channel: 1 }
-  expect server.hear(other, via(1, ended, 30.0), at(ended + 20)) fails :conflicting_copy
+  expect server.hear(other, via(1, ended, 30.0), ended + 20ms) fails :conflicting_copy
 
-  uplink = server.next_uplink(at(ended + 200)) else panic("the uplink is due")
-  expect server.reply(uplink, at(ended + 200)) is none
+  uplink = server.next_uplink(ended + 200ms) else panic("the uplink is due")
+  expect server.reply(uplink, ended + 200ms) is none
 }
 
 test "a backlog of old strong reports doesn't push a weak one out of the history" {
   var server = network()
-  expect exchange(edit server, report(20), 20 * minute, -19.0) is none
+  expect exchange(edit server, report(20), minute(20), -19.0) is none
   for n in 0..20 {
-    expect exchange(edit server, report(n), n * minute, 20.0) is none
+    expect exchange(edit server, report(n), minute(n), 20.0) is none
   }
 
-  expect exchange(edit server, report(21), 21 * minute, 20.0) is none
+  expect exchange(edit server, report(21), minute(21), 20.0) is none
 }
 
 test "a history from before a long silence doesn't count" {
   var server = network()
   warm_up(edit server, 2.0)
-  extra = each(0, 1)
-  downlink = exchange(edit server, report(15), 14 * minute + week + extra, 2.0)
-  expect (downlink is none) == (extra == 1)
+  extra = each(0ms, 1ms)
+  downlink = exchange(edit server, report(15), minute(14) + week + extra, 2.0)
+  expect (downlink is none) == (extra == 1ms)
 }
 
 test "the silence that ends a history is a setting" {
-  (silence, extra) = (each(60 * minute, 4 * week), each(0, 1))
-  var server = network(Settings { max_silence: silence * 1ms })
+  (silence, extra) = (each(1h, 4 * week), each(0ms, 1ms))
+  var server = network(Settings { max_silence: silence })
   warm_up(edit server, 2.0)
-  downlink = exchange(edit server, report(15), 14 * minute + silence + extra, 2.0)
-  expect (downlink is none) == (extra == 1)
+  downlink = exchange(edit server, report(15), minute(14) + silence + extra, 2.0)
+  expect (downlink is none) == (extra == 1ms)
 }
 
 test "a tuning rides with a message, unless the two don't fit" {
   var server = network()
   warm_up(edit server, 2.0)
   size = each(46, 47)
-  downlink = exchange(edit server, report(15), 15 * minute, 2.0, List.filled(size, u8(1)))
+  downlink = exchange(edit server, report(15), minute(15), 2.0, List.filled(size, u8(1)))
     else panic("there's a message")
   expect downlink.contents.message.size == size and downlink.window == :first
   expect (downlink.contents.tuning is none) == (size == 47)
@@ -115,17 +116,17 @@ test "a tuning by itself leaves a quarter of the allowance for acknowledgments" 
   // At the slowest rate, a tuning takes 1.155 s and an acknowledgment 0.991 s.
   var server = network(allowance: Allowance { airtime: 2500ms })
   warm_up(edit server, 2.0)
-  expect exchange(edit server, report(15), 15 * minute, 2.0) is not none
-  expect exchange(edit server, report(16), 16 * minute, 2.0) is none
+  expect exchange(edit server, report(15), minute(15), 2.0) is not none
+  expect exchange(edit server, report(16), minute(16), 2.0) is none
   asking = Frame { ..report(17), wants_ack: true }
-  expect exchange(edit server, asking, 17 * minute, 2.0)?.contents.tuning is not none
+  expect exchange(edit server, asking, minute(17), 2.0)?.contents.tuning is not none
 }
 
 test "a tuning is dropped if there's only airtime for the acknowledgment" {
   var server = network(allowance: Allowance { airtime: 1s })
   warm_up(edit server, 2.0)
   asking = Frame { ..report(15), wants_ack: true }
-  downlink = exchange(edit server, asking, 15 * minute, 2.0) else panic("it asked for a reply")
+  downlink = exchange(edit server, asking, minute(15), 2.0) else panic("it asked for a reply")
   expect downlink.contents.is_ack and downlink.contents.tuning is none
 }
 
@@ -134,15 +135,14 @@ test "a tuning by itself may spend up to three quarters of the allowance" {
   short = each(0us, 2us)
   var server = network(allowance: Allowance { airtime: 1_540_096us - short })
   warm_up(edit server, 2.0)
-  expect (exchange(edit server, report(15), 15 * minute, 2.0) is not none) == (short == 0us)
+  expect (exchange(edit server, report(15), minute(15), 2.0) is not none) == (short == 0us)
 }
 
 test "a tuning that missed the first window rides in the second" {
   var server = network()
   warm_up(edit server, 2.0)
-  uplink =
-    transmit(edit server, Frame { ..report(15), wants_ack: true }, [via(0, 15 * minute, 2.0)])
-  downlink = server.reply(uplink, at(15 * minute + 1500)) else panic("it asked for a reply")
+  uplink = transmit(edit server, Frame { ..report(15), wants_ack: true }, [via(0, minute(15), 2.0)])
+  downlink = server.reply(uplink, minute(15) + 1500ms) else panic("it asked for a reply")
   expect downlink.window == :second
   expect downlink.contents.tuning == Tuning { rate: :sf7, softness: 2 }
 }
