@@ -1,6 +1,12 @@
 import coordinator {
-  Allowance, Coordinator, Downlink, Frame, Rate, Reception, Settings, Snr, Tuning, Uplink,
+  Allowance, Coordinator, Downlink, Frame, Reception, Settings, Snr, Tuning, Uplink,
 }
+
+// These are all at full power.
+pub const sf7 = Tuning { rate: :sf7 }
+pub const sf10 = Tuning { rate: :sf10 }
+pub const sf11 = Tuning { rate: :sf11 }
+pub const sf12 = Tuning { rate: :sf12 }
 
 pub fn at(ms: Int) -> Moment { Moment.from_ms(ms) }
 pub fn hour(n: Int) -> Moment { at(0) + n * 1h }
@@ -16,6 +22,22 @@ pub fn network(
   server
 }
 
+// A frame that has no flag and asks for no acknowledgment.
+pub fn report(
+  counter: Int,
+  tuning: Tuning = sf12,
+  payload: [u8] = "wet",
+  sensor: u32 = 7,
+) -> Frame {
+  Frame { sensor, counter: u32(counter), payload, tuning }
+}
+
+// A frame that asks for an acknowledgment.
+pub fn asking(counter: Int, tuning: Tuning = sf12, sensor: u32 = 7) -> Frame {
+  Frame { ..report(counter, tuning, sensor: sensor), wants_ack: true }
+}
+
+// How a gateway heard a frame.
 pub fn via(gateway: Int, ended_at: Moment, snr: Snr = 0.0) -> Reception {
   Reception { gateway, ended_at, snr }
 }
@@ -33,24 +55,15 @@ pub fn transmit(edit server: Coordinator, frame: Frame, receptions: [Reception])
   server.next_uplink(now + server.settings.merge_time) else panic("the uplink is due")
 }
 
-// Sensor 7's report, at full power.
-pub fn from_7(
-  counter: u32,
-  rate: Rate = :sf7,
-  wants_ack: Bool = false,
-  confirms: Bool = false,
-) -> Frame {
-  Frame { sensor: 7, counter, payload: [], tuning: Tuning { rate }, wants_ack, confirms }
-}
-
-// Gateway 0 hears the frame at 5 dB as it ends, and its reply is asked for 200 ms later.
+// Gateway 0 hears the frame as it ends, and its reply is asked for 200 ms later.
 pub fn exchange(
   edit server: Coordinator,
   frame: Frame,
   ended_at: Moment,
+  snr: Snr = 0.0,
   message: [u8] = [],
 ) -> Downlink? {
-  uplink = transmit(edit server, frame, [via(0, ended_at, 5.0)])
+  uplink = transmit(edit server, frame, [via(0, ended_at, snr)])
   server.reply(uplink, ended_at + 200ms, message)
 }
 

@@ -2,7 +2,7 @@
 
 import bytes
 import coordinator { Coordinator, Ending, Frame, Tuning }
-import ./helpers { at, hour, network, transmit, via }
+import ./helpers { asking, at, hour, network, report, transmit, via }
 
 fn day(n: Int) -> Moment { hour(24 * n) }
 
@@ -15,7 +15,7 @@ test "a hundred thousand sensors that have all reported take at most 100 bytes e
   var server = network()
   for address in 0..100_000 {
     server.add_sensor(u32(address))
-    frame = Frame { sensor: u32(address), counter: 0, payload: "wet".bytes }
+    frame = report(0, sensor: u32(address))
     _ = transmit(edit server, frame, [via(0, at(0))])
   }
 
@@ -32,7 +32,7 @@ test "reports, replies and sensors that came and went leave nothing behind" {
   for n in 0..1000 {
     sensor = u32(if n % 2 == 0 { 1 } else { 100 + n })
     is_visitor = server.add_sensor(sensor)
-    frame = Frame { sensor, counter: u32(n), payload: "wet".bytes, wants_ack: true }
+    frame = asking(n, sensor: sensor)
     uplink = transmit(edit server, frame, [via(0, day(n)), via(1, day(n))])
     expect server.reply(uplink, day(n) + 200ms, "open") is not none
     if is_visitor { server.remove_sensor(sensor) }
@@ -54,7 +54,7 @@ test "a message leaves nothing behind once its outcome is collected, however it 
 
     server.cancel_message(server.queue_message(sensor, "shut", start + 24h, start), start)
     for counter in 0..2 {
-      frame = Frame { sensor, counter: u32(counter), payload: [], confirms: true }
+      frame = Frame { ..report(counter, sensor: sensor), confirms: true }
       ended_at = start + counter * 10s
       uplink = transmit(edit server, frame, [via(0, ended_at)])
       expect server.reply(uplink, ended_at + 200ms) is not none

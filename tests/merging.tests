@@ -1,9 +1,5 @@
 import coordinator { Frame, Settings, Tuning }
-import ./helpers { at, drain, network, via }
-
-fn report(counter: u32, payload: Str = "wet") -> Frame {
-  Frame { sensor: 1, counter, payload: payload.bytes }
-}
+import ./helpers { asking, at, drain, network, report, sf7, via }
 
 test "three copies make one report, with the strongest gateway first" {
   var server = network()
@@ -14,7 +10,7 @@ test "three copies make one report, with the strongest gateway first" {
   expect server.next_due() == at(210) and server.next_uplink(at(210) - 1us) is none
 
   [uplink] = drain(edit server, at(210)) else panic("one uplink")
-  expect uplink.sensor == 1 and uplink.counter == 7 and uplink.report == copy "wet".bytes
+  expect uplink.sensor == 7 and uplink.counter == 7 and uplink.report == copy "wet".bytes
   expect uplink.receptions.map(reception => reception.gateway) == [1, 2, 0]
   expect server.next_due() is none
 }
@@ -82,25 +78,19 @@ test "a bad copy is rejected, and leaves no trace" {
   var server = network()
   server.hear(report(100), via(0, at(9000)), at(9000))
   now = at(9100)
-  expect server.hear(
-    Frame { ..report(101), sensor: 10 },
-    via(0, at(9000)),
-    now,
-  ) fails :unknown_sensor
+  expect server.hear(report(101, sensor: 10), via(0, at(9000)), now) fails :unknown_sensor
   expect server.hear(report(101), via(each(-1, 3), at(9000)), now) fails :unknown_gateway
   expect server.hear(report(101), via(0, at(10_100)), now) fails :from_the_future
   expect server.hear(report(36), via(0, at(0)), now) fails :too_old
   expect server.hear(report(0), via(0, at(10_000)), now) fails :counter_went_back
-  expect server.hear(report(100, "dry"), via(1, at(9000)), now) fails :conflicting_copy
+  expect server.hear(report(100, payload: "dry"), via(1, at(9000)), now) fails :conflicting_copy
   expect server.hear(
     Frame { ..report(100), channel: 2 },
     via(1, at(9000)),
     now,
   ) fails :conflicting_copy
-  asking = Frame { ..report(100), wants_ack: true }
-  expect server.hear(asking, via(1, at(9000)), now) fails :conflicting_copy
-  faster = Frame { ..report(100), tuning: Tuning { rate: :sf7 } }
-  expect server.hear(faster, via(1, at(9000)), now) fails :conflicting_copy
+  expect server.hear(asking(100), via(1, at(9000)), now) fails :conflicting_copy
+  expect server.hear(report(100, sf7), via(1, at(9000)), now) fails :conflicting_copy
 
   expect drain(edit server, at(20_000)).map(uplink => uplink.receptions.size) == [1]
   expect server.hear(report(101), via(0, at(20_000)), at(20_000)) == :new_report
@@ -121,13 +111,17 @@ test "copies of a repeat have to agree too" {
   var server = network()
   server.hear(report(7), via(0, at(0)), at(0))
   expect server.hear(report(7), via(0, at(5000)), at(5000)) == :repeat
-  expect server.hear(report(7, "dry"), via(1, at(5000)), at(5010)) fails :conflicting_copy
+  expect server.hear(report(7, payload: "dry"), via(1, at(5000)), at(5010)) fails :conflicting_copy
 }
 
 test "a different report under the newest counter isn't taken for a repeat" {
   var server = network()
   server.hear(report(0), via(0, at(0)), at(0))
-  expect server.hear(report(0, "dry"), via(0, at(60_000)), at(60_000)) fails :counter_went_back
+  expect server.hear(
+    report(0, payload: "dry"),
+    via(0, at(60_000)),
+    at(60_000),
+  ) fails :counter_went_back
 
   // A true repeat may be on another channel, and at another rate.
   again = Frame { ..report(0), channel: 2, tuning: Tuning { rate: :sf9 } }
@@ -137,17 +131,17 @@ test "a different report under the newest counter isn't taken for a repeat" {
 test "a sensor only starts again once it has been removed" {
   var server = network()
   server.hear(report(0), via(0, at(0)), at(0))
-  expect not server.add_sensor(1)
+  expect not server.add_sensor(7)
   expect server.hear(report(0), via(0, at(0)), at(1)) == :duplicate
-  expect server.remove_sensor(1) and not server.remove_sensor(1) and server.add_sensor(1)
+  expect server.remove_sensor(7) and not server.remove_sensor(7) and server.add_sensor(7)
   expect server.hear(report(0), via(0, at(9000)), at(9000)) == :new_report
   expect drain(edit server, at(10_000)).size == 2
 }
 
 test "after a restart, reports that the application has aren't delivered again" {
   var server = network()
-  server.remove_sensor(1)
-  server.add_sensor(1, last_counter: 7)
+  server.remove_sensor(7)
+  server.add_sensor(7, last_counter: 7)
   expect server.hear(report(7), via(0, at(0)), at(0)) == :repeat
   expect server.hear(report(8), via(0, at(9000)), at(9000)) == :new_report
 }
@@ -169,7 +163,7 @@ test "copies in any order give each report once, in the order first heard" (copi
   for item in copies {
     now += item.wait_ms
     payload: List<u8> = [item.sensor, item.counter]
-    frame = Frame { sensor: item.sensor, counter: item.counter, payload }
+    frame = report(item.counter, payload: payload, sensor: item.sensor)
     server.hear(frame, via(item.gateway, at(5000 * Int(item.counter))), at(now))
     sent.push_unique(payload)
     if item.is_polled {
@@ -181,10 +175,10 @@ test "copies in any order give each report once, in the order first heard" (copi
   expect delivered == sent
 }
 
-test "whatever a sensor says is either delivered or rejected" (said: List<(Few, Few)>) {
+test "whatever a sensor says is either delivered or rejected" (spoken: List<(Few, Few)>) {
   var server = network(), delivered = List<(u32, List<u8>)>()
-  for n, (counter, word) in said {
-    frame = report(counter, ["", "wet", "dry"][word])
+  for n, (counter, word) in spoken {
+    frame = report(counter, payload: ["", "wet", "dry"][word])
     server.hear(frame, via(0, at(5000 * n)), at(5000 * n)) catch :counter_went_back { continue }
     for uplink in drain(edit server, at(5000 * n + 200)) {
       if uplink.report is some(payload) { delivered.push((uplink.counter, payload)) }
@@ -200,7 +194,7 @@ test "a hundred thousand sensors can all report in the same moment" {
   for address in 0..100_000 { server.add_sensor(u32(address)) }
   for gateway in 0..3 {
     for address in 0..100_000 {
-      server.hear(Frame { ..report(0), sensor: u32(address) }, via(gateway, at(0)), at(0))
+      server.hear(report(0, sensor: u32(address)), via(gateway, at(0)), at(0))
     }
   }
 

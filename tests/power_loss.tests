@@ -1,8 +1,8 @@
 // Sensors that lose power, and a caller that restarts one whenever its counter goes back.
 
-import coordinator { Coordinator, Downlink, Frame, Heard, Outcome, Reception, Tuning }
+import coordinator { Coordinator, Downlink, Frame, Heard, Outcome, Reception }
 import random
-import ./helpers { at, drain, hour, network, said, via }
+import ./helpers { at, drain, hour, network, report, said, sf7, via }
 
 type Caller {
   server: Coordinator = network(),
@@ -11,10 +11,6 @@ type Caller {
 
   // The reply to the latest copy that was passed on.
   reply: Downlink? = none,
-}
-
-fn report(counter: u32, payload: Str) -> Frame {
-  Frame { sensor: 7, counter, payload: payload.bytes }
 }
 
 fn Caller.hear(edit self, frame: Frame, reception: Reception, now: Moment) -> Heard {
@@ -47,14 +43,14 @@ fn Caller.pass_on(
 }
 
 // Gateway 0 hears each of these reports as it ends, at the hour of its counter.
-fn Caller.pass_on_hourly(edit self, counters: [u32]) {
-  for n in counters { @pass_on(report(n, "old {n}"), via(0, hour(n))) }
+fn Caller.pass_on_hourly(edit self, counters: [Int]) {
+  for n in counters { @pass_on(report(n, payload: "old {n}"), via(0, hour(n))) }
 }
 
 test "a restarted sensor's report comes once, though its counter was missed before" {
   var caller = Caller {}
   caller.pass_on_hourly([1, 2, 3])
-  frame = Frame { ..report(0, "new 0"), wants_ack: true }
+  frame = Frame { ..report(0, payload: "new 0"), wants_ack: true }
   expect caller.hear(frame, via(0, hour(4)), hour(4)) == :new_report and caller.restarts == 1
   expect caller.pass_on(frame, via(1, hour(4))) == :merged
   expect said(caller.reply) == "ack" and caller.reply?.window == :first
@@ -65,9 +61,9 @@ test "a restarted sensor's report comes once, though its counter was missed befo
 
 test "a sensor that restarts below the first counter that was heard gets its message" {
   var caller = Caller {}
-  caller.pass_on(report(40, "old 40"), via(0, hour(0)))
+  caller.pass_on(report(40, payload: "old 40"), via(0, hour(0)))
   open = caller.server.queue_message(7, "open", hour(24), hour(0) + 30m)
-  caller.pass_on(report(0, "new 0"), via(0, hour(1)))
+  caller.pass_on(report(0, payload: "new 0"), via(0, hour(1)))
   expect caller.restarts == 1 and said(caller.reply) == "open #{open}"
 }
 
@@ -75,35 +71,31 @@ test "a missed counter is an overtaken report until it ends a second after the l
   var caller = Caller {}
   caller.pass_on_hourly([3])
   _ = caller.server.queue_message(7, "open", hour(24), hour(3) + 1s)
-  (frame, now) = (report(2, "old 2"), hour(3) + 2s)
+  (frame, now) = (report(2, payload: "old 2"), hour(3) + 2s)
   expect caller.server.hear(frame, via(0, hour(3) + 1s), now) fails :counter_went_back
   expect caller.pass_on(frame, via(0, each(hour(2), hour(3) + 999ms)), now) == :new_report
   expect caller.restarts == 0 and caller.reply is none and caller.delivered == ["old 3", "old 2"]
 }
 
-fn at_sf7(frame: Frame) -> Frame { Frame { ..frame, tuning: Tuning { rate: :sf7 } } }
-
 test "after a quick restart, an old report confirms nothing, and the new one comes once" {
   var caller = Caller {}
-  for n in 0..4 {
-    caller.pass_on(at_sf7(report(u32(n), "old {n}")), via(0, hour(n)))
-  }
+  for n in 0..4 { caller.pass_on(report(n, sf7, "old {n}"), via(0, hour(n))) }
 
   open = caller.server.queue_message(7, "open", hour(4) + 30m, hour(3) + 30m)
   shut = caller.server.queue_message(7, "shut", hour(24), hour(3) + 30m)
-  caller.pass_on(at_sf7(report(4, "old 4")), via(0, hour(4)))
+  caller.pass_on(report(4, sf7, "old 4"), via(0, hour(4)))
   expect said(caller.reply) == "open #{open}"
 
-  first = at_sf7(report(0, "new 0"))
+  first = report(0, sf7, "new 0")
   caller.pass_on(first, via(0, hour(5) + 1500ms))
   expect caller.restarts == 1 and said(caller.reply) == "shut #{shut}"
   expect caller.server.collect_outcomes(hour(5) + 2s)
     == [Outcome { number: open, sensor: 7, times_sent: 1, ending: :unconfirmed }]
 
-  flagged = Frame { ..at_sf7(report(5, "old 5")), confirms: true }
+  flagged = Frame { ..report(5, sf7, "old 5"), confirms: true }
   expect caller.server.hear(flagged, via(1, hour(5) + 600ms), hour(5) + 2s) fails :too_old
   expect caller.pass_on(first, via(1, hour(5) + 2100ms), hour(5) + 3500ms) == :duplicate
-  caller.pass_on(at_sf7(report(1, "new 1")), via(0, hour(6)))
+  caller.pass_on(report(1, sf7, "new 1"), via(0, hour(6)))
   expect said(caller.reply) == "shut #{shut}" and caller.server.collect_outcomes(hour(7)) == []
   expect caller.delivered[5..] == ["new 0", "new 1"]
 }
@@ -112,7 +104,7 @@ test "after a quick restart, an old report confirms nothing, and the new one com
 fn restarted_at(ended_at: Moment) -> Caller {
   var caller = Caller {}
   caller.pass_on_hourly([0, 1, 2, 3])
-  caller.pass_on(report(0, "new 0"), via(0, ended_at))
+  caller.pass_on(report(0, payload: "new 0"), via(0, ended_at))
   expect caller.restarts == 1
   caller
 }
@@ -120,7 +112,7 @@ fn restarted_at(ended_at: Moment) -> Caller {
 test "another report is too old for a second after the one that showed a restart, and not for two" {
   ended_at = each(hour(4), hour(3) + 1s, hour(3) + 1500ms)
   var caller = restarted_at(ended_at)
-  (frame, now) = (report(1, "new 1"), ended_at + 2s)
+  (frame, now) = (report(1, payload: "new 1"), ended_at + 2s)
   too_soon = via(0, ended_at + each(0s, 999ms, 1s - 1us))
   expect caller.server.hear(frame, too_soon, now) fails :too_old
   expect caller.pass_on(frame, via(0, now)) == :new_report
@@ -129,11 +121,11 @@ test "another report is too old for a second after the one that showed a restart
 
 test "just around a restart, a counter that's been used again is too old, unless it's the first" {
   var caller = restarted_at(hour(4))
-  expect caller.pass_on(report(0, "new 0"), via(0, hour(4) + 1s)) == :repeat
-  caller.pass_on(report(1, "new 1"), via(0, hour(5)))
+  expect caller.pass_on(report(0, payload: "new 0"), via(0, hour(4) + 1s)) == :repeat
+  caller.pass_on(report(1, payload: "new 1"), via(0, hour(5)))
   slow = via(1, hour(4) + each(-999ms, 999ms))
-  expect caller.server.hear(report(0, "new 0"), slow, hour(6)) == :duplicate
-  expect caller.server.hear(report(1, "old 1"), slow, hour(6)) fails :too_old
+  expect caller.server.hear(report(0, payload: "new 0"), slow, hour(6)) == :duplicate
+  expect caller.server.hear(report(1, payload: "old 1"), slow, hour(6)) fails :too_old
 }
 
 test "if a sensor is restarted too early, its old reports are kept out from its first new one" {
@@ -141,32 +133,32 @@ test "if a sensor is restarted too early, its old reports are kept out from its 
   caller.pass_on_hourly([3])
   shut = caller.server.queue_message(7, "shut", hour(24), hour(3) + 30m)
   expect caller.server.restart_sensor(7, hour(3) + 30m)
-  caller.pass_on(report(0, "new 0"), via(0, hour(5)))
+  caller.pass_on(report(0, payload: "new 0"), via(0, hour(5)))
   expect said(caller.reply) == "shut #{shut}"
 
-  flagged = Frame { ..report(4, "old 4"), confirms: true }
+  flagged = Frame { ..report(4, payload: "old 4"), confirms: true }
   expect caller.server.hear(flagged, via(1, hour(4)), hour(6)) fails :too_old
   expect caller.server.collect_outcomes(hour(6)) == []
 }
 
 test "an old report with a higher counter doesn't make a further copy restart its sensor" {
   var caller = Caller {}
-  caller.pass_on(report(0, "old 0"), via(0, at(0)))
-  caller.pass_on(report(1, "new 1"), via(0, at(40_000)))
+  caller.pass_on(report(0, payload: "old 0"), via(0, at(0)))
+  caller.pass_on(report(1, payload: "new 1"), via(0, at(40_000)))
   if each(false, true) {
     expect caller.server.remove_sensor(7) and caller.server.add_sensor(7, last_counter: 1)
   }
 
-  caller.pass_on(report(2, "old 2"), via(1, at(20_000)), at(50_000))
-  expect caller.pass_on(report(1, "new 1"), via(1, at(40_000)), at(51_000)) == :duplicate
+  caller.pass_on(report(2, payload: "old 2"), via(1, at(20_000)), at(50_000))
+  expect caller.pass_on(report(1, payload: "new 1"), via(1, at(40_000)), at(51_000)) == :duplicate
   expect caller.restarts == 0 and caller.delivered == ["old 0", "new 1", "old 2"]
 }
 
 test "a further copy of an overtaken report doesn't restart its sensor" {
   var caller = Caller {}
   caller.pass_on_hourly([3])
-  caller.pass_on(report(0, "new 0"), via(0, hour(3) + 900ms))
-  expect caller.pass_on(report(0, "new 0"), via(1, hour(3) + 1500ms)) == :duplicate
+  caller.pass_on(report(0, payload: "new 0"), via(0, hour(3) + 900ms))
+  expect caller.pass_on(report(0, payload: "new 0"), via(1, hour(3) + 1500ms)) == :duplicate
   expect caller.restarts == 0 and caller.delivered == ["old 3", "new 0"]
 }
 
@@ -175,15 +167,17 @@ test "a further copy of an overtaken report doesn't restart its sensor" {
 test "a restart that's only in a backlog goes unnoticed, and its reports pass for duplicates" {
   var caller = Caller {}
   caller.pass_on_hourly([0, 1])
-  caller.pass_on(report(2, "new 2"), via(0, hour(4)))
-  expect caller.pass_on(report(0, "new 0"), via(1, hour(2)), hour(5)) == :duplicate
+  caller.pass_on(report(2, payload: "new 2"), via(0, hour(4)))
+  expect caller.pass_on(report(0, payload: "new 0"), via(1, hour(2)), hour(5)) == :duplicate
   expect caller.restarts == 0
 }
 
 test "a report that was delivered before its restart was noticed comes again by a repeat" {
   var caller = Caller {}
   caller.pass_on_hourly([3])
-  for after in [900ms, 5s] { caller.pass_on(report(0, "new 0"), via(0, hour(3) + after)) }
+  for after in [900ms, 5s] {
+    caller.pass_on(report(0, payload: "new 0"), via(0, hour(3) + after))
+  }
 
   expect caller.restarts == 1 and caller.delivered == ["old 3", "new 0", "new 0"]
 }
@@ -192,8 +186,8 @@ test "while a restart is unnoticed, an old report can confirm a message" {
   var caller = Caller {}
   caller.pass_on_hourly([0])
   _ = caller.server.queue_message(7, "shut", hour(24), hour(3))
-  caller.pass_on(report(1, "new 1"), via(0, hour(4)))
-  caller.pass_on(Frame { ..report(2, "old 2"), confirms: true }, via(1, hour(2)), hour(5))
+  caller.pass_on(report(1, payload: "new 1"), via(0, hour(4)))
+  caller.pass_on(Frame { ..report(2, payload: "old 2"), confirms: true }, via(1, hour(2)), hour(5))
   expect caller.server.collect_outcomes(hour(6)).map(outcome => outcome.ending) == [:confirmed]
 }
 
@@ -228,7 +222,7 @@ test "whatever is lost or slow, a transmission is taken once, and none from befo
   var showed_restart: Copy? = none, highest = -1, reports = 0
   for item in lossy_brownouts(edit rng) {
     restarts = caller.restarts
-    frame = Frame { sensor: 7, counter: item.counter, payload: [item.report] }
+    frame = report(item.counter, payload: [item.report])
     outcome: Heard? = caller.hear(frame, item.reception, at(item.now_ms)) catch e {
       expect e is :too_old | :conflicting_copy
       none

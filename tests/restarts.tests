@@ -1,15 +1,13 @@
-import coordinator { Coordinator, Frame, Reception }
+import coordinator { Coordinator, Reception }
 import random
-import ./helpers { at, drain, network, via }
-
-fn report(counter: u32) -> Frame { Frame { sensor: 1, counter, payload: [] } }
+import ./helpers { at, drain, network, report, via }
 
 // The sensor sends report 500 at 0 s, loses power, and sends report 0 at 10 s.
 fn restarted() -> Coordinator {
   var server = network()
   server.hear(report(500), via(0, at(0)), at(0))
   expect server.hear(report(0), via(0, at(10_000)), at(10_000)) fails :counter_went_back
-  expect server.restart_sensor(1, at(10_000))
+  expect server.restart_sensor(7, at(10_000))
   expect server.hear(report(0), via(0, at(10_000)), at(10_000)) == :new_report
   server
 }
@@ -29,15 +27,15 @@ test "an old report that nobody had passed on doesn't lock a restarted sensor ou
 
 test "restarting again for each copy that was rejected changes nothing" {
   var server = restarted()
-  expect not server.restart_sensor(1, at(each(9001, 10_000, 10_999)))
+  expect not server.restart_sensor(7, at(each(9001, 10_000, 10_999)))
   expect not server.restart_sensor(10, at(20_000))
   expect server.hear(report(0), via(1, at(10_000)), at(10_100)) == :merged
 }
 
 test "a new sensor's restart is noticed in a backlog from before another sensor was removed" {
   var server = network()
-  server.hear(Frame { ..report(0), sensor: 2 }, via(0, at(60_000)), at(60_000))
-  expect server.remove_sensor(2) and server.remove_sensor(1) and server.add_sensor(1)
+  server.hear(report(0, sensor: 2), via(0, at(60_000)), at(60_000))
+  expect server.remove_sensor(2) and server.remove_sensor(7) and server.add_sensor(7)
   server.hear(report(3), via(0, at(10_000)), at(61_000))
   expect server.hear(report(0), via(0, at(20_000)), at(61_000)) fails :counter_went_back
 }
@@ -68,10 +66,10 @@ test "each report is delivered once, however its copies and its sensor's restart
 ) {
   var server = network(), rng = random.new(seed)
   for Copy { now_ms, counter, number, reception } in brownouts(edit rng) {
-    frame = Frame { sensor: 1, counter, payload: [number] }
+    frame = report(counter, payload: [number])
     _ = server.hear(frame, reception, at(now_ms)) catch e {
       if e != :counter_went_back { continue }
-      expect server.restart_sensor(1, reception.ended_at)
+      expect server.restart_sensor(7, reception.ended_at)
       server.hear(frame, reception, at(now_ms))
     }
   }

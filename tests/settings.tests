@@ -1,7 +1,5 @@
-import coordinator { Airtime, Allowance, Delay, Frame, Margin, Period, Settings, WindowLength }
-import ./helpers { at, network, transmit, via }
-
-const asking = Frame { sensor: 1, counter: 0, payload: [], wants_ack: true }
+import coordinator { Airtime, Allowance, Delay, Margin, Period, Settings, WindowLength }
+import ./helpers { asking, at, network, transmit, via }
 
 test "the defaults are those in README.md" {
   expect Allowance {} == Allowance { airtime: 36s, period: 1h }
@@ -22,20 +20,20 @@ test "a setting that would break a rule can't be made" {
 
 test "with no time to merge or to lead, a reply can begin at the moment it's booked" {
   var server = network(Settings { merge_time: 0s, lead_time: 0s })
-  uplink = transmit(edit server, asking, [via(0, at(0))])
+  uplink = transmit(edit server, asking(0), [via(0, at(0))])
   expect server.reply(uplink, at(1019))?.start == at(1019)
 }
 
 test "a gateway with no allowance only listens" {
   var server = network(allowance: Allowance { airtime: 0s })
-  uplink = transmit(edit server, asking, [via(0, at(0))])
+  uplink = transmit(edit server, asking(0), [via(0, at(0))])
   expect server.reply(uplink, at(200)) fails :no_room
 }
 
 // A copy that took 300 ms to come in hides that much of a clock that's 900 ms ahead.
 test "a lead time that covers a slow copy keeps a reply out of a window that has passed" {
   var server = network(Settings { lead_time: 100ms + 300ms })
-  server.hear(asking, via(0, at(900)), at(300))
+  server.hear(asking(0), via(0, at(900)), at(300))
   uplink = server.next_uplink(at(920)) else panic("the uplink is due")
   expect server.reply(uplink, at(920))?.start == at(2900)
 }

@@ -1,27 +1,12 @@
-import coordinator { Allowance, Coordinator, Downlink, Frame, Settings, Snr, Tuning }
-import ./helpers { at, network, transmit, via }
+import coordinator { Allowance, Coordinator, Frame, Settings, Snr, Tuning }
+import ./helpers { asking, at, exchange, network, report, sf12, transmit, via }
 
 const week = 7 * 24h
 
 fn minute(n: Int) -> Moment { at(0) + n * 1m }
 
-fn report(counter: Int, tuning: Tuning = Tuning {}) -> Frame {
-  Frame { sensor: 1, counter: u32(counter), payload: [], tuning }
-}
-
-fn exchange(
-  edit server: Coordinator,
-  frame: Frame,
-  ended_at: Moment,
-  snr: Snr,
-  message: [u8] = [],
-) -> Downlink? {
-  uplink = transmit(edit server, frame, [via(0, ended_at, snr)])
-  server.reply(uplink, ended_at + 200ms, message)
-}
-
-// Leaves sensor 1 one report short of a full history.
-fn warm_up(edit server: Coordinator, snr: Snr, tuning: Tuning = Tuning {}) {
+// Leaves sensor 7 one report short of a full history.
+fn warm_up(edit server: Coordinator, snr: Snr, tuning: Tuning = sf12) {
   for n in 0..15 {
     expect exchange(edit server, report(n, tuning), minute(n), snr) is none
   }
@@ -118,15 +103,13 @@ test "a tuning by itself leaves a quarter of the allowance for acknowledgments" 
   warm_up(edit server, 2.0)
   expect exchange(edit server, report(15), minute(15), 2.0) is not none
   expect exchange(edit server, report(16), minute(16), 2.0) is none
-  asking = Frame { ..report(17), wants_ack: true }
-  expect exchange(edit server, asking, minute(17), 2.0)?.contents.tuning is not none
+  expect exchange(edit server, asking(17), minute(17), 2.0)?.contents.tuning is not none
 }
 
 test "a tuning is dropped if there's only airtime for the acknowledgment" {
   var server = network(allowance: Allowance { airtime: 1s })
   warm_up(edit server, 2.0)
-  asking = Frame { ..report(15), wants_ack: true }
-  downlink = exchange(edit server, asking, minute(15), 2.0) else panic("it asked for a reply")
+  downlink = exchange(edit server, asking(15), minute(15), 2.0) else panic("it asked for a reply")
   expect downlink.contents.is_ack and downlink.contents.tuning is none
 }
 
@@ -141,7 +124,7 @@ test "a tuning by itself may spend up to three quarters of the allowance" {
 test "a tuning that missed the first window rides in the second" {
   var server = network()
   warm_up(edit server, 2.0)
-  uplink = transmit(edit server, Frame { ..report(15), wants_ack: true }, [via(0, minute(15), 2.0)])
+  uplink = transmit(edit server, asking(15), [via(0, minute(15), 2.0)])
   downlink = server.reply(uplink, minute(15) + 1500ms) else panic("it asked for a reply")
   expect downlink.window == :second
   expect downlink.contents.tuning == Tuning { rate: :sf7, softness: 2 }
