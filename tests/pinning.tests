@@ -220,14 +220,3 @@ test "a sensor that's unpinned from a slow, soft pin is sped up, though that mak
   server.unpin_tuning(7)
   expect exchange(edit server, report(20, pin), hour(21), snr)?.contents.tuning == told
 }
-
-test "a slow, soft sensor that was never pinned is sped up once its history is full" {
-  var server = network()
-  soft = Tuning { ..sf12, softness: 7 }
-  for n in 0..15 {
-    expect exchange(edit server, report(n, soft), hour(n + 1), -14.0) is none
-  }
-
-  expect exchange(edit server, report(15, soft), hour(16), -14.0)?.contents.tuning
-    == Tuning { ..sf7, softness: 1 }
-}

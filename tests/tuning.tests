@@ -1,5 +1,5 @@
 import coordinator { Allowance, Coordinator, Frame, Settings, Snr, Tuning }
-import ./helpers { asking, at, exchange, network, report, sf12, transmit, via }
+import ./helpers { asking, at, exchange, hour, network, report, sf7, sf12, transmit, via }
 
 const week = 7 * 24h
 
@@ -27,6 +27,17 @@ test "a strong sensor is tuned on its sixteenth report, and again until it obeys
   // Then the rains come.
   louder = exchange(edit server, report(50, tuned), minute(50), -7.5)
   expect louder?.contents.tuning == Tuning { rate: :sf8 }
+}
+
+test "a slow, soft sensor that was never pinned is sped up once its history is full" {
+  var server = network()
+  soft = Tuning { ..sf12, softness: 7 }
+  for n in 0..15 {
+    expect exchange(edit server, report(n, soft), hour(n + 1), -14.0) is none
+  }
+
+  expect exchange(edit server, report(15, soft), hour(16), -14.0)?.contents.tuning
+    == Tuning { ..sf7, softness: 1 }
 }
 
 test "the margin is a setting" {
