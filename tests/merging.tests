@@ -1,5 +1,5 @@
-import coordinator { Frame, Settings, Tuning }
-import ./helpers { asking, at, drain, network, report, sf7, via }
+import coordinator { Frame, Heard, Settings, Tuning }
+import ./helpers { asking, at, drain, exchange, hour, network, report, sf7, transmit, via }
 
 test "three copies make one report, with the strongest gateway first" {
   var server = network()
@@ -64,6 +64,15 @@ test "a repeat from before the sensor's latest transmission is a duplicate, and 
   server.hear(report(7), via(0, at(10_000)), at(50_000))
   expect server.hear(report(7), via(1, at(each(11_000, 40_000, 40_999))), at(50_010)) == :duplicate
   expect server.hear(report(7), via(1, at(41_000)), at(50_020)) == :repeat
+}
+
+test "a repeat is measured from an overtaken report that ended later" {
+  var server = network()
+  _ = exchange(edit server, report(3), hour(3))
+  overtaken = transmit(edit server, report(2, payload: "dry"), [via(0, hour(3) + 900ms)])
+  expect overtaken.report == copy "dry".bytes
+  (after, heard) = each((1899ms, Heard.duplicate), (1900ms, Heard.repeat))
+  expect server.hear(report(3), via(0, hour(3) + after), hour(3) + after) == heard
 }
 
 test "a repeat comes out without its payload" {

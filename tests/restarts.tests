@@ -2,7 +2,7 @@
 
 import coordinator { Coordinator, Downlink, Frame, Heard, Outcome, Reception }
 import random
-import ./helpers { at, drain, hour, network, report, said, sf7, via }
+import ./helpers { at, drain, exchange, hour, network, report, said, sf7, via }
 
 type Caller {
   server: Coordinator = network(),
@@ -85,6 +85,15 @@ test "a new sensor's restart is noticed in a backlog from before another sensor 
   expect server.remove_sensor(2) and server.remove_sensor(7) and server.add_sensor(7)
   server.hear(report(3), via(0, at(10_000)), at(61_000))
   expect server.hear(report(0), via(0, at(20_000)), at(61_000)) fails :counter_went_back
+}
+
+test "a restored sensor's restart isn't noticed until a second after any removed sensor spoke" {
+  var server = network()
+  server.remove_sensor(7)
+  _ = exchange(edit server, report(0, sensor: 8), hour(1))
+  expect server.remove_sensor(8) and server.add_sensor(7, last_counter: 3)
+  expect server.hear(report(0), via(0, hour(1) + 999ms), hour(2)) == :duplicate
+  expect server.hear(report(0), via(0, hour(1) + 1s), hour(2)) fails :counter_went_back
 }
 
 test "an old report with a higher counter doesn't make a further copy restart its sensor" {
@@ -181,6 +190,26 @@ test "another report is too old for a second after the one that showed a restart
   expect caller.delivered[4..] == ["new 0", "new 1"]
 }
 
+test "another report is taken after just a second, unless the restart was quick" {
+  frame = report(1, payload: "new 1")
+  var slow = restarted_at(hour(4)), quick = restarted_at(hour(3) + 1s)
+  expect slow.pass_on(frame, via(0, hour(4) + 1s)) == :new_report
+  expect slow.delivered[4..] == ["new 0", "new 1"]
+  expect quick.pass_on(frame, via(0, hour(3) + 1s + 2s - 1us)) fails :too_old
+}
+
+test "a slow copy of the report that showed a restart is a duplicate until it's 64 behind" {
+  var caller = restarted_at(hour(4))
+  newest = each(63, 64)
+  caller.pass_on(report(newest, payload: "new {newest}"), via(0, hour(5)))
+  (first, slow) = (report(0, payload: "new 0"), via(1, hour(4)))
+  if newest == 63 {
+    expect caller.pass_on(first, slow, hour(6)) == :duplicate
+  } else {
+    expect caller.pass_on(first, slow, hour(6)) fails :too_old
+  }
+}
+
 test "just around a restart, a counter that's been used again is too old, unless it's the first" {
   var caller = restarted_at(hour(4))
   expect caller.pass_on(report(0, payload: "new 0"), via(0, hour(4) + 1s)) == :repeat
@@ -230,6 +259,30 @@ test "while a restart is unnoticed, an old report can confirm a message" {
   caller.pass_on(report(1, payload: "new 1"), via(0, hour(4)))
   caller.pass_on(Frame { ..report(2, payload: "old 2"), confirms: true }, via(1, hour(2)), hour(5))
   expect caller.server.collect_outcomes(hour(6)).map(outcome => outcome.ending) == [:confirmed]
+}
+
+test "removing a sensor forgets its restart, so an old report can come again" {
+  var caller = Caller {}
+  caller.pass_on_hourly([0, 1, 2, 3, 4, 5])
+  caller.pass_on(report(0, payload: "new 0"), via(0, hour(6)))
+  (frame, slow) = (report(5, payload: "old 5"), via(1, hour(5)))
+  expect caller.restarts == 1
+  expect caller.pass_on(frame, slow, hour(7)) fails :too_old
+
+  expect caller.server.remove_sensor(7) and caller.server.add_sensor(7, last_counter: 0)
+  expect caller.pass_on(frame, slow, hour(7)) == :new_report
+  expect caller.delivered[5..] == ["old 5", "new 0", "old 5"]
+}
+
+test "once the clocks are set back to before its restart, a sensor is shut out until restored" {
+  var caller = restarted_at(hour(28))
+  frame = report(1, payload: "new 1")
+  expect caller.pass_on(frame, via(0, hour(5))) fails :too_old
+  expect not caller.server.restart_sensor(7, hour(5))
+
+  expect caller.server.remove_sensor(7) and caller.server.add_sensor(7, last_counter: 0)
+  expect caller.pass_on(frame, via(0, hour(5))) == :new_report
+  expect caller.delivered[4..] == ["new 0", "new 1"]
 }
 
 // Random brownouts.
