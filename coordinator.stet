@@ -244,7 +244,7 @@ pub fn Coordinator.add_sensor(
   }
 
   if @sensors.has(address) { return false }
-  var record = Sensor { counters: Counters(last_counter), ended_at: @removed_until }
+  var record = Sensor { counters: Counters(last_counter), heard_until: @removed_until }
   if last_counter is not none { record.counting_since = @removed_until + clock_tolerance }
   @sensors[address] = record
   true
@@ -263,7 +263,7 @@ pub fn Coordinator.remove_sensor(edit self, address: u32) -> ignorable Bool {
   claim @outbox.has_cancelled_only(old @outbox, address)
 
   record = @sensors.swap_remove(address) else return false
-  @removed_until = max(@removed_until, record.ended_at)
+  @removed_until = max(@removed_until, record.heard_until)
   @outbox.cancel_all(address)
   true
 }
@@ -415,9 +415,9 @@ pub fn Coordinator.hear(
       and (old @sensors).get(frame.sensor) is some(record)
       and frame.counter == record.counters.newest
       and not (old self).awaits(frame.sensor, frame.counter) {
-    gap = reception.ended_at - record.ended_at
+    gap = reception.ended_at - record.heard_until
     if gap >= 1s {
-      if record.history.size > 0 and record.checksum != crc.crc32_of(0, frame.payload) {
+      if record.history.size > 0 and record.counters.checksum != crc.crc32_of(0, frame.payload) {
         fails :counter_went_back
       } else {
         succeeds and result == :repeat
@@ -441,11 +441,11 @@ pub fn Coordinator.hear(
       and @sensors.get(frame.sensor) is some(after) {
     level = signal.at_full_power(reception.snr, frame.tuning)
     is_newest = frame.counter >= before.counters.newest
-    gap = reception.ended_at - before.ended_at
+    gap = reception.ended_at - before.heard_until
     if result == :repeat or (result == :new_report and is_newest) {
       is_newest
         and (result == :new_report or gap >= 1s)
-        and after.checksum == crc.crc32_of(0, frame.payload)
+        and after.counters.checksum == crc.crc32_of(0, frame.payload)
         and after.serial == @inbox.last_serial()
         and if gap > @settings.max_silence {
           after.history.size == 1 and signal.is_rounded_down(after.history.at(0), level)
@@ -453,7 +453,7 @@ pub fn Coordinator.hear(
           after.history.extends(before.history, level)
         }
     } else {
-      after.checksum == before.checksum
+      after.counters.checksum == before.counters.checksum
         and after.serial == before.serial
         and if result == :merged {
           is_newest and gap < 1s and after.history.improves(before.history, level)
@@ -470,12 +470,12 @@ pub fn Coordinator.hear(
       and @sensors.get(frame.sensor) is some(after) {
     is_taken = result is :new_report | :repeat
     is_newest = is_taken and frame.counter >= before.counters.newest
-    is_set_back = before.ended_at - now >= 1s
-    is_stale = before.counters.is_empty() or before.counting_since - before.ended_at >= 1s
-    moves = (is_taken and reception.ended_at > before.ended_at)
+    is_set_back = before.heard_until - now >= 1s
+    is_stale = before.counters.is_empty() or before.counting_since - before.heard_until >= 1s
+    moves = (is_taken and reception.ended_at > before.heard_until)
       or (is_newest and (is_set_back or is_stale))
-    after.ended_at == (if moves { reception.ended_at } else { before.ended_at })
-      and if before.counters.were_restarted {
+    after.heard_until == (if moves { reception.ended_at } else { before.heard_until })
+      and if before.were_restarted {
         after.counting_since >= before.counting_since
       } else {
         after.counting_since == before.counting_since
@@ -906,7 +906,7 @@ pub spec fn Coordinator.awaits(self, address: u32, counter: u32) -> Bool {
 
 pub spec fn Coordinator.predates_restart(self, address: u32, ended_at: Moment) -> Bool {
   @sensors.get(address) is some(record)
-    and record.counters.were_restarted
+    and record.were_restarted
     and ended_at < record.counting_since
 }
 
@@ -918,16 +918,14 @@ pub spec fn Coordinator.counting_since(self, address: u32) -> Moment {
 // Whether this is too early for any report but the first that was taken since the restart.
 pub spec fn Coordinator.borders_restart(self, address: u32, ended_at: Moment) -> Bool {
   @sensors.get(address) is some(record)
-    and record.counters.were_restarted
+    and record.were_restarted
     and not record.counters.is_empty()
     and ended_at - record.counting_since < 2s
 }
 
 // Whether no report has been taken since the sensor was restarted.
 pub spec fn Coordinator.has_just_restarted(self, address: u32) -> Bool {
-  @sensors.get(address) is some(record)
-    and record.counters.were_restarted
-    and record.counters.is_empty()
+  @sensors.get(address) is some(record) and record.were_restarted and record.counters.is_empty()
 }
 
 // How many times this report is waiting for `next_uplink`.
@@ -967,12 +965,12 @@ pub spec fn Coordinator.newest(self, address: u32) -> u32? {
 
 // The time from which this sensor's next repeat would be measured.
 pub spec fn Coordinator.heard_until(self, address: u32) -> Moment {
-  @sensors.get(address)?.ended_at else @removed_until
+  @sensors.get(address)?.heard_until else @removed_until
 }
 
 // Whether a transmission that was taken would now be from the future.
 pub spec fn Coordinator.is_set_back_at(self, now: Moment) -> Bool {
-  @removed_until - now >= 1s or any _, record in @sensors { record.ended_at - now >= 1s }
+  @removed_until - now >= 1s or any _, record in @sensors { record.heard_until - now >= 1s }
 }
 
 // Whether the uplink's serial has been given out.

@@ -1,10 +1,19 @@
 // Remembers which of a sensor's reports have come in. A sensor numbers its reports with a counter
 // that only rises, but a slow gateway can deliver one after those that followed it.
 
+import crc
+
 pub const remembered = 64
 
-// Bit n of `seen` stands for the counter `newest - n`.
-pub type Counters { pub readonly newest: u32, pub readonly were_restarted: Bool = false, seen: u64 }
+pub type Counters {
+  pub readonly newest: u32,
+
+  // Stands for the payload of the newest report.
+  pub readonly checksum: u32 = 0,
+
+  // Bit n stands for the counter `newest - n`.
+  seen: u64,
+}
   claim if @seen == 0 { @newest == 0 }
 
 pub type Status = unseen | seen | forgotten
@@ -19,9 +28,6 @@ pub fn Counters.new(last: u32? = none) -> Counters {
   Counters { newest, seen: u64.max_value() }
 }
 
-// The counters of a sensor that has started again.
-pub fn Counters.restarted() -> Counters { Counters { newest: 0, were_restarted: true, seen: 0 } }
-
 pub fn Counters.is_empty(self) -> Bool { @seen == 0 }
 
 pub fn Counters.status(self, counter: u32) -> Status {
@@ -29,6 +35,10 @@ pub fn Counters.status(self, counter: u32) -> Status {
   age = @newest - counter
   if age >= remembered { :forgotten } else if (@seen >> age) & 1 == 1 { :seen } else { :unseen }
 }
+
+pub fn Counters.note_payload(edit self, payload: [u8]) { @checksum = crc.crc32(0, payload) }
+
+pub fn Counters.matches_payload(self, payload: [u8]) -> Bool { @checksum == crc.crc32(0, payload) }
 
 // Whether this is the lowest of the counters that are remembered as seen.
 pub fn Counters.is_lowest(self, counter: u32) -> Bool {

@@ -46,7 +46,7 @@ pub type Uplink {
   first_heard: Moment,
 
   // The first copy's time and flag, and a repeat's payload, which are kept to compare others with.
-  ended_at: Moment,
+  first_ended: Moment,
   confirms: Bool,
   repeated: List<u8>,
 }
@@ -93,7 +93,7 @@ pub fn Inbox.open(
     receptions: [reception],
     serial,
     first_heard: now,
-    ended_at: reception.ended_at,
+    first_ended: reception.ended_at,
     confirms: frame.confirms,
     repeated: if is_new_report { [] } else { copy frame.payload },
   })
@@ -120,7 +120,7 @@ pub fn Inbox.merge(edit self, serial: Serial, frame: Frame, reception: Reception
   }
 
   edit uplink = @waiting.get(serial - @taken - 1) else return :too_late
-  gap = reception.ended_at - uplink.ended_at
+  gap = reception.ended_at - uplink.first_ended
   if not -clock_tolerance < gap < clock_tolerance { return :different_time }
   if not uplink.matches(frame) { return :different_frame }
   if uplink.receptions.any(other => other.gateway == reception.gateway) { return :same_gateway }
@@ -201,7 +201,7 @@ pub spec fn Inbox.extends(
     and uplink.agrees_with(frame)
     and uplink.receptions == [reception]
     and uplink.first_heard == now
-    and uplink.ended_at == reception.ended_at
+    and uplink.first_ended == reception.ended_at
 }
 
 // Whether it's `before` with this copy added to one uplink, behind those that were as strong.
@@ -234,7 +234,7 @@ spec fn Uplink.differs_only_in_receptions(self, other: Uplink) -> Bool {
 
 // Whether this ended within a second of the first copy.
 pub spec fn Uplink.coincides_with(self, reception: Reception) -> Bool {
-  -1s < reception.ended_at - @ended_at < 1s
+  -1s < reception.ended_at - @first_ended < 1s
 }
 
 pub spec fn Uplink.agrees_with(self, frame: Frame) -> Bool {

@@ -1,6 +1,5 @@
 // The one record that's kept for each sensor. It owns no other memory.
 
-import crc
 import ./counters { Counters }
 import ./radio { Snr, Tuning, long_ago }
 import ./signal { History, Margin }
@@ -16,12 +15,11 @@ pub data Sensor {
   // The tuning that the application chose for it.
   pin: Tuning? = none,
 
-  // Stands for its latest payload. Here it and the pin take no room, since they fill the history's
-  // padding.
-  checksum: u32 = 0,
+  // Whether its counters have been started again since it was added.
+  were_restarted: Bool = false,
 
   // When the latest of the transmissions that were taken ended, whatever its counter.
-  ended_at: Moment = long_ago,
+  heard_until: Moment = long_ago,
 
   // The latest uplink for its newest report, or `no_serial` if there's none left to answer.
   serial: Serial = no_serial,
@@ -51,7 +49,7 @@ pub table Arrival   | is_new_report: Bool {
 // report can seem to end up to a second after the first new one, so until then only that one's
 // copies are let in.
 pub fn Sensor.keeps_out(self, counter: u32, ended_at: Moment) -> Bool {
-  if not @counters.were_restarted { return false }
+  if not @were_restarted { return false }
   is_first = @counters.is_empty() or @counters.is_lowest(counter)
   ended_at - @counting_since < if is_first { 0s } else { 2 * clock_tolerance }
 }
@@ -61,10 +59,12 @@ pub fn Sensor.keeps_out(self, counter: u32, ended_at: Moment) -> Bool {
 pub fn Sensor.classify(self, counter: u32, ended_at: Moment) -> Arrival {
   claim result.is_new_report
     == (@counters.status(counter) == :unseen
-      and (counter >= @counters.newest or ended_at - @ended_at < 1s or ended_at < @counting_since))
+      and (counter >= @counters.newest
+        or ended_at - @heard_until < 1s
+        or ended_at < @counting_since))
 
   is_newest = counter >= @counters.newest
-  is_later = ended_at - @ended_at >= clock_tolerance
+  is_later = ended_at - @heard_until >= clock_tolerance
   if is_later and not is_newest and ended_at >= @counting_since { return :counter_went_back }
   match @counters.status(counter) {
     :unseen => if is_newest { :newest_report } else { :overtaken_report }
@@ -76,7 +76,7 @@ pub fn Sensor.classify(self, counter: u32, ended_at: Moment) -> Arrival {
 
 // Whether this may be its latest payload. That's unknown until a transmission has been noted.
 pub fn Sensor.may_repeat(self, payload: [u8]) -> Bool {
-  @history.size == 0 or @checksum == crc.crc32(0, payload)
+  @history.size == 0 or @counters.matches_payload(payload)
 }
 
 // Notes a transmission of its newest report. After a long silence the history starts again, since
@@ -93,30 +93,30 @@ pub fn Sensor.note_transmission(
 ) {
   require counter >= @counters.newest
 
-  if ended_at - @ended_at > max_silence { @history = History() }
+  if ended_at - @heard_until > max_silence { @history = History() }
   @history.add(snr, tuning)
   @note_time(ended_at, now)
   @counters.mark(counter)
-  @checksum = crc.crc32(0, payload)
+  @counters.note_payload(payload)
 }
 
 // A higher counter needn't be a later transmission, since it may be from before a restart that
 // wasn't noticed. The later one's time has to be kept, or its next copy would pass for a restart.
 fn Sensor.note_time(edit self, ended_at: Moment, now: Moment) {
   if @counters.is_empty() {
-    @ended_at = ended_at
-    if @counters.were_restarted {
+    @heard_until = ended_at
+    if @were_restarted {
       @counting_since = max(@counting_since, ended_at - clock_tolerance)
     }
-  } else if @ended_at - now >= clock_tolerance {
+  } else if @heard_until - now >= clock_tolerance {
     // The clocks have been set back, and the old times would hide its repeats and restarts.
-    @ended_at = ended_at
-    if not @counters.were_restarted { @counting_since = long_ago }
-  } else if @counting_since - @ended_at >= clock_tolerance {
+    @heard_until = ended_at
+    if not @were_restarted { @counting_since = long_ago }
+  } else if @counting_since - @heard_until >= clock_tolerance {
     // It was restored with what may be another sensor's time, which `counting_since` still covers.
-    @ended_at = ended_at
+    @heard_until = ended_at
   } else {
-    @ended_at = max(@ended_at, ended_at)
+    @heard_until = max(@heard_until, ended_at)
   }
 }
 
@@ -125,7 +125,7 @@ pub fn Sensor.note_overtaken(edit self, counter: u32, ended_at: Moment) {
   require @counters.status(counter) == :unseen
 
   @counters.mark(counter)
-  @ended_at = max(@ended_at, ended_at)
+  @heard_until = max(@heard_until, ended_at)
 }
 
 // Returns how it should speak, which is `current` if it's to be told nothing. Even a pin may have
@@ -138,12 +138,13 @@ pub fn Sensor.advise(self, current: Tuning, margin: Margin) -> Tuning {
 // Forgets its counters and history, given when a transmission with the new counters ended. Returns
 // false, and changes nothing, if that isn't later than the latest one that was taken.
 pub fn Sensor.restart(edit self, ended_at: Moment) -> Bool {
-  if ended_at - @ended_at < clock_tolerance { return false }
-  cutoff = max(@ended_at + clock_tolerance, ended_at - clock_tolerance)
+  if ended_at - @heard_until < clock_tolerance { return false }
+  cutoff = max(@heard_until + clock_tolerance, ended_at - clock_tolerance)
   self = Sensor {
-    counters: Counters.restarted(),
+    counters: Counters(),
+    were_restarted: true,
     pin: @pin,
-    ended_at: @ended_at,
+    heard_until: @heard_until,
     counting_since: max(@counting_since, cutoff),
   }
 

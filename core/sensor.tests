@@ -2,7 +2,7 @@ import bytes
 
 // The sensor's reports 98 and 100 have come in, and the second ended at 10 s.
 fn arrival(counter: u32, ended_ms: Int) -> Arrival {
-  var sensor = Sensor { counters: Counters(), ended_at: Moment.from_seconds(10) }
+  var sensor = Sensor { counters: Counters(), heard_until: Moment.from_seconds(10) }
   sensor.counters.mark(98)
   sensor.counters.mark(100)
   sensor.classify(counter, Moment.from_ms(ended_ms))
