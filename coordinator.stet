@@ -11,7 +11,6 @@ pub module
 must only panic explicitly
 
 import crc
-import ./core/counters { Counters }
 import ./core/gateway { Gateway }
 import ./core/inbox { Inbox, is_from_the_future }
 import ./core/ledger
@@ -117,7 +116,9 @@ pub type Coordinator {
   claim every pub method except [hear, reply, restart_sensor] {
     every address: u32 {
       if @sensors.get(address) is some(after) and (old @sensors).get(address) is some(before) {
-        after.serial == before.serial and after.counters == before.counters
+        after.serial == before.serial
+          and after.counters == before.counters
+          and after.stage == before.stage
       }
     }
   }
@@ -136,7 +137,7 @@ pub type Coordinator {
     every address: u32 {
       if @sensors.get(address) is some(after) {
         if (old @sensors).get(address) is some(before) {
-          after == Sensor { ..before, serial: after.serial, pin: after.pin }
+          after.has_heard_same_as(before)
         } else {
           after.history.size == 0
         }
@@ -244,9 +245,7 @@ pub fn Coordinator.add_sensor(
   }
 
   if @sensors.has(address) { return false }
-  var record = Sensor { counters: Counters(last_counter), heard_until: @removed_until }
-  if last_counter is not none { record.counting_since = @removed_until + clock_tolerance }
-  @sensors[address] = record
+  @sensors[address] = Sensor(last_counter, @removed_until)
   true
 }
 
@@ -475,7 +474,7 @@ pub fn Coordinator.hear(
     moves = (is_taken and reception.ended_at > before.heard_until)
       or (is_newest and (is_set_back or is_stale))
     after.heard_until == (if moves { reception.ended_at } else { before.heard_until })
-      and if before.were_restarted {
+      and if before.stage is :restarting | :restarted {
         after.counting_since >= before.counting_since
       } else {
         after.counting_since == before.counting_since
@@ -544,7 +543,7 @@ pub fn Coordinator.hear(
     }
     :newest_again => match @inbox.merge(record.serial, frame, reception) {
       :merged => {
-        record.history.improve(reception.snr, frame.tuning)
+        record.note_merged(reception.snr, frame.tuning)
         :merged
       }
       :too_late | :different_time | :same_gateway => :duplicate
@@ -906,7 +905,7 @@ pub spec fn Coordinator.awaits(self, address: u32, counter: u32) -> Bool {
 
 pub spec fn Coordinator.predates_restart(self, address: u32, ended_at: Moment) -> Bool {
   @sensors.get(address) is some(record)
-    and record.were_restarted
+    and record.stage is :restarting | :restarted
     and ended_at < record.counting_since
 }
 
@@ -918,14 +917,13 @@ pub spec fn Coordinator.counting_since(self, address: u32) -> Moment {
 // Whether this is too early for any report but the first that was taken since the restart.
 pub spec fn Coordinator.borders_restart(self, address: u32, ended_at: Moment) -> Bool {
   @sensors.get(address) is some(record)
-    and record.were_restarted
-    and not record.counters.is_empty()
+    and record.stage == :restarted
     and ended_at - record.counting_since < 2s
 }
 
 // Whether no report has been taken since the sensor was restarted.
 pub spec fn Coordinator.has_just_restarted(self, address: u32) -> Bool {
-  @sensors.get(address) is some(record) and record.were_restarted and record.counters.is_empty()
+  @sensors.get(address) is some(record) and record.stage == :restarting
 }
 
 // How many times this report is waiting for `next_uplink`.

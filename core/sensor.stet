@@ -4,30 +4,60 @@ import ./counters { Counters }
 import ./radio { Snr, Tuning, long_ago }
 import ./signal { History, Margin }
 
-// Gateways' clocks have to agree more closely than this. A sensor can't transmit twice within it,
-// since it stops to listen in between.
+// Gateways' clocks have to agree more closely than this, so two copies of a frame that ended closer
+// together are taken for one transmission. A sensor listens for longer than this before it speaks
+// again, but one that loses power can speak again at once.
 pub const clock_tolerance = 1s
 
-pub data Sensor {
-  counters: Counters,
-  history: History = History(),
+// The border of a restart is the time around its first report, in which the clocks can't tell an
+// old report from a new one.
+const border_length = 2 * clock_tolerance
+
+// How a sensor came by its counters. It begins as `added` or `restored`, and `restart` makes it
+// `restarting` from any stage.
+pub type Stage =
+  // It was added with no last counter, and keeps nothing out. Its first report makes it `counting`.
+  | added
+
+  // It was added with a last counter, and keeps nothing out. But a copy that ended before
+  // `counting_since` may have been taken before it was removed, so it doesn't show a restart. It
+  // becomes `counting` if the clock is set back.
+  | restored
+
+  // It keeps nothing out, and any copy can show a restart.
+  | counting
+
+  // It keeps out every copy that ended before `counting_since`. Its next report makes it
+  // `restarted`.
+  | restarting
+
+  // It keeps those out too. The restart's border begins at `counting_since`, and there it keeps out
+  // every report but its first.
+  | restarted
+
+// This fills its 64 bytes. That's why `counting_since` isn't held by the stages that use it, and
+// why the checksum shares a word with the newest counter.
+pub type Sensor {
+  pub readonly counters: Counters,
+  pub readonly history: History = History(),
 
   // The tuning that the application chose for it.
-  pin: Tuning? = none,
+  pub pin: Tuning? = none,
 
-  // Whether its counters have been started again since it was added.
-  were_restarted: Bool = false,
+  pub readonly stage: Stage,
+
+  // A copy that ended before this may be from before its counters were restarted or restored.
+  pub readonly counting_since: Moment = long_ago,
 
   // When the latest of the transmissions that were taken ended, whatever its counter.
-  heard_until: Moment = long_ago,
+  pub readonly heard_until: Moment,
 
   // The latest uplink for its newest report, or `no_serial` if there's none left to answer.
-  serial: Serial = no_serial,
-
-  // A copy that ended before this is from before its counters were last restarted or restored. The
-  // first report after a restart ended at most a second later.
-  counting_since: Moment = long_ago,
+  pub serial: Serial = no_serial,
 }
+  claim @counters.is_empty() == (@stage is :added | :restarting)
+  claim if @stage is :added | :counting { @counting_since == long_ago }
+  claim if @stage == :restarted { @counting_since <= @heard_until }
 
 // Uplinks are numbered from 1, in the order that they were first heard.
 pub type Serial = Size
@@ -45,14 +75,39 @@ pub table Arrival   | is_new_report: Bool {
   counter_went_back | false
 }
 
-// Whether a copy may have been numbered before the latest restart. On a clock that's ahead, an old
-// report can seem to end up to a second after the first new one, so until then only that one's
-// copies are let in.
-pub fn Sensor.keeps_out(self, counter: u32, ended_at: Moment) -> Bool {
-  if not @were_restarted { return false }
-  is_first = @counters.is_empty() or @counters.is_lowest(counter)
-  ended_at - @counting_since < if is_first { 0s } else { 2 * clock_tolerance }
+// `removed_until` is when the latest transmission of any removed sensor ended, which may have been
+// this one's.
+pub fn Sensor.new(last_counter: u32?, removed_until: Moment) -> Sensor {
+  counters = Counters(last_counter)
+  if last_counter is none {
+    return Sensor { counters, stage: :added, heard_until: removed_until }
+  }
+
+  counting_since = removed_until + clock_tolerance
+  Sensor { counters, stage: :restored, counting_since, heard_until: removed_until }
 }
+
+// Whether a copy may have been numbered before the latest restart.
+pub fn Sensor.keeps_out(self, counter: u32, ended_at: Moment) -> Bool {
+  match @stage {
+    :added | :restored | :counting => false
+    :restarting => ended_at < @counting_since
+    :restarted => ended_at < @counting_since or (@is_in_border(ended_at) and not @is_first(counter))
+  }
+}
+
+fn Sensor.is_in_border(self, ended_at: Moment) -> Bool {
+  0s <= ended_at - @counting_since < border_length
+}
+
+// Where a border begins, if it's centered on a report that ended at this time. After a quick
+// restart it begins later, so as to leave out the copies of the last old transmission.
+fn border_start(ended_at: Moment) -> Moment { ended_at - border_length / 2 }
+
+// The record has no room for the counter of the first report since the restart, so the lowest that
+// it remembers stands in for that. It may be another report's, if a lower one came late or the
+// first is 64 behind. That's safe, since a counter that has been seen can't make a new report.
+fn Sensor.is_first(self, counter: u32) -> Bool { @counters.is_lowest(counter) }
 
 // Only a counter that hasn't been seen makes a new report, so a wrong clock can't deliver one
 // twice. The time tells a sensor that's speaking again from a gateway that's slow.
@@ -92,41 +147,59 @@ pub fn Sensor.note_transmission(
   now: Moment,
 ) {
   require counter >= @counters.newest
+  proved require not @keeps_out(counter, ended_at)
+
+  // A higher counter needn't be a later transmission, since it may be from before a restart that
+  // wasn't noticed. The later one's time has to be kept, or its next copy would pass for a restart.
+  // But once the clock is set back, the old times would hide its repeats and restarts.
+  is_set_back = @heard_until - now >= clock_tolerance
+  keeps_time = @has_own_time() and not is_set_back
 
   if ended_at - @heard_until > max_silence { @history = History() }
   @history.add(snr, tuning)
-  @note_time(ended_at, now)
+  @heard_until = if keeps_time { max(@heard_until, ended_at) } else { ended_at }
   @counters.mark(counter)
   @counters.note_payload(payload)
+
+  match @stage {
+    :added => @stage = :counting
+    :restored => if is_set_back {
+      @stage = :counting
+      @counting_since = long_ago
+    }
+    :restarting => {
+      @stage = :restarted
+      @counting_since = max(@counting_since, border_start(ended_at))
+    }
+    :counting | :restarted => {}
+  }
 }
 
-// A higher counter needn't be a later transmission, since it may be from before a restart that
-// wasn't noticed. The later one's time has to be kept, or its next copy would pass for a restart.
-fn Sensor.note_time(edit self, ended_at: Moment, now: Moment) {
-  if @counters.is_empty() {
-    @heard_until = ended_at
-    if @were_restarted {
-      @counting_since = max(@counting_since, ended_at - clock_tolerance)
-    }
-  } else if @heard_until - now >= clock_tolerance {
-    // The clocks have been set back, and the old times would hide its repeats and restarts.
-    @heard_until = ended_at
-    if not @were_restarted { @counting_since = long_ago }
-  } else if @counting_since - @heard_until >= clock_tolerance {
-    // It was restored with what may be another sensor's time, which `counting_since` still covers.
-    @heard_until = ended_at
-  } else {
-    @heard_until = max(@heard_until, ended_at)
+// Whether `heard_until` is known to be the time of a transmission with its present counters.
+fn Sensor.has_own_time(self) -> Bool {
+  match @stage {
+    :added | :restarting => false
+    :restarted => true
+
+    // It may be a removed sensor's, for as long as `counting_since` covers all of its copies.
+    :restored => @counting_since - @heard_until < clock_tolerance
+
+    // It is, unless a gateway gave a time that no transmission can have had.
+    :counting => @heard_until > long_ago - clock_tolerance
   }
 }
 
 // Notes a report that came in after one with a higher counter.
 pub fn Sensor.note_overtaken(edit self, counter: u32, ended_at: Moment) {
   require @counters.status(counter) == :unseen
+  proved require counter < @counters.newest
 
   @counters.mark(counter)
   @heard_until = max(@heard_until, ended_at)
 }
+
+// Notes another gateway's copy of its latest transmission.
+pub fn Sensor.note_merged(edit self, snr: Snr, tuning: Tuning) { @history.improve(snr, tuning) }
 
 // Returns how it should speak, which is `current` if it's to be told nothing. Even a pin may have
 // to wait for the margin, since a sensor that no gateway can hear can't be told to come back.
@@ -139,14 +212,19 @@ pub fn Sensor.advise(self, current: Tuning, margin: Margin) -> Tuning {
 // false, and changes nothing, if that isn't later than the latest one that was taken.
 pub fn Sensor.restart(edit self, ended_at: Moment) -> Bool {
   if ended_at - @heard_until < clock_tolerance { return false }
-  cutoff = max(@heard_until + clock_tolerance, ended_at - clock_tolerance)
+  after_latest = @heard_until + clock_tolerance
   self = Sensor {
     counters: Counters(),
-    were_restarted: true,
     pin: @pin,
+    stage: :restarting,
+    counting_since: max(@counting_since, max(after_latest, border_start(ended_at))),
     heard_until: @heard_until,
-    counting_since: max(@counting_since, cutoff),
   }
 
   true
+}
+
+// Whether the two records differ in nothing but their serials and pins.
+pub spec fn Sensor.has_heard_same_as(self, other: Sensor) -> Bool {
+  self == Sensor { ..other, serial: @serial, pin: @pin }
 }
