@@ -520,14 +520,12 @@ pub fn Coordinator.hear(
   if not 0 <= reception.gateway < @gateways.size { fail :unknown_gateway }
   if is_from_the_future(reception, now) { fail :from_the_future }
   edit record = @sensors.get(frame.sensor) else fail :unknown_sensor
-  if record.keeps_out(frame.counter, reception.ended_at) { fail :too_old }
-  arrival = record.classify(frame.counter, reception.ended_at)
+  arrival = record.classify(frame.counter, frame.payload, reception.ended_at)
   if arrival.is_new_report {
     @outbox.note_report(frame, is_overtaken: arrival == :overtaken_report, now: now)
   }
 
   match arrival {
-    :repeat if not record.may_repeat(frame.payload) => fail :counter_went_back
     :newest_report | :repeat => {
       record.note_transmission(
         frame.counter, frame.payload, reception.ended_at, reception.snr, frame.tuning,

@@ -87,8 +87,32 @@ pub fn Sensor.new(last_counter: u32?, removed_until: Moment) -> Sensor {
   Sensor { counters, stage: :restored, counting_since, heard_until: removed_until }
 }
 
+// Decides what a copy is. Only a counter that hasn't been seen makes a new report, so a wrong clock
+// can't deliver one twice. The time tells a sensor that's speaking again from a gateway that's
+// slow.
+pub fn Sensor.classify(self, counter: u32, payload: [u8], ended_at: Moment) -> Arrival {
+  claim result.is_new_report
+    == (not @keeps_out(counter, ended_at)
+      and @counters.status(counter) == :unseen
+      and (counter >= @counters.newest
+        or ended_at - @heard_until < 1s
+        or ended_at < @counting_since))
+
+  if @keeps_out(counter, ended_at) { return :too_old }
+  is_newest = counter >= @counters.newest
+  is_later = ended_at - @heard_until >= clock_tolerance
+  if is_later and not is_newest and ended_at >= @counting_since { return :counter_went_back }
+  match @counters.status(counter) {
+    :unseen => if is_newest { :newest_report } else { :overtaken_report }
+    :seen if not is_newest => :earlier_again
+    :seen if not is_later => :newest_again
+    :seen => if @may_repeat(payload) { :repeat } else { :counter_went_back }
+    :forgotten => :too_old
+  }
+}
+
 // Whether a copy may have been numbered before the latest restart.
-pub fn Sensor.keeps_out(self, counter: u32, ended_at: Moment) -> Bool {
+fn Sensor.keeps_out(self, counter: u32, ended_at: Moment) -> Bool {
   match @stage {
     :added | :restored | :counting => false
     :restarting => ended_at < @counting_since
@@ -109,28 +133,8 @@ fn border_start(ended_at: Moment) -> Moment { ended_at - border_length / 2 }
 // first is 64 behind. That's safe, since a counter that has been seen can't make a new report.
 fn Sensor.is_first(self, counter: u32) -> Bool { @counters.is_lowest(counter) }
 
-// Only a counter that hasn't been seen makes a new report, so a wrong clock can't deliver one
-// twice. The time tells a sensor that's speaking again from a gateway that's slow.
-pub fn Sensor.classify(self, counter: u32, ended_at: Moment) -> Arrival {
-  claim result.is_new_report
-    == (@counters.status(counter) == :unseen
-      and (counter >= @counters.newest
-        or ended_at - @heard_until < 1s
-        or ended_at < @counting_since))
-
-  is_newest = counter >= @counters.newest
-  is_later = ended_at - @heard_until >= clock_tolerance
-  if is_later and not is_newest and ended_at >= @counting_since { return :counter_went_back }
-  match @counters.status(counter) {
-    :unseen => if is_newest { :newest_report } else { :overtaken_report }
-    :seen if is_newest => if is_later { :repeat } else { :newest_again }
-    :seen => :earlier_again
-    :forgotten => :too_old
-  }
-}
-
 // Whether this may be its latest payload. That's unknown until a transmission has been noted.
-pub fn Sensor.may_repeat(self, payload: [u8]) -> Bool {
+fn Sensor.may_repeat(self, payload: [u8]) -> Bool {
   @history.size == 0 or @counters.matches_payload(payload)
 }
 

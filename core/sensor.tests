@@ -1,14 +1,16 @@
 import bytes
 
-// The sensor's reports 98 and 100 have come in, and the second ended at 10 s.
-fn arrival(counter: u32, ended_ms: Int) -> Arrival {
-  ended_at = Moment.from_seconds(10)
-  var sensor = Sensor(none, long_ago)
-  for heard in [98, 100] {
-    sensor.note_transmission(u32(heard), "wet", ended_at, 0.0, Tuning {}, 24h, ended_at)
-  }
+fn Sensor.note(edit self, counter: u32, ended_ms: Int) {
+  ended_at = Moment.from_ms(ended_ms)
+  @note_transmission(counter, "wet", ended_at, 0.0, Tuning {}, 24h, ended_at)
+}
 
-  sensor.classify(counter, Moment.from_ms(ended_ms))
+// The sensor's reports 98 and 100 have come in, and the second ended at 10 s.
+fn arrival(counter: u32, ended_ms: Int, payload: [u8] = "wet") -> Arrival {
+  var sensor = Sensor(none, long_ago)
+  sensor.note(98, 5_000)
+  sensor.note(100, 10_000)
+  sensor.classify(counter, payload, Moment.from_ms(ended_ms))
 }
 
 test arrival {
@@ -27,6 +29,28 @@ test arrival {
   36, 5_000   => :too_old
   98, 20_000  => :counter_went_back
   0, 20_000   => :counter_went_back
+}
+
+expect arrival(100, 11_000, "dry") == :counter_went_back
+
+// The sensor was restarted for a report 0 that ended at 10 s.
+fn arrival_after_restart(is_first_taken: Bool, counter: u32, ended_ms: Int) -> Arrival {
+  var sensor = Sensor(none, long_ago)
+  sensor.note(100, 0)
+  expect sensor.restart(Moment.from_seconds(10))
+  if is_first_taken { sensor.note(0, 10_000) }
+  sensor.classify(counter, "wet", Moment.from_ms(ended_ms))
+}
+
+test arrival_after_restart {
+  false, 0, 8_999 => :too_old
+  false, 0, 9_000 => :newest_report
+  false, 1, 9_000 => :newest_report
+  true, 0, 8_999  => :too_old
+  true, 0, 9_000  => :newest_again
+  true, 1, 9_000  => :too_old
+  true, 1, 10_999 => :too_old
+  true, 1, 11_000 => :newest_report
 }
 
 // This only compiles for a type that owns no memory, and so can't grow.
