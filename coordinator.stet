@@ -360,22 +360,12 @@ pub fn Coordinator.hear(
     and not is_outdated
     and reception.ended_at - now < 1s
 
-  claim if fails or result == :duplicate { identical(self, old self) }
+  // == Each report is taken once ==
 
   // The first copy of a report is taken, unless its gateway is unknown or has a wrong clock, it
-  // may be from before a restart, or its counter went back. Those are never taken in any way.
-  claim if is_outdated { fails }
-  claim if is_valid and has_gone_back { fails :counter_went_back }
+  // may be from before a restart, or its counter went back.
   claim is_new
     == ((old self).awaits(frame.sensor, frame.counter) and is_valid and not has_gone_back)
-
-  // A transmission that's later than any other never passes for an old one. Unless it's rejected,
-  // it makes an uplink that can be answered.
-  claim if succeeds and is_later {
-    result is :new_report | :repeat
-      and @inbox.items().last() is some(uplink)
-      and @may_answer(uplink)
-  }
 
   // It's queued once, and is no longer awaited. Nothing else is queued or awaited again.
   claim if is_new { not @awaits(frame.sensor, frame.counter) }
@@ -395,6 +385,12 @@ pub fn Coordinator.hear(
       address == frame.sensor and (counter == frame.counter or counter + 64 <= frame.counter)
     }
   }
+
+  // The sensor's newest counter is the highest that was taken.
+  claim @newest(frame.sensor) == (old self).newest(frame.sensor)
+    .map(newest => if is_new { max(newest, frame.counter) } else { newest })
+
+  // == Each transmission makes one uplink ==
 
   // A transmission's first copy joins the back of the queue, just as it was heard.
   claim if succeeds and result is :new_report | :repeat {
@@ -434,6 +430,65 @@ pub fn Coordinator.hear(
     }
   }
 
+  // The sensor's time is that of the latest transmission that was taken. A later one is only
+  // forgotten if it's from before these counters, or the clock has been set back.
+  claim if succeeds
+      and (old @sensors).get(frame.sensor) is some(before)
+      and @sensors.get(frame.sensor) is some(after) {
+    is_taken = result is :new_report | :repeat
+    is_newest = is_taken and frame.counter >= before.counters.newest
+    is_set_back = before.heard_until - now >= 1s
+    is_stale = before.counters.is_empty() or before.counting_since - before.heard_until >= 1s
+    moves = (is_taken and reception.ended_at > before.heard_until)
+      or (is_newest and (is_set_back or is_stale))
+    after.heard_until == (if moves { reception.ended_at } else { before.heard_until })
+      and if before.stage is :restarting | :restarted {
+        after.counting_since >= before.counting_since
+      } else {
+        after.counting_since == before.counting_since
+          or (is_set_back and after.counting_since == radio.long_ago)
+      }
+  }
+
+  // Only a time that was already ahead can make the clock seem to be set back.
+  claim every later: Moment {
+    if later >= now and @is_set_back_at(later) { (old self).is_set_back_at(later) }
+  }
+
+  // == Restarts ==
+
+  // A later transmission with a lower counter is rejected, so that the caller learns of a restart.
+  claim if is_valid and has_gone_back { fails :counter_went_back }
+
+  // A transmission that's later than any other never passes for an old one. Unless it's rejected,
+  // it makes an uplink that can be answered.
+  claim if succeeds and is_later {
+    result is :new_report | :repeat
+      and @inbox.items().last() is some(uplink)
+      and @may_answer(uplink)
+  }
+
+  // A copy that may be from before a restart is never taken in any way.
+  claim if is_outdated { fails }
+
+  // The first report after a restart keeps others out for at least a second after it, and less than
+  // two. No other copy changes what a restart keeps out.
+  claim not (is_new and @has_just_restarted(frame.sensor))
+  claim is_new or @has_just_restarted(frame.sensor) == (old self).has_just_restarted(frame.sensor)
+  claim every at: Moment {
+    if is_new and (old self).has_just_restarted(frame.sensor) {
+      gap = at - reception.ended_at
+      @predates_restart(frame.sensor, at)
+          == ((old self).predates_restart(frame.sensor, at) or gap < -1s)
+        and if @borders_restart(frame.sensor, at) { gap < 2s } else { gap >= 1s }
+    } else {
+      @predates_restart(frame.sensor, at) == (old self).predates_restart(frame.sensor, at)
+        and @borders_restart(frame.sensor, at) == (old self).borders_restart(frame.sensor, at)
+    }
+  }
+
+  // == The signal history ==
+
   // The sensor's latest transmission adds one reading, which only a merged copy can raise.
   claim if succeeds
       and (old @sensors).get(frame.sensor) is some(before)
@@ -462,59 +517,21 @@ pub fn Coordinator.hear(
     }
   }
 
-  // The sensor's time is that of the latest transmission that was taken. A later one is only
-  // forgotten if it's from before these counters, or the clock has been set back.
-  claim if succeeds
-      and (old @sensors).get(frame.sensor) is some(before)
-      and @sensors.get(frame.sensor) is some(after) {
-    is_taken = result is :new_report | :repeat
-    is_newest = is_taken and frame.counter >= before.counters.newest
-    is_set_back = before.heard_until - now >= 1s
-    is_stale = before.counters.is_empty() or before.counting_since - before.heard_until >= 1s
-    moves = (is_taken and reception.ended_at > before.heard_until)
-      or (is_newest and (is_set_back or is_stale))
-    after.heard_until == (if moves { reception.ended_at } else { before.heard_until })
-      and if before.stage is :restarting | :restarted {
-        after.counting_since >= before.counting_since
-      } else {
-        after.counting_since == before.counting_since
-          or (is_set_back and after.counting_since == radio.long_ago)
-      }
-  }
-
-  claim every later: Moment {
-    if later >= now and @is_set_back_at(later) { (old self).is_set_back_at(later) }
-  }
-
-  claim @newest(frame.sensor) == (old self).newest(frame.sensor)
-    .map(newest => if is_new { max(newest, frame.counter) } else { newest })
-
-  claim @sensors.has(frame.sensor) == (old @sensors).has(frame.sensor)
-  claim every other: u32 {
-    other == frame.sensor or @sensors.get(other) == (old @sensors).get(other)
-  }
-
-  // The first report after a restart keeps others out for at least a second after it, and less than
-  // two. No other copy changes what a restart keeps out.
-  claim not (is_new and @has_just_restarted(frame.sensor))
-  claim is_new or @has_just_restarted(frame.sensor) == (old self).has_just_restarted(frame.sensor)
-  claim every at: Moment {
-    if is_new and (old self).has_just_restarted(frame.sensor) {
-      gap = at - reception.ended_at
-      @predates_restart(frame.sensor, at)
-          == ((old self).predates_restart(frame.sensor, at) or gap < -1s)
-        and if @borders_restart(frame.sensor, at) { gap < 2s } else { gap >= 1s }
-    } else {
-      @predates_restart(frame.sensor, at) == (old self).predates_restart(frame.sensor, at)
-        and @borders_restart(frame.sensor, at) == (old self).borders_restart(frame.sensor, at)
-    }
-  }
+  // == Queued messages ==
 
   // Only a new report does anything to a message.
   claim if is_new and (old self).newest(frame.sensor) is some(newest) {
     @outbox.has_judged(old @outbox, frame, frame.counter < newest, now)
   } else {
     identical(@outbox, old @outbox)
+  }
+
+  // == Nothing else changes ==
+
+  claim if fails or result == :duplicate { identical(self, old self) }
+  claim @sensors.has(frame.sensor) == (old @sensors).has(frame.sensor)
+  claim every other: u32 {
+    other == frame.sensor or @sensors.get(other) == (old @sensors).get(other)
   }
 
   if not 0 <= reception.gateway < @gateways.size { fail :unknown_gateway }
@@ -596,6 +613,9 @@ pub fn Coordinator.reply(edit self, uplink: Uplink, now: Moment, message: [u8] =
     fails Refusal {
   spec sent = if succeeds { result } else { none }
   spec sent_number = sent?.contents.number
+  spec is_listening = (old self).is_listening(uplink, now)
+
+  // == The sensor is listening, and is answered once ==
 
   // It begins in one of the sensor's windows, by the clock of a gateway that heard the sensor.
   claim if sent is some(downlink) {
@@ -617,12 +637,57 @@ pub fn Coordinator.reply(edit self, uplink: Uplink, now: Moment, message: [u8] =
   // second window, on a clock that's a second ahead.
   claim if sent is some(downlink) { downlink.start - now < 3s + @settings.window_length }
 
+  // A transmission is answered once.
+  claim if sent is not none { (old self).may_answer(uplink) and not @may_answer(uplink) }
+
+  // == The gateway keeps to its allowance, and sends one reply at a time ==
+
+  // Its whole airtime goes into that gateway's history, whose own claims keep it within the
+  // allowance and clear of the other replies. Nothing else goes into any gateway's.
+  claim if sent is some(downlink) {
+    downlink.end
+      == downlink.start + radio.downlink_airtime(downlink.rate, downlink.contents.frame_size())
+  }
+
+  claim replies.is_booked(old @gateways, @gateways, sent)
+
+  // == What a reply carries ==
+
   // It carries just what was asked for, in a frame that the sensor can receive in that window.
   claim if sent is some(downlink) {
     downlink.contents.is_ack == uplink.wants_ack
       and (sent_number is not none or downlink.contents.message == message)
       and replies.is_receivable(downlink, uplink)
   }
+
+  // A reply has no tuning but the one that's due, and is never empty.
+  claim if sent is some(downlink) {
+    if downlink.contents.tuning is none {
+      replies.is_awaited(downlink.contents)
+    } else {
+      downlink.contents.tuning == @due_tuning(uplink)
+    }
+  }
+
+  // == Tuning and pins ==
+
+  // A sensor is sped up, or made softer, only if a full history leaves the margin there. The one
+  // exception is a pin that's no faster and carries at least as far.
+  claim if sent is some(downlink)
+      and downlink.contents.tuning is some(tuning)
+      and (Int(tuning.rate) > Int(uplink.tuning.rate) or tuning.softness > uplink.tuning.softness)
+      and (@pinned_tuning(uplink.sensor) is none or signal.needs_margin(tuning, uplink.tuning)) {
+    @sensors.get(uplink.sensor) is some(known)
+      and known.history.size == 16
+      and known.history.leaves(tuning, @settings.margin)
+  }
+
+  // A pinned sensor is told no tuning but its pin, and not even that if it's using it.
+  claim if sent?.contents.tuning is some(tuning) and @pinned_tuning(uplink.sensor) is some(pin) {
+    tuning == pin and uplink.tuning != pin
+  }
+
+  // == Queued messages ==
 
   // A queued message only goes when it may, and none was passed. Nothing else counts as a sending.
   claim if sent is some(downlink) and downlink.contents.number is some(number) {
@@ -641,57 +706,8 @@ pub fn Coordinator.reply(edit self, uplink: Uplink, now: Moment, message: [u8] =
     @outbox.outcomes.has(outcome) == (old @outbox).has_ended(outcome, now)
   }
 
-  claim (fails :too_long) == (message.size > replies.body_limit(uplink.tuning.rate))
-
-  // An acknowledgment or a message is never dropped silently, and nothing else is refused.
-  claim if uplink.wants_ack or message.size > 0 {
-    if succeeds { result is not none }
-  } else {
-    succeeds
-  }
-
-  // Its whole airtime goes into that gateway's history, whose own claims keep it within the
-  // allowance and clear of the other replies. Nothing else goes into any gateway's.
-  claim if sent is some(downlink) {
-    downlink.end
-      == downlink.start + radio.downlink_airtime(downlink.rate, downlink.contents.frame_size())
-  }
-
-  claim replies.is_booked(old @gateways, @gateways, sent)
-
-  // A transmission is answered once.
-  claim if sent is not none { (old self).may_answer(uplink) and not @may_answer(uplink) }
-
-  // A sensor is sped up, or made softer, only if a full history leaves the margin there. The one
-  // exception is a pin that's no faster and carries at least as far.
-  claim if sent is some(downlink)
-      and downlink.contents.tuning is some(tuning)
-      and (Int(tuning.rate) > Int(uplink.tuning.rate) or tuning.softness > uplink.tuning.softness)
-      and (@pinned_tuning(uplink.sensor) is none or signal.needs_margin(tuning, uplink.tuning)) {
-    @sensors.get(uplink.sensor) is some(known)
-      and known.history.size == 16
-      and known.history.leaves(tuning, @settings.margin)
-  }
-
-  // A pinned sensor is told no tuning but its pin, and not even that if it's using it.
-  claim if sent?.contents.tuning is some(tuning) and @pinned_tuning(uplink.sensor) is some(pin) {
-    tuning == pin and uplink.tuning != pin
-  }
-
-  // A reply is only refused, or a tuning put off, if the sensor isn't listening or there's no room.
-  spec is_listening = (old self).is_listening(uplink, now)
-
-  claim if fails :not_listening { not is_listening }
-  claim if fails :no_room {
-    bare = Contents { is_ack: uplink.wants_ack, message: copy message, tuning: none }
-    is_listening and @has_no_room(uplink, bare, now)
-  }
-
-  claim if succeeds and result is none and is_listening and @due_tuning(uplink) is some(tuning) {
-    @has_no_room(uplink, Contents { is_ack: false, message: [], tuning }, now)
-  }
-
-  // A queued message that may go is only held back for the same reasons.
+  // A queued message that may go is only held back if the sensor isn't listening, or if
+  // `replies.book` finds no place for it.
   claim if message.size == 0 and is_listening and sent_number is none {
     every number: Int {
       if (old @outbox).sendable(number, uplink, now) is some(waiting) {
@@ -702,6 +718,29 @@ pub fn Coordinator.reply(edit self, uplink: Uplink, now: Moment, message: [u8] =
     }
   }
 
+  // == Refusals ==
+
+  // An acknowledgment or a message is never dropped silently, and nothing else is refused.
+  claim if uplink.wants_ack or message.size > 0 {
+    if succeeds { result is not none }
+  } else {
+    succeeds
+  }
+
+  claim (fails :too_long) == (message.size > replies.body_limit(uplink.tuning.rate))
+
+  // Apart from that, a reply is only refused, or a tuning put off, if the sensor isn't listening or
+  // there's no room.
+  claim if fails :not_listening { not is_listening }
+  claim if fails :no_room {
+    bare = Contents { is_ack: uplink.wants_ack, message: copy message, tuning: none }
+    is_listening and @has_no_room(uplink, bare, now)
+  }
+
+  claim if succeeds and result is none and is_listening and @due_tuning(uplink) is some(tuning) {
+    @has_no_room(uplink, Contents { is_ack: false, message: [], tuning }, now)
+  }
+
   // It doesn't bring either about itself, by closing other windows or skipping a gateway's time.
   claim @has_not_passed(old self, now)
   claim every address: u32 {
@@ -709,13 +748,7 @@ pub fn Coordinator.reply(edit self, uplink: Uplink, now: Moment, message: [u8] =
       or @sensors.get(address) == (old @sensors).get(address)
   }
 
-  // `replies.book` chose among gateways that had all got back the airtime that was due to them.
-  claim if sent is not none { @are_up_to_date(uplink, now) }
-  claim before replies.book(gateways, _, _, _) {
-    every reception in uplink.receptions {
-      gateways.get(reception.gateway) is some(gateway) and gateway.ledger.now >= now
-    }
-  }
+  // == The reply takes the best place ==
 
   // The claims of `replies.book` say that it finds the best place. It's offered the tuning that's
   // due and all of the time that's left, and what it books is what's returned.
@@ -729,12 +762,11 @@ pub fn Coordinator.reply(edit self, uplink: Uplink, now: Moment, message: [u8] =
     any replies.book returned booked { booked == sent }
   }
 
-  // A reply has no tuning but the one that's due, and is never empty.
-  claim if sent is some(downlink) {
-    if downlink.contents.tuning is none {
-      replies.is_awaited(downlink.contents)
-    } else {
-      downlink.contents.tuning == @due_tuning(uplink)
+  // It chose among gateways that had all got back the airtime that was due to them.
+  claim if sent is not none { @are_up_to_date(uplink, now) }
+  claim before replies.book(gateways, _, _, _) {
+    every reception in uplink.receptions {
+      gateways.get(reception.gateway) is some(gateway) and gateway.ledger.now >= now
     }
   }
 
