@@ -10,6 +10,9 @@ pub module
 
 must only panic explicitly
 
+// These define the terms that the claims use.
+part terms/reports, terms/restarts, terms/replies, terms/messages, terms/tuning
+
 import crc
 import ./core/gateway { Gateway }
 import ./core/inbox { Inbox, is_from_the_future }
@@ -75,6 +78,19 @@ pub type Coordinator {
   // here, or a slow copy from before its removal would pass for a repeat, and be answered again.
   removed_until: Moment = radio.long_ago,
 }
+  // No call changes the settings.
+  claim every pub method { @settings == old @settings }
+
+  // == Sensors and their reports ==
+
+  // Only these two change which sensors are heard.
+  claim every pub method except [add_sensor, remove_sensor] {
+    every address: u32 { @sensors.has(address) == (old @sensors).has(address) }
+  }
+
+  // Only these two touch the uplinks that are waiting.
+  claim every pub method except [hear, next_uplink] { identical(@inbox, old @inbox) }
+
   // A record's serial leads to that sensor's newest report, and never to another's.
   claim every address, record in @sensors {
     record.serial <= @inbox.last_serial()
@@ -82,18 +98,6 @@ pub type Coordinator {
         uplink.sensor == address and uplink.counter == record.counters.newest
       }
   }
-
-  // No call makes a gateway forget what it has sent, or changes its allowance.
-  claim every pub method {
-    @gateways.size >= old @gateways.size and every id, before in old @gateways {
-      @gateways[id].ledger.allowance == before.ledger.allowance
-        and before.ledger.history().is_prefix_of(@gateways[id].ledger.history())
-    }
-  }
-
-  // No call changes the settings, and only these two touch the queue.
-  claim every pub method { @settings == old @settings }
-  claim every pub method except [hear, next_uplink] { identical(@inbox, old @inbox) }
 
   // Only `hear` can move back the time that a sensor's repeats are measured from.
   claim every pub method except [hear] {
@@ -107,12 +111,9 @@ pub type Coordinator {
     }
   }
 
-  // Only these two change which sensors are heard.
-  claim every pub method except [add_sensor, remove_sensor] {
-    every address: u32 { @sensors.has(address) == (old @sensors).has(address) }
-  }
+  // == Replies ==
 
-  // No other call closes a sensor's windows, or moves a gateway's time on.
+  // No other call closes a sensor's windows, or changes its counters.
   claim every pub method except [hear, reply, restart_sensor] {
     every address: u32 {
       if @sensors.get(address) is some(after) and (old @sensors).get(address) is some(before) {
@@ -130,7 +131,18 @@ pub type Coordinator {
     }
   }
 
+  // No call makes a gateway forget what it has sent, or changes its allowance.
+  claim every pub method {
+    @gateways.size >= old @gateways.size and every id, before in old @gateways {
+      @gateways[id].ledger.allowance == before.ledger.allowance
+        and before.ledger.history().is_prefix_of(@gateways[id].ledger.history())
+    }
+  }
+
+  // Only `reply` books a gateway, or moves its time on.
   claim every pub method except [add_gateway, reply] { identical(@gateways, old @gateways) }
+
+  // == Tuning and pins ==
 
   // No other call puts a reading in a history, or changes what's been heard of a sensor.
   claim every pub method except [hear, restart_sensor] {
@@ -149,6 +161,8 @@ pub type Coordinator {
   claim every pub method except [pin_tuning, unpin_tuning, remove_sensor] {
     every address: u32 { @pinned_tuning(address) == (old self).pinned_tuning(address) }
   }
+
+  // == Queued messages ==
 
   // Every unfinished message is for a sensor that's there.
   claim every _, message in @outbox.messages { @sensors.has(message.sensor) }
@@ -925,138 +939,3 @@ pub fn Coordinator.airtime_left(self, id: GatewayId, now: Moment) -> Duration? {
 
 // How long a sensor's frame is on the air. LoRaWAN adds 13 bytes to a payload.
 pub fn uplink_airtime(rate: Rate, size: FrameSize) -> Duration { radio.uplink_airtime(rate, size) }
-
-// The claims' terms, which are never compiled.
-
-// Whether a copy of this report would be taken as new, unless it predates a restart or shows one.
-pub spec fn Coordinator.awaits(self, address: u32, counter: u32) -> Bool {
-  @sensors.get(address) is some(record) and record.counters.status(counter) == :unseen
-}
-
-pub spec fn Coordinator.predates_restart(self, address: u32, ended_at: Moment) -> Bool {
-  @sensors.get(address) is some(record)
-    and record.stage is :restarting | :restarted
-    and ended_at < record.counting_since
-}
-
-// A copy that ended before this is from before the sensor was last restarted or restored.
-pub spec fn Coordinator.counting_since(self, address: u32) -> Moment {
-  @sensors.get(address)?.counting_since else radio.long_ago
-}
-
-// Whether this is too early for any report but the first that was taken since the restart.
-pub spec fn Coordinator.borders_restart(self, address: u32, ended_at: Moment) -> Bool {
-  @sensors.get(address) is some(record)
-    and record.stage == :restarted
-    and ended_at - record.counting_since < 2s
-}
-
-// Whether no report has been taken since the sensor was restarted.
-pub spec fn Coordinator.has_just_restarted(self, address: u32) -> Bool {
-  @sensors.get(address) is some(record) and record.stage == :restarting
-}
-
-// How many times this report is waiting for `next_uplink`.
-pub spec fn Coordinator.queued(self, address: u32, counter: u32) -> Int {
-  @inbox.count(address, counter)
-}
-
-pub spec fn Coordinator.knows(self, address: u32) -> Bool { @sensors.has(address) }
-
-// How many outcomes the application has yet to collect for this number.
-pub spec fn Coordinator.owes(self, number: MessageNumber) -> Int { @outbox.owed(number) }
-
-// These three are none for a message that has finished.
-pub spec fn Coordinator.recipient(self, number: MessageNumber) -> u32? {
-  @outbox.messages.get(number)?.sensor
-}
-
-pub spec fn Coordinator.times_sent(self, number: MessageNumber) -> Int? {
-  @outbox.messages.get(number)?.times_sent
-}
-
-pub spec fn Coordinator.first_answered(self, number: MessageNumber) -> u32? {
-  @outbox.messages.get(number)?.first_answered
-}
-
-// The outcomes that are waiting to be collected.
-pub spec fn Coordinator.outcomes(self) -> [Outcome] { @outbox.outcomes }
-
-pub spec fn Coordinator.has_numbered(self, number: MessageNumber) -> Bool {
-  number <= @outbox.last_number
-}
-
-// The sensor's highest counter.
-pub spec fn Coordinator.newest(self, address: u32) -> u32? {
-  @sensors.get(address)?.counters.newest
-}
-
-// The time from which this sensor's next repeat would be measured.
-pub spec fn Coordinator.heard_until(self, address: u32) -> Moment {
-  @sensors.get(address)?.heard_until else @removed_until
-}
-
-// Whether a transmission that was taken would now be from the future.
-pub spec fn Coordinator.is_set_back_at(self, now: Moment) -> Bool {
-  @removed_until - now >= 1s or any _, record in @sensors { record.heard_until - now >= 1s }
-}
-
-// Whether the uplink's serial has been given out.
-pub spec fn Coordinator.has_made(self, uplink: Uplink) -> Bool {
-  uplink.serial <= @inbox.last_serial()
-}
-
-pub spec fn Coordinator.may_answer(self, uplink: Uplink) -> Bool {
-  @sensors.get(uplink.sensor) is some(record) and record.serial == uplink.serial
-}
-
-// Whether this sensor's pin is now `pin`, and every other's is as it was.
-spec fn Coordinator.has_set_pin(self, before: Coordinator, address: u32, pin: Tuning?) -> Bool {
-  every other: u32 {
-    @pinned_tuning(other) == if other == address { pin } else { before.pinned_tuning(other) }
-  }
-}
-
-// The sensor's pin if that's safe, or with no pin, the tuning that its history calls for. It's none
-// if the sensor is already using that.
-spec fn Coordinator.due_tuning(self, uplink: Uplink) -> Tuning? {
-  record = try @sensors.get(uplink.sensor)
-  if record.pin is some(pin) {
-    is_safe = not signal.needs_margin(pin, uplink.tuning)
-      or (record.history.size == 16 and record.history.leaves(pin, @settings.margin))
-    return if is_safe and pin != uplink.tuning { pin } else { none }
-  }
-
-  advised = record.history.advise(uplink.tuning, @settings.margin)
-  if advised == uplink.tuning { none } else { advised }
-}
-
-spec fn Coordinator.is_listening(self, uplink: Uplink, now: Moment) -> Bool {
-  @may_answer(uplink)
-    and not replies.has_closed(uplink, @timing_at(now))
-    and every reception in uplink.receptions { reception.ended_at - now < 1s }
-}
-
-spec fn Coordinator.has_no_room(self, uplink: Uplink, contents: Contents, now: Moment) -> Bool {
-  @are_up_to_date(uplink, now)
-    and replies.is_full(@gateways, uplink, contents, @timing_at(now), :first)
-    and replies.is_full(@gateways, uplink, contents, @timing_at(now), :second)
-}
-
-// Whether every gateway that heard the sensor has been refunded up to `now`.
-spec fn Coordinator.are_up_to_date(self, uplink: Uplink, now: Moment) -> Bool {
-  every reception in uplink.receptions {
-    @gateways.get(reception.gateway) is some(gateway) and gateway.ledger.now >= now
-  }
-}
-
-// Whether no gateway's time has been moved beyond `now`.
-spec fn Coordinator.has_not_passed(self, before: Coordinator, now: Moment) -> Bool {
-  @gateways.size == before.gateways.size and every id, gateway in @gateways {
-    gateway.ledger.now <= max(before.gateways[id].ledger.now, now)
-  }
-}
-
-spec fn Coordinator.timing_at(self, now: Moment) -> Timing {
-  Timing { earliest: now + @settings.lead_time, window_length: @settings.window_length }
-}
