@@ -363,9 +363,7 @@ pub fn Coordinator.hear(
   now: Moment,
 ) -> ignorable Heard fails Rejection {
   spec is_new = succeeds and result == :new_report
-  spec is_outdated = (old self).predates_restart(frame.sensor, reception.ended_at)
-    or ((old self).borders_restart(frame.sensor, reception.ended_at)
-      and (old @sensors).get(frame.sensor)?.counters.is_lowest(frame.counter) == false)
+  spec is_outdated = (old self).may_predate_restart(frame, reception.ended_at)
   spec is_later = reception.ended_at - (old self).heard_until(frame.sensor) >= 1s
     and reception.ended_at >= (old self).counting_since(frame.sensor)
   spec has_gone_back =
@@ -446,23 +444,7 @@ pub fn Coordinator.hear(
 
   // The sensor's time is that of the latest transmission that was taken. A later one is only
   // forgotten if it's from before these counters, or the clock has been set back.
-  claim if succeeds
-      and (old @sensors).get(frame.sensor) is some(before)
-      and @sensors.get(frame.sensor) is some(after) {
-    is_taken = result is :new_report | :repeat
-    is_newest = is_taken and frame.counter >= before.counters.newest
-    is_set_back = before.heard_until - now >= 1s
-    is_stale = before.counters.is_empty() or before.counting_since - before.heard_until >= 1s
-    moves = (is_taken and reception.ended_at > before.heard_until)
-      or (is_newest and (is_set_back or is_stale))
-    after.heard_until == (if moves { reception.ended_at } else { before.heard_until })
-      and if before.stage is :restarting | :restarted {
-        after.counting_since >= before.counting_since
-      } else {
-        after.counting_since == before.counting_since
-          or (is_set_back and after.counting_since == radio.long_ago)
-      }
-  }
+  claim if succeeds { @has_noted_time(old self, frame, reception, result, now) }
 
   // Only a time that was already ahead can make the clock seem to be set back.
   claim every later: Moment {
@@ -504,32 +486,7 @@ pub fn Coordinator.hear(
   // == The signal history ==
 
   // The sensor's latest transmission adds one reading, which only a merged copy can raise.
-  claim if succeeds
-      and (old @sensors).get(frame.sensor) is some(before)
-      and @sensors.get(frame.sensor) is some(after) {
-    level = signal.at_full_power(reception.snr, frame.tuning)
-    is_newest = frame.counter >= before.counters.newest
-    gap = reception.ended_at - before.heard_until
-    if result == :repeat or (result == :new_report and is_newest) {
-      is_newest
-        and (result == :new_report or gap >= 1s)
-        and after.counters.checksum == crc.crc32_of(0, frame.payload)
-        and after.serial == @inbox.last_serial()
-        and if gap > @settings.max_silence {
-          after.history.size == 1 and signal.is_rounded_down(after.history.at(0), level)
-        } else {
-          after.history.extends(before.history, level)
-        }
-    } else {
-      after.counters.checksum == before.counters.checksum
-        and after.serial == before.serial
-        and if result == :merged {
-          is_newest and gap < 1s and after.history.improves(before.history, level)
-        } else {
-          after.history == before.history
-        }
-    }
-  }
+  claim if succeeds { @has_noted_signal(old self, frame, reception, result) }
 
   // == Queued messages ==
 

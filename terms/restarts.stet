@@ -25,3 +25,10 @@ pub spec fn Coordinator.borders_restart(self, address: u32, ended_at: Moment) ->
     and record.stage == :restarted
     and ended_at - record.counting_since < 2s
 }
+
+// Whether a copy may be from before the restart. The lowest counter stands in for the first.
+spec fn Coordinator.may_predate_restart(self, frame: Frame, ended_at: Moment) -> Bool {
+  @predates_restart(frame.sensor, ended_at)
+    or (@borders_restart(frame.sensor, ended_at)
+      and @sensors.get(frame.sensor)?.counters.is_lowest(frame.counter) == false)
+}
