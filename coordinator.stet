@@ -229,9 +229,10 @@ pub fn Coordinator.add_gateway(edit self, allowance: Allowance = Allowance {}) -
   @gateways.size - 1
 }
 
-// Returns false, and changes nothing, if the sensor has already been added. After a restart, pass
-// the highest counter that the application has from it, so that no report is delivered again. For a
-// sensor that was removed, pass the highest that `hear` took, since that report may still be
+// Returns false, and changes nothing, if the sensor has already been added. Giving a last counter
+// restores the sensor. After the server is relaunched, pass the highest counter that the
+// application has from it since the sensor last restarted, so that no report is delivered again.
+// For a sensor that was removed, pass the highest that `hear` took, since that report may still be
 // waiting.
 pub fn Coordinator.add_sensor(
   edit self,
@@ -634,7 +635,7 @@ pub fn Coordinator.reply(edit self, uplink: Uplink, now: Moment, message: [u8] =
   // A reply has no tuning but the one that's due, and is never empty.
   claim if sent is some(downlink) {
     if downlink.contents.tuning is none {
-      replies.is_awaited(downlink.contents)
+      replies.has_ack_or_message(downlink.contents)
     } else {
       downlink.contents.tuning == @due_tuning(uplink)
     }
@@ -873,7 +874,8 @@ pub fn Coordinator.collect_outcomes(edit self, now: Moment) -> List<Outcome> {
 }
 
 // When `collect_outcomes` will next have something if no other call is made, or none if it never
-// will. If it has something already, that's a time that has come.
+// will. If it has something already, that's a time that has come, unless the clock has been set
+// back since. Then it can be in the future, though `collect_outcomes` would return the outcome now.
 pub fn Coordinator.next_outcome_due(self) -> Moment? {
   claim (result is none) == (@outbox.outcomes.size == 0 and @outbox.messages.size == 0)
 

@@ -66,8 +66,9 @@ pub type Outbox {
   pub readonly last_number: Size = 0,
   pub readonly outcomes: List<Outcome> = [],
 
-  // When `outcomes` fell due. It's never after the time that was last given.
-  due_since: Moment = long_ago,
+  // The time to give for `outcomes` while any are waiting. It's never after the time of the latest
+  // `advance`, but the clock may have been set back since then, so it can be in the future.
+  outcomes_due: Moment = long_ago,
 }
   // Each message has one timer, which is set for when it runs out of time.
   claim @timers.is_valid()
@@ -115,7 +116,7 @@ pub fn Outbox.advance(edit self, now: Moment) {
   claim every number: Int { @at_front(number, now) == (old self).at_front(number, now) }
   claim every outcome: Outcome { @outcomes.has(outcome) == (old self).has_ended(outcome, now) }
 
-  @due_since = min(@due_at() else now, now)
+  @outcomes_due = min(@due_at() else now, now)
   while @timers.first()?.key is some((ends_at, number)) and ends_at <= now {
     decreases @messages.size
     invariant @last_number == old @last_number and @owes_as_much_as(old self)
@@ -246,7 +247,7 @@ pub fn Outbox.take_outcomes(edit self) -> List<Outcome> { replace(edit @outcomes
 
 // When there will next be an outcome to take, if nothing else happens.
 pub fn Outbox.due_at(self) -> Moment? {
-  if @outcomes.is_empty() { @timers.first()?.key.0 } else { @due_since }
+  if @outcomes.is_empty() { @timers.first()?.key.0 } else { @outcomes_due }
 }
 
 fn Outbox.oldest(self, sensor: u32) -> MessageNumber? {

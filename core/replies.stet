@@ -106,7 +106,7 @@ pub fn book(
   // It takes the first window that has room, without the tuning if something else is needed.
   claim every window: Window {
     if not is_full(old gateways, uplink, old contents, timing, window)
-        or (is_awaited(old contents)
+        or (has_ack_or_message(old contents)
           and not is_full(old gateways, uplink, untuned(old contents), timing, window)) {
       result is some(downlink) and Int(downlink.window) <= Int(window)
     }
@@ -115,7 +115,7 @@ pub fn book(
   // The tuning is only left out for that reason.
   claim if result is some(downlink) and downlink.contents != old contents {
     downlink.contents == untuned(old contents)
-      and is_awaited(old contents)
+      and has_ack_or_message(old contents)
       and is_full(old gateways, uplink, old contents, timing, downlink.window)
   }
 
@@ -137,7 +137,7 @@ pub fn book(
     invariant every earlier: Window {
       if Int(earlier) < tried {
         is_full(old gateways, uplink, old contents, timing, earlier)
-          and if is_awaited(old contents) {
+          and if has_ack_or_message(old contents) {
             is_full(old gateways, uplink, untuned(old contents), timing, earlier)
           }
       }
@@ -176,7 +176,7 @@ fn book_in(
     any reception in uplink.receptions {
       reception.gateway == id
         and is_still_ahead(span.start, uplink, reception, timing)
-        and is_listening(window, reception.ended_at, timing.window_length, span.start)
+        and is_window_open(window, reception.ended_at, timing.window_length, span.start)
     }
   }
 
@@ -252,11 +252,11 @@ pub spec fn is_booked(before: [Gateway], after: [Gateway], sent: Downlink?) -> B
 pub spec fn is_in_window(downlink: Downlink, uplink: Uplink, length: WindowLength) -> Bool {
   any reception in uplink.receptions {
     reception.gateway == downlink.gateway
-      and is_listening(downlink.window, reception.ended_at, length, downlink.start)
+      and is_window_open(downlink.window, reception.ended_at, length, downlink.start)
   }
 }
 
-spec fn is_listening(window: Window, ended_at: Moment, length: WindowLength, at: Moment) -> Bool {
+spec fn is_window_open(window: Window, ended_at: Moment, length: WindowLength, at: Moment) -> Bool {
   opens = ended_at.micros() + if window == :first { 1_000_000 } else { 2_000_000 }
   opens <= at.micros() < opens + length.micros()
 }
@@ -348,15 +348,24 @@ spec fn is_full_at(
   rate = if window == :first { uplink.tuning.rate } else { Rate.sf12 }
   if not is_within_limit(contents, rate) { return true }
   gateway = gateways.get(reception.gateway) else return true
-  reserve = if is_awaited(contents) { 0 } else { gateway.ledger.allowance.airtime.micros() / 4 }
+  reserve = if has_ack_or_message(contents) {
+    0
+  } else {
+    gateway.ledger.allowance.airtime.micros() / 4
+  }
+
   every span: Span {
     if is_still_ahead(span.start, uplink, reception, timing)
-        and is_listening(window, reception.ended_at, timing.window_length, span.start)
+        and is_window_open(window, reception.ended_at, timing.window_length, span.start)
         and span.end - span.start == downlink_airtime(rate, contents.frame_size()) {
       not gateway.has_room(span, reserve)
     }
   }
 }
 
-pub spec fn is_awaited(contents: Contents) -> Bool { contents.is_ack or contents.message.size > 0 }
+// This is written out apart from `Contents.is_needed`, so that a slip there is noticed.
+pub spec fn has_ack_or_message(contents: Contents) -> Bool {
+  contents.is_ack or contents.message.size > 0
+}
+
 spec fn untuned(contents: Contents) -> Contents { Contents { ..contents, tuning: none } }

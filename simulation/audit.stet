@@ -73,7 +73,7 @@ pub fn Audit.note_removal(edit self, sensor: u32, now: Moment) {
   @letters.note_removal(sensor)
 }
 
-// A sensor that was removed is added back. With no last counter, it has started again from 0.
+// A sensor that was removed is added back. With no last counter, it's a new one that counts from 0.
 pub fn Audit.note_return(edit self, sensor: u32, last_counter: u32?) {
   edit log = @sensors[sensor]
   last = last_counter else {

@@ -30,3 +30,11 @@ test "queued messages can spend the allowance that another sensor's acknowledgme
   expect server.airtime_left(0, hour(1) + 10m) == 413_952us
   expect exchange(edit server, asking(0, sensor: 27), hour(1) + 10m) fails :no_room
 }
+
+test "after the clock is set back, a waiting outcome can be due in the future" {
+  var server = network()
+  number = server.queue_message(7, "open", hour(48), hour(10))
+  expect server.next_uplink(hour(9)) is none and server.remove_sensor(7)
+  expect server.next_outcome_due() == hour(10)
+  expect server.collect_outcomes(hour(9)).map(outcome => outcome.number) == [number]
+}

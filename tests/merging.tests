@@ -137,7 +137,7 @@ test "a different report under the newest counter isn't taken for a repeat" {
   expect server.hear(again, via(0, at(70_000)), at(70_000)) == :repeat
 }
 
-test "a sensor only starts again once it has been removed" {
+test "adding a sensor again only forgets its counters once it has been removed" {
   var server = network()
   server.hear(report(0), via(0, at(0)), at(0))
   expect not server.add_sensor(7)
@@ -147,7 +147,7 @@ test "a sensor only starts again once it has been removed" {
   expect drain(edit server, at(10_000)).size == 2
 }
 
-test "after a restart, reports that the application has aren't delivered again" {
+test "after the server is relaunched, reports that the application has aren't delivered again" {
   var server = network()
   server.remove_sensor(7)
   server.add_sensor(7, last_counter: 7)

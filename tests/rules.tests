@@ -9,7 +9,7 @@ import ../simulation/letters { Letter }
 import ./helpers { at, drain }
 
 data Copy { counter: u32, tuning: Tuning, reception: Reception }
-type Action = pass_on(Copy) | remove | restore | restart
+type Action = pass_on(Copy) | remove | restore | replace
 data Event { now: Moment, sensor: u32, action: Action }
 
 fn any_settings(edit rng: random.Rng) -> Settings {
@@ -24,7 +24,8 @@ fn any_settings(edit rng: random.Rng) -> Settings {
   }
 }
 
-// Three gateways, each with its own allowance. Their clocks may be as far apart as NOTES.md allows.
+// Three gateways, each with its own allowance. Their clocks may be as far apart as README.md
+// allows.
 fn any_stations(edit rng: random.Rng) -> List<Station> {
   spread = if rng.chance(0.2) { 0 } else { 999 }
   slowest = -rng.between(0, spread)
@@ -41,7 +42,8 @@ fn any_stations(edit rng: random.Rng) -> List<Station> {
 
 // A sensor speaks every few seconds, at any tuning, and often repeats itself. Some copies are lost,
 // some come twice, and some come after its next report. Now and then it's removed and restored
-// while its copies are on their way, or it falls silent and starts its counter again.
+// while its copies are on their way, or it falls silent and is replaced: it's removed, and added
+// back as a new sensor that counts from 0.
 fn traffic(edit rng: random.Rng, sensor: u32, stations: [Station]) -> List<Event> {
   var events = List<Event>(), ended_at = at(0), counter: u32 = 0
   strength = rng.between(-150, 150)
@@ -50,7 +52,7 @@ fn traffic(edit rng: random.Rng, sensor: u32, stations: [Station]) -> List<Event
     if rng.chance(upsets / 4.0) {
       ended_at += 25s
       counter = 0
-      events.push(Event { now: ended_at, sensor, action: :restart })
+      events.push(Event { now: ended_at, sensor, action: :replace })
     }
 
     ended_at += rng.between(2100, 9000) * 1ms
@@ -198,7 +200,7 @@ fn run_crowd(seed: u32, writing: F64, pinning: F64 = 0.0) {
       :pass_on(item) => crowd.pass_on(sensor, item, now)
       :remove => crowd.remove(sensor, now)
       :restore => crowd.restore(sensor)
-      :restart => {
+      :replace => {
         // The old reports have to be out, since the new ones will have the same counters.
         crowd.serve(now)
         crowd.remove(sensor, now)
