@@ -1,7 +1,7 @@
 // The limits that README.md gives, apart from those of restarts, which are in restarts.tests.
 
 import coordinator { Window }
-import ./helpers { asking, exchange, hour, network, report, said, sf7, via }
+import ./helpers { asking, drain, exchange, hour, network, report, said, sf7, transmit, via }
 
 test "a gateway whose clock is 720 ms behind loses the first window" {
   var server = network()
@@ -37,4 +37,48 @@ test "after the clock is set back, a waiting outcome can be due in the future" {
   expect server.next_uplink(hour(9)) is none and server.remove_sensor(7)
   expect server.next_outcome_due() == hour(10)
   expect server.collect_outcomes(hour(9)).map(outcome => outcome.number) == [number]
+}
+
+test "replays of a sensor's latest frame can spend an allowance in minutes" {
+  var server = network()
+  for n in 0..36 {
+    uplink = transmit(edit server, asking(0), [via(0, hour(1) + n * 5s)])
+    expect (uplink.report is none) == (n > 0)
+    _ = server.reply(uplink, hour(1) + n * 5s + 200ms) catch :no_room { none }
+  }
+
+  expect exchange(edit server, asking(0, sensor: 8), hour(1) + 3m) fails :no_room
+}
+
+test "a gateway whose clock is 1.2 s behind can keep a queued message from being sent" {
+  var server = network()
+  _ = server.queue_message(7, "open", hour(24), hour(0))
+  for n in 0..24 {
+    expect server.hear(report(n, sf7), via(1, hour(n) - 1200ms), hour(n)) == :new_report
+    expect server.hear(report(n, sf7), via(0, hour(n)), hour(n) + 20ms) == :repeat
+    for uplink in drain(edit server, hour(n) + 220ms) {
+      expect server.reply(uplink, hour(n) + 220ms)?.contents.number is none
+    }
+  }
+
+  expect server.collect_outcomes(hour(24)).map(outcome => outcome.ending) == [:expired]
+}
+
+test "a gateway whose copy comes after the merge time isn't used, however strong" {
+  var server = network()
+  uplink = transmit(edit server, asking(0), [via(0, hour(1), -15.0)])
+  expect server.hear(asking(0), via(1, hour(1), 10.0), hour(1) + 250ms) == :duplicate
+  expect server.reply(uplink, hour(1) + 250ms)?.gateway == 0
+}
+
+test "a backlog loses the reports that are 64 or more behind" {
+  var server = network()
+  server.hear(report(100), via(0, hour(100)), hour(100))
+  for n in 0..=36 {
+    expect server.hear(report(n), via(1, hour(n)), hour(101)) fails :too_old
+  }
+
+  for n in 37..100 {
+    expect server.hear(report(n), via(1, hour(n)), hour(101)) == :new_report
+  }
 }
