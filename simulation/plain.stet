@@ -1,5 +1,5 @@
-// The rules of NOTES.md, worked out the slow and plain way for the audit. It calls none of the
-// package's code, and has to stay apart from it, so that one slip can't change both.
+// The rules of README.md and NOTES.md, worked out the slow and plain way for the audit. It calls
+// none of the package's code, and has to stay apart from it, so that one slip can't change both.
 
 import coordinator { Allowance, Contents, Margin, Rate, Softness, Tuning }
 
