@@ -20,7 +20,7 @@ import ./core/ledger
 import ./core/outbox { Message, Outbox }
 import ./core/radio
 import ./core/replies { Timing }
-import ./core/sensor { Sensor, clock_tolerance, no_serial }
+import ./core/sensor { Sensor, no_serial }
 import ./core/signal
 
 pub type Airtime = ledger.Airtime

@@ -55,6 +55,7 @@ pub type Sensor {
   // The latest uplink for its newest report, or `no_serial` if there's none left to answer.
   pub serial: Serial = no_serial,
 }
+  // A stage says whether any counter has been seen, and what `counting_since` can be.
   claim @counters.is_empty() == (@stage is :added | :restarting)
   claim if @stage is :added | :counting { @counting_since == long_ago }
   claim if @stage == :restarted { @counting_since <= @heard_until }
@@ -116,7 +117,8 @@ fn Sensor.keeps_out(self, counter: u32, ended_at: Moment) -> Bool {
   match @stage {
     :added | :restored | :counting => false
     :restarting => ended_at < @counting_since
-    :restarted => ended_at < @counting_since or (@is_in_border(ended_at) and not @is_first(counter))
+    :restarted if @is_in_border(ended_at) => not @passes_for_first(counter)
+    :restarted => ended_at < @counting_since
   }
 }
 
@@ -131,7 +133,7 @@ fn border_start(ended_at: Moment) -> Moment { ended_at - border_length / 2 }
 // The record has no room for the counter of the first report since the restart, so the lowest that
 // it remembers stands in for that. It may be another report's, if a lower one came late or the
 // first is 64 behind. That's safe, since a counter that has been seen can't make a new report.
-fn Sensor.is_first(self, counter: u32) -> Bool { @counters.is_lowest(counter) }
+fn Sensor.passes_for_first(self, counter: u32) -> Bool { @counters.is_lowest(counter) }
 
 // Whether this may be its latest payload. That's unknown until a transmission has been noted.
 fn Sensor.may_repeat(self, payload: [u8]) -> Bool {
